@@ -1,0 +1,61 @@
+// Judges a pasteurizer's temperature readings against a recipe.
+import ./orders { Celsius, Heating }
+
+// `second` counts from the start of the heating, by the machine's own clock, so a slow link can't
+// make a hold look longer than it was.
+pub data Reading { second: Elapsed, celsius: Celsius }
+pub type Elapsed = Int where it >= 0
+
+pub spec fn is_in_order(readings: [Reading]) -> Bool {
+  every i in 1..readings.size { readings[i - 1].second <= readings[i].second }
+}
+
+// Every reading from `first` to `last` is hot enough, and none comes too long after the one before.
+spec fn is_unbroken(heating: Heating, readings: [Reading], first: Int, last: Int) -> Bool {
+  0 <= first <= last < readings.size
+    and (every i in first..=last { readings[i].celsius >= heating.celsius })
+    and every i in first..last {
+      readings[i + 1].second - readings[i].second <= heating.max_gap_seconds
+    }
+}
+
+spec fn is_full_hold(heating: Heating, readings: [Reading], first: Int, last: Int) -> Bool {
+  is_unbroken(heating, readings, first, last)
+    and readings[last].second - readings[first].second >= heating.hold_seconds
+}
+
+// Whether the readings show one whole, unbroken hold. Readings that are out of order never do,
+// since a cold one could then belong in the middle of the hold.
+pub fn is_met(heating: Heating, readings: [Reading]) -> Bool {
+  claim result
+    == (is_in_order(readings) and any last in 0..readings.size {
+      any first in 0..=last { is_full_hold(heating, readings, first, last) }
+    })
+
+  for i in 1..readings.size {
+    if readings[i].second < readings[i - 1].second { return false }
+  }
+
+  var start = 0  // This is where the current hold began.
+  for at, reading in readings {
+    invariant 0 <= start <= at
+    invariant every first in 0..at {
+      is_unbroken(heating, readings, first, at - 1) == (first >= start)
+    }
+
+    invariant every last in 0..at {
+      every first in 0..=last { not is_full_hold(heating, readings, first, last) }
+    }
+
+    if reading.celsius < heating.celsius {
+      start = at + 1
+    } else if start < at and reading.second - readings[at - 1].second > heating.max_gap_seconds {
+      start = at
+    } else if reading.second - readings[start].second >= heating.hold_seconds {
+      prove is_full_hold(heating, readings, start, at)
+      return true
+    }
+  }
+
+  false
+}
