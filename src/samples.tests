@@ -1,0 +1,15 @@
+// Values that several modules' tests share.
+import ./heating { Reading }
+import ./orders { Heating, Liters, Name, Order, Recipe }
+
+pub fn minute(count: Int) -> Moment { Moment.epoch() + 1m * count }
+
+pub fn order(id: Name, take allergens: List<Name> = [], liters: Liters = 100) -> Order {
+  heating = Heating { celsius: 80, hold_seconds: 25, max_gap_seconds: 30 }
+  recipe = Recipe { allergens, heating, aging_seconds: 3600, freezing_seconds: 600 }
+  Order { id, liters, recipe_name: "mix", recipe }
+}
+
+pub fn hot_readings() -> List<Reading> {
+  [Reading { second: 0, celsius: 80 }, Reading { second: 25, celsius: 80 }]
+}

@@ -1,0 +1,165 @@
+// One vessel: what's in it, what it has held, and what its machine has been told to do.
+import ./heating { Reading }
+import ./orders { Liters, Name, Order, Stage }
+
+// Why a batch is discarded.
+pub type Reason = overstayed(Stage) | underheated | machine_failed(Name)
+
+pub type Step =
+  | filling                // A pasteurizer is drawing raw mix.
+  | receiving(from: Name)  // The vessel before this one is sending it the batch.
+  | working                // It's heating, aging or freezing.
+  | ready                  // The batch is waiting for a vessel of the next stage.
+  | sending(to: Name)
+  | packing
+  // If a transfer was cut short, `receiver` has part of the batch, and has to be dumped next.
+  | dumping(reason: Reason, receiver: Name?)
+
+pub data Batch { order: Order, step: Step, deadline: Moment }
+
+pub type State = empty | cleaning(deadline: Moment) | cleaning_overdue | holding(Batch)
+
+pub type Vessel {
+  pub readonly stage: Stage,
+  // This is none while the vessel is out of service.
+  pub readonly capacity: Liters?,
+  // The allergens that it has held since it was last cleaned, or none if that isn't known.
+  pub readonly residue: List<Name>?,
+  pub readonly state: State,
+  // The number of its latest instruction. A reply to any other is out of date.
+  pub readonly number: Size,
+}
+
+pub fn Vessel.new(stage: Stage, capacity: Liters) -> Vessel {
+  Vessel { stage, capacity, residue: none, state: :empty, number: 0 }
+}
+
+pub fn Vessel.fits(self, order: Order) -> Bool {
+  @capacity is some(liters) and order.liters <= liters
+}
+
+pub fn Vessel.is_clean_for(self, order: Order) -> Bool {
+  @residue is some(held) and held.all(allergen => order.recipe.allergens.has(allergen))
+}
+
+pub fn Vessel.can_take(self, order: Order) -> Bool {
+  @state is :empty and @fits(order) and @is_clean_for(order)
+}
+
+// Nobody knows what a vessel was used for while it was out of service.
+pub fn Vessel.set_capacity(edit self, capacity: Liters?) {
+  if @capacity is none { @residue = none }
+  @capacity = capacity
+}
+
+pub fn Vessel.clean(edit self, deadline: Moment) {
+  proved require @state is :empty
+
+  @state = :cleaning(deadline)
+  @number += 1
+}
+
+pub fn Vessel.fill(edit self, order: Order, deadline: Moment) {
+  proved require @can_take(order) and @stage is :pasteurizing
+
+  @admit(Batch { order, step: :filling, deadline })
+  @number += 1
+}
+
+// A transfer is the sender's instruction, so the receiver's machine isn't told anything.
+pub fn Vessel.receive(edit self, order: Order, from: Name, deadline: Moment) {
+  proved require @can_take(order)
+
+  @admit(Batch { order, step: :receiving(from), deadline })
+}
+
+fn Vessel.admit(edit self, take batch: Batch) {
+  proved require @can_take(batch.order)
+
+  @residue = batch.order.recipe.allergens  // These include all that it has held before.
+  @state = :holding(batch)
+}
+
+// During a transfer the batch is in both vessels, so the earlier of their deadlines applies.
+pub fn Vessel.send(edit self, to: Name, receiver_deadline: Moment) {
+  edit batch = @batch() else panic("only a vessel that holds a batch can send one")
+  batch.deadline = min(batch.deadline, receiver_deadline)
+  @instruct(:sending(to))
+}
+
+pub fn Vessel.start_work(edit self) { @instruct(:working) }
+
+// The vessel goes on holding the batch until its machine confirms the dump.
+pub fn Vessel.discard(edit self, reason: Reason) {
+  receiver: Name? = if @batch()?.step is some(:sending(to)) { to } else { none }
+  @instruct(:dumping(reason, receiver))
+}
+
+pub fn Vessel.batch(self) -> edit Batch? {
+  if edit @state is :holding(batch) { batch } else { none }
+}
+
+fn Vessel.instruct(edit self, take step: Step) {
+  edit batch = @batch() else panic("only a vessel that holds a batch has steps")
+  batch.step = step
+  @number += 1
+}
+
+// When `expire` next has something to do. A receiver has no deadline of its own, since it mustn't
+// be dumped while the sender may still be pumping into it.
+pub fn Vessel.deadline(self) -> Moment? {
+  match @state {
+    :empty | :cleaning_overdue => none
+    :cleaning(deadline) => deadline
+    :holding(batch) => if batch.step is :receiving(_) | :dumping(_, _) {
+      none
+    } else {
+      batch.deadline
+    }
+  }
+}
+
+pub fn Vessel.expire(edit self, now: Moment) {
+  deadline = @deadline() else return
+  if now < deadline { return }
+  if @state is :cleaning(_) { @state = :cleaning_overdue } else { @discard(:overstayed(@stage)) }
+}
+
+// The machine has done its latest instruction. Returns the batch, if that emptied the vessel.
+pub fn Vessel.confirm(edit self, readings: [Reading]) -> Batch? {
+  if @state is :cleaning(_) | :cleaning_overdue {
+    @state = :empty
+    @residue = []
+  }
+
+  batch = copy try @batch()
+  match batch.step {
+    :receiving(_) | :ready => {}  // It has no instruction, so this is a repeated reply.
+    :filling => @start_work()
+    :working => @finish_work(batch, readings)
+    :sending(_) | :packing | :dumping(_, _) => {
+      @state = :empty
+      return batch
+    }
+  }
+
+  none
+}
+
+fn Vessel.finish_work(edit self, batch: Batch, readings: [Reading]) {
+  if @stage is :pasteurizing and not heating.is_met(batch.order.recipe.heating, readings) {
+    @discard(:underheated)
+  } else if @stage is :freezing {
+    @instruct(:packing)
+  } else {
+    @state = :holding(Batch { ..batch, step: :ready })
+  }
+}
+
+// The machine couldn't do its latest instruction. A clean or a dump stays in force, since there's
+// nothing else to do with the vessel.
+pub fn Vessel.handle_failure(edit self, name: Name) {
+  if @batch()?.step is some(:filling | :working | :sending(_) | :packing) {
+    @discard(:machine_failed(name))
+  }
+}
