@@ -1,7 +1,7 @@
 // These tests run the real main on a simulated computer, with a simulated clock.
 import server/scenarios { CommandResult, run_command }
 
-const example: [u8] = embed "../examples/day.json"
+import ./samples { example }
 
 fn with_plan(plan: [u8], scene: fn()) {
   scenarios.run(main, autostart: false, files: [("plan.json", plan)], scene)

@@ -1,4 +1,4 @@
-const example: [u8] = embed "../examples/day.json"
+import ./samples { example }
 
 // Why the example plan is refused after this edit.
 fn refusal(from: Str, to: Str) -> Text {

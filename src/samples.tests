@@ -1,6 +1,13 @@
 // Values that several modules' tests share.
 import ./heating { Reading }
 import ./orders { Heating, Liters, Name, Order, Recipe }
+import ./plans { Plan }
+
+pub const example: [u8] = embed "../examples/day.json"
+
+pub fn example_plan() -> Plan {
+  plans.parse(example) catch e { panic("the example is valid: {e}") }
+}
 
 pub fn minute(count: Int) -> Moment { Moment.epoch() + 1m * count }
 

@@ -1,0 +1,136 @@
+// The whole production line: where every vessel and every order stands.
+import ./heating { Reading }
+import ./orders { Liters, Name, Order }
+import ./plans { BadPlan, Equipment, Plan }
+import ./protocol { Reply }
+import ./vessels { Reason, Vessel }
+
+pub type Outcome = packed | discarded(Reason)
+pub data Finished { recipe_name: Name, liters: Liters, outcome: Outcome }
+
+// Each order is waiting, in a vessel or finished.
+pub type Line {
+  pub readonly vessels: Map<Name, Vessel>,
+  pub readonly waiting: List<Name>,
+  pub readonly finished: Map<Name, Finished>,
+}
+
+pub fn Line.new() -> Line { Line { vessels: Map(), waiting: [], finished: Map() } }
+
+pub fn Line.is_done(self) -> Bool {
+  @waiting.is_empty() and @vessels.all((_, vessel) => vessel.state is :empty)
+}
+
+// Takes up a plan, which may not be the one that the line was last following. A vessel that the
+// plan leaves out is still remembered, and sees out the batch that it has.
+pub fn Line.follow(edit self, plan: Plan) {
+  @check_agrees_with(plan)
+  for name, equipment in plan.vessels { @add_vessel(name, equipment) }
+  for name in @vessels.keys() { @vessels[name].set_capacity(plan.vessels.get(name)?.liters) }
+
+  @finished.retain((id, _) => plan.orders.has(id))
+  @waiting = plan.orders.keys().filter(id => @started_as(id) is none)
+}
+
+fn Line.add_vessel(edit self, name: Name, equipment: Equipment) {
+  if not @vessels.has(name) {
+    @vessels[name] = Vessel.new(equipment.stage, equipment.liters)
+  }
+}
+
+fn Line.check_agrees_with(self, plan: Plan) {
+  for name, equipment in plan.vessels {
+    if @vessels.get(name) is some(known) and known.stage != equipment.stage {
+      fail BadPlan { reason: "vessel {name} is on record for {known.stage.name}" }
+    }
+  }
+
+  // An id that's used again for something else would be taken for an order that's already made.
+  for id, order in plan.orders {
+    if @started_as(id) is some((recipe, liters))
+        and (recipe != order.recipe_name or liters != order.liters) {
+      fail BadPlan { reason: "order {id} was already started as {liters} L of {recipe}" }
+    }
+  }
+}
+
+// The recipe and the size of this order, if it's on the line or finished.
+fn Line.started_as(self, id: Name) -> (Name, Liters)? {
+  if @finished.get(id) is some(made) { return (made.recipe_name, made.liters) }
+  for _, vessel in @vessels {
+    if vessel.batch() is some(batch) and batch.order.id == id {
+      return (batch.order.recipe_name, batch.order.liters)
+    }
+  }
+
+  none
+}
+
+pub fn Line.clean(edit self, name: Name, deadline: Moment) {
+  require @vessels.has(name) and @vessels[name].state is :empty
+
+  @vessels[name].clean(deadline)
+}
+
+pub fn Line.start(edit self, order: Order, name: Name, deadline: Moment) {
+  require @waiting.has(order.id)
+  require @vessels.has(name) and @vessels[name].stage is :pasteurizing
+  require @vessels[name].can_take(order)
+
+  @vessels[name].fill(order, deadline)
+  @waiting.retain(id => id != order.id)
+}
+
+pub fn Line.transfer(edit self, from: Name, to: Name, deadline: Moment) {
+  require @can_transfer(from, to)
+
+  order = copy @vessels[from].batch()?.order else panic("the sender holds a batch")
+  @vessels[to].receive(order, from, deadline)
+  @vessels[from].send(to, deadline)
+}
+
+pub fn Line.can_transfer(self, from: Name, to: Name) -> Bool {
+  sender = @vessels.get(from) else return false
+  receiver = @vessels.get(to) else return false
+  batch = sender.batch() else return false
+  batch.step is :ready and sender.stage.next() == receiver.stage and receiver.can_take(batch.order)
+}
+
+// Discards each batch that has overstayed.
+pub fn Line.expire(edit self, now: Moment) {
+  for _, edit vessel in @vessels { vessel.expire(now) }
+}
+
+pub fn Line.next_deadline(self) -> Moment? {
+  @vessels.filter_map((_, vessel) => vessel.deadline()).min()
+}
+
+// Whether a reply is to its vessel's latest instruction.
+pub fn Line.is_current(self, reply: Reply) -> Bool {
+  @vessels.get(reply.vessel) is some(vessel) and vessel.number == reply.number
+}
+
+pub fn Line.handle(edit self, reply: Reply) {
+  if not @is_current(reply) { return }
+  match reply.answer {
+    :busy => {}
+    :done(readings) => @confirm(reply.vessel, readings)
+    :failed(_) => @vessels[reply.vessel].handle_failure(reply.vessel)
+  }
+}
+
+fn Line.confirm(edit self, name: Name, readings: [Reading]) {
+  emptied = @vessels[name].confirm(readings) else return
+  match emptied.step {
+    :sending(receiver) => @vessels[receiver].start_work()
+    // Only now is it certain that no more mix will reach the receiver.
+    :dumping(reason, some(receiver)) => @vessels[receiver].discard(reason)
+    :dumping(reason, none) => @finish(emptied.order, :discarded(reason))
+    :packing => @finish(emptied.order, :packed)
+    :filling | :receiving(_) | :working | :ready => panic("that step doesn't empty a vessel")
+  }
+}
+
+fn Line.finish(edit self, order: Order, take outcome: Outcome) {
+  @finished[order.id] = Finished { recipe_name: order.recipe_name, liters: order.liters, outcome }
+}
