@@ -73,12 +73,15 @@ pub fn Line.clean(edit self, name: Name, deadline: Moment) {
 }
 
 pub fn Line.start(edit self, order: Order, name: Name, deadline: Moment) {
-  require @waiting.has(order.id)
-  require @vessels.has(name) and @vessels[name].stage is :pasteurizing
-  require @vessels[name].can_take(order)
+  require @can_start(order, name)
 
   @vessels[name].fill(order, deadline)
   @waiting.retain(id => id != order.id)
+}
+
+pub fn Line.can_start(self, order: Order, name: Name) -> Bool {
+  vessel = @vessels.get(name) else return false
+  vessel.stage is :pasteurizing and vessel.can_take(order) and @waiting.has(order.id)
 }
 
 pub fn Line.transfer(edit self, from: Name, to: Name, deadline: Moment) {

@@ -1,59 +1,50 @@
-import ./protocol
-import ./samples { example_plan, minute }
-
-fn Line.hear(edit self, replies: [Str]) {
-  for text in replies {
-    @handle(protocol.parse_reply(text) else panic("that's a reply"))
-  }
-}
-
-fn Line.instructions(self) -> List<Text> {
-  @vessels.filter_map((name, vessel) => protocol.instruction(name, vessel))
-}
+import ./samples { example_plan, hear, instructions, minute }
 
 // B1 is pasteurized and on its way to T1. It has to be out of P1 by minute 60.
 fn line_in_transfer() -> Line {
   var line = Line.new()
   line.follow(example_plan())
   for name in line.vessels.keys() { line.clean(name, minute(10)) }
-  line.hear(["P1 1 done", "T1 1 done", "T2 1 done", "F1 1 done"])
+  hear(edit line, ["P1 1 done", "T1 1 done", "T2 1 done", "F1 1 done"])
   line.start(example_plan().orders["B1"], "P1", minute(60))
-  line.hear(["P1 2 done", "P1 3 done 0:80 5:80 10:80 15:80 20:80 25:80"])
+  hear(edit line, ["P1 2 done", "P1 3 done 0:80 5:80 10:80 15:80 20:80 25:80"])
   line.transfer("P1", "T1", minute(600))
   line
 }
 
 test "a batch goes through each stage and is packed" {
   var line = line_in_transfer()
-  expect line.instructions() == ["P1 4 transfer B1 T1"]
-  line.hear(["P1 4 done"])
-  expect line.instructions() == ["T1 2 age B1 14400"] and not line.can_transfer("T1", "F1")
-  line.hear(["T1 2 done"])
+  expect instructions(line) == ["P1 4 transfer B1 T1"]
+  hear(edit line, ["P1 4 done"])
+  expect instructions(line) == ["T1 2 age B1 14400"] and not line.can_transfer("T1", "F1")
+  hear(edit line, ["T1 2 done"])
   line.transfer("T1", "F1", minute(300))
   expect line.next_deadline() == minute(300)
-  line.hear(["T1 3 done"])
-  expect line.instructions() == ["F1 2 freeze B1 720"]
-  line.hear(["F1 2 done"])
-  expect line.instructions() == ["F1 3 pack B1"]
-  line.hear(["F1 3 done"])
+  hear(edit line, ["T1 3 done"])
+  expect instructions(line) == ["F1 2 freeze B1 720"]
+  hear(edit line, ["F1 2 done"])
+  expect instructions(line) == ["F1 3 pack B1"]
+  hear(edit line, ["F1 3 done"])
   expect line.finished["B1"].outcome == :packed and line.waiting == ["B2", "B3"]
 }
 
 test "a transfer that times out is dumped from the sender first, and then from the receiver" {
   var line = line_in_transfer()
   line.expire(minute(each(60, 6000)))
-  line.hear(["P1 4 done"])  // This comes too late.
-  expect line.instructions() == ["P1 5 dump B1"]
-  line.hear(["P1 5 done"])
-  expect line.instructions() == ["T1 2 dump B1"] and line.finished.is_empty()
-  line.hear(["T1 2 done"])
+  hear(edit line, ["P1 4 done"])  // This comes too late.
+  expect instructions(line) == ["P1 5 dump B1"]
+  hear(edit line, ["P1 5 done"])
+  expect instructions(line) == ["T1 2 dump B1"] and line.finished.is_empty()
+  hear(edit line, ["T1 2 done"])
   expect line.finished["B1"].outcome == :discarded(:overstayed(:pasteurizing))
   expect line.vessels["T1"].residue == ["milk", "peanut"]
 }
 
 test "repeated, early and stray replies change nothing" {
   var line = line_in_transfer()
-  line.hear([each("P1 3 done", "P1 3 failed", "P1 5 done", "T1 1 done", "T1 1 failed", "X 4 done")])
+  hear(edit line, [
+    each("P1 3 done", "P1 3 failed", "P1 5 done", "T1 1 done", "T1 1 failed", "X 4 done"),
+  ])
   expect line == line_in_transfer()
 }
 
@@ -63,8 +54,8 @@ test "a new plan keeps the batches on the line, and doesn't start them again" {
   plan.orders.swap_remove("B3")
   line.follow(plan)
   expect line.waiting == ["B2"] and line.vessels["T1"].capacity is none
-  line.hear(["P1 4 done"])
-  expect line.instructions() == ["T1 2 age B1 14400"]
+  hear(edit line, ["P1 4 done"])
+  expect instructions(line) == ["T1 2 age B1 14400"]
 }
 
 test "a plan that contradicts the record is refused" {

@@ -1,7 +1,9 @@
 // Values that several modules' tests share.
 import ./heating { Reading }
+import ./lines { Line }
 import ./orders { Heating, Liters, Name, Order, Recipe }
 import ./plans { Plan }
+import ./protocol
 
 pub const example: [u8] = embed "../examples/day.json"
 
@@ -19,4 +21,14 @@ pub fn order(id: Name, take allergens: List<Name> = [], liters: Liters = 100) ->
 
 pub fn hot_readings() -> List<Reading> {
   [Reading { second: 0, celsius: 80 }, Reading { second: 25, celsius: 80 }]
+}
+
+pub fn hear(edit line: Line, replies: [Str]) {
+  for text in replies {
+    line.handle(protocol.parse_reply(text) else panic("that's a reply"))
+  }
+}
+
+pub fn instructions(line: Line) -> List<Text> {
+  line.vessels.filter_map((name, vessel) => protocol.instruction(name, vessel))
 }

@@ -1,0 +1,104 @@
+// Decides which batch gets which vessel, and when a new order starts.
+//
+// Bookings are worked out afresh on every call, so there are none to undo when a batch is discarded
+// or a machine goes quiet.
+import ./lines { Line }
+import ./orders { Name, Order, Stage }
+import ./plans { Plan }
+import ./vessels { Batch, Vessel }
+
+type Round { plan: read Plan, now: Moment, booked: Set<Name> = Set() }
+
+// Starts every clean, transfer and fill that's worth starting now. Batches on the line choose their
+// vessels before new orders do.
+pub fn schedule(edit line: Line, plan: Plan, now: Moment) {
+  var round = Round { plan, now }
+  round.move_batches(edit line, :aging, :freezing)
+  round.move_batches(edit line, :pasteurizing, :aging)
+  round.start_orders(edit line)
+}
+
+fn Round.move_batches(edit self, edit line: Line, stage: Stage, next: Stage) {
+  for (from, batch) in @queue(line, stage) {
+    to = @book(edit line, next, batch.order) else continue
+    if line.can_transfer(from, to) { line.transfer(from, to, @now + @plan.limits.stay(next)) }
+  }
+}
+
+// The batches of a stage that still need their next vessel, most urgent first. One that's still
+// aging gives way to any that's ready. One that's still heating doesn't, so that it keeps the tank
+// that it was started for.
+fn Round.queue(self, line: Line, stage: Stage) -> List<(Name, Batch)> {
+  var queue = List<(Name, Batch)>()
+  for name, vessel in line.vessels {
+    batch = vessel.batch() else continue
+    if vessel.stage == stage and batch.step is :filling | :working | :ready {
+      queue.push((name, batch))
+    }
+  }
+
+  queue.sorted_by(((_, batch)) => {
+    gives_way = stage is :aging and batch.step is not :ready
+    position = @plan.orders.position(batch.order.id) else -1  // An earlier plan's orders go first.
+    (gives_way, batch.deadline, position)
+  })
+}
+
+// Hot mix can't wait long, so an order starts only when a tank is standing ready for it.
+fn Round.start_orders(edit self, edit line: Line) {
+  for id in copy line.waiting {
+    if not line.vessels.any((name, vessel) => @is_open(name, vessel, :aging)) { return }
+    order = @plan.orders[id]
+    tank = @book(edit line, :aging, order) else continue
+    pasteurizer = @book(edit line, :pasteurizing, order) else continue
+    if line.vessels[tank].can_take(order)
+        and line.can_start(order, pasteurizer)
+        and @can_freeze_in_time(line, order) {
+      line.start(order, pasteurizer, @now + @plan.limits.stay(:pasteurizing))
+    }
+  }
+}
+
+// Estimates whether the working freezers can get through the batches on the line before this order
+// would overstay in its tank. It allows for a clean after each of them.
+fn Round.can_freeze_in_time(self, line: Line, order: Order) -> Bool {
+  var freezers = 0, backlog = 0s
+  for _, vessel in line.vessels {
+    is_stuck = vessel.state is :cleaning_overdue or vessel.batch()?.step is some(:dumping(_, _))
+    if is_stuck { continue }
+    if vessel.stage is :freezing and vessel.fits(order) { freezers += 1 }
+    if vessel.batch() is some(batch) and batch.step is not :receiving(_) {
+      backlog += batch.order.recipe.time_in(:freezing) + @cleaning_limit()
+    }
+  }
+
+  freezers > 0 and order.recipe.time_in(:aging) + backlog / freezers < @plan.limits.stay(:aging)
+}
+
+// Books the vessel that can take this order soonest, or the smallest of several, and starts
+// cleaning it if it needs that.
+fn Round.book(edit self, edit line: Line, stage: Stage, order: Order) -> Name? {
+  candidates = line.vessels.keys().filter(name => {
+    @is_open(name, line.vessels[name], stage) and line.vessels[name].fits(order)
+  })
+
+  best = copy try candidates.min_by(name => {
+    vessel = line.vessels[name]
+    liters = vessel.capacity else panic("a vessel that fits is in service")
+    (not vessel.can_take(order), vessel.state is not :cleaning(_), liters)
+  })
+
+  @booked.add(best)
+  if line.vessels[best].state is :empty and not line.vessels[best].is_clean_for(order) {
+    line.clean(best, @now + @cleaning_limit())
+  }
+
+  best
+}
+
+// Nothing waits for a vessel whose cleaning is overdue.
+fn Round.is_open(self, name: Name, vessel: Vessel, stage: Stage) -> Bool {
+  vessel.stage == stage and vessel.state is :empty | :cleaning(_) and not @booked.has(name)
+}
+
+fn Round.cleaning_limit(self) -> Duration { Duration.from_seconds(@plan.limits.cleaning_seconds) }
