@@ -1,4 +1,5 @@
 // The whole production line: where every vessel and every order stands.
+import json { Json }
 import ./heating { Reading }
 import ./orders { Liters, Name, Order }
 import ./plans { BadPlan, Equipment, Plan }
@@ -14,6 +15,8 @@ pub type Line {
   pub readonly waiting: List<Name>,
   pub readonly finished: Map<Name, Finished>,
 }
+
+pub Line is Json
 
 pub fn Line.new() -> Line { Line { vessels: Map(), waiting: [], finished: Map() } }
 

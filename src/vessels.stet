@@ -1,4 +1,5 @@
 // One vessel: what's in it, what it has held, and what its machine has been told to do.
+import json { Json }
 import ./heating { Reading }
 import ./orders { Liters, Name, Order, Stage }
 
@@ -29,6 +30,8 @@ pub type Vessel {
   // The number of its latest instruction. A reply to any other is out of date.
   pub readonly number: Size,
 }
+
+pub Vessel is Json
 
 pub fn Vessel.new(stage: Stage, capacity: Liters) -> Vessel {
   Vessel { stage, capacity, residue: none, state: :empty, number: 0 }

@@ -1,0 +1,22 @@
+// The record on disk of where everything stands.
+import io
+import json { Json }
+import ./lines { Line }
+
+// Deadlines are kept by the line's own clock, which runs steadily even if someone sets the date.
+// `line_time` is what that clock read at the date `saved_at`.
+pub data Record { saved_at: Moment, line_time: Moment, line: Line }
+
+pub Record is Json { is_saved = true }
+
+// The time since the save counts against every limit. If the date has been set back, there's no
+// telling how long that was.
+pub fn Record.line_time_at(self, date: Moment) -> Moment { @line_time + max(date - @saved_at, 0s) }
+
+// Returns none only if there's no record. A damaged one is a failure.
+pub fn load(folder: Path) -> Record? {
+  saved = io.read("{folder}/line.json") catch io.Error { reason: :missing, .. } { return none }
+  json.decode_saved<Record>(saved)
+}
+
+pub fn save(folder: Path, record: Record) { io.save("{folder}/line.json", json.encode(record)) }
