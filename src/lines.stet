@@ -24,6 +24,8 @@ pub fn Line.is_done(self) -> Bool {
   @waiting.is_empty() and @vessels.all((_, vessel) => vessel.state is :empty)
 }
 
+pub fn Line.has_discards(self) -> Bool { @finished.any((_, made) => made.outcome is :discarded(_)) }
+
 // Takes up a plan, which may not be the one that the line was last following. A vessel that the
 // plan leaves out is still remembered, and sees out the batch that it has.
 pub fn Line.follow(edit self, plan: Plan) {

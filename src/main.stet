@@ -1,29 +1,96 @@
+// freezer-line run PLAN --state FOLDER
+// freezer-line status --state FOLDER
 // freezer-line check PLAN
 import cli
 import io
-import ./plans { Plan }
+import json
+import sockets
+import system
+import ./controller { Controller, log }
+import ./lines
+import ./plans { BadPlan, Plan }
+import ./records
+import ./report
 
 // Steers batches of ice cream mix through pasteurizing, aging and freezing.
 type Command =
-  | check(plan: cli.File)  // check a plan, and start nothing
+  | run(plan: cli.File, StateOption)  // instruct the machines on stdout, and hear them on stdin
+  | status(StateOption)               // print where everything stands
+  | check(plan: cli.File)             // check a plan, and start nothing
+
+data StateOption {
+  state: cli.File,  // where the line's record is kept, from run to run
+}
 
 Command is cli.Cli
+StateOption is cli.Cli { state as "--state FOLDER" }
 
+const exit_failed: u8 = 1
 const exit_bad_plan: u8 = 2
+const exit_some_discarded: u8 = 3
 
 fn read_plan(file: cli.File) -> Plan {
-  source = io.read(file.path()) catch e { fail plans.BadPlan { reason: "{e}" } }
+  source = io.read(file.path()) catch e { fail BadPlan { reason: "{e}" } }
   plans.parse(source)
 }
 
-fn check(file: cli.File) -> u8 {
-  plan = read_plan(file)
+fn run(plan: Plan, folder: Path) -> u8 {
+  io.make_folders(folder)
+  _lock = io.lock("{folder}/", 0s) catch io.Error { reason: :busy, .. } {
+    return io.report(exit_failed, "freezer-line: another controller is using {folder.display()}")
+  }
+
+  sockets.receive_signals([:int, :term, :hup], signals => {
+    var running = Controller.open(plan, folder)
+    ending = running.run(signals)
+    log_ending(ending, running.line)
+    match ending {
+      :failed(_) => exit_failed
+      :finished if running.line.has_discards() => exit_some_discarded
+      :finished | :stopped => 0
+    }
+  })
+}
+
+fn log_ending(ending: controller.Ending, line: lines.Line) {
+  log(match ending {
+    :finished => "every order is finished"
+    :stopped => "stopped by a signal"
+    :failed(why) => "stopped: {why}"
+  })
+
+  for entry in report.summary(line) { log("  {system.unquoted_line(entry)}") }
+}
+
+fn status(folder: Path) -> u8 {
+  record = records.load(folder)
+    else return io.report(exit_failed, "freezer-line: there's no record in {folder.display()}")
+  Console.print("As of {record.saved_at.round_down(1ms)}")
+  for entry in report.summary(record.line) { Console.print(entry) }
+  0
+}
+
+fn check(plan: Plan) -> u8 {
   orders = plan.orders.size.with_noun("order", "orders")
   Console.print("The plan is valid: {orders}, {plan.vessels.size.with_noun("vessel", "vessels")}.")
   0
 }
 
+fn perform(command: Command) -> u8 {
+  match command {
+    :run(plan, options) => run(read_plan(plan), options.state.path())
+    :status(options) => status(options.state.path())
+    :check(plan) => check(read_plan(plan))
+  }
+}
+
 fn main() -> u8 {
-  :check(plan) = cli.read<Command>("freezer-line") catch e { return cli.report(e) }
-  check(plan) catch e { io.report(exit_bad_plan, "freezer-line: {e}") }
+  command = cli.read<Command>("freezer-line") catch e { return cli.report(e) }
+  perform(command) catch failure {
+    match failure {
+      BadPlan(e) => io.report(exit_bad_plan, "freezer-line: {e}")
+      io.Error(e) => io.report(exit_failed, "freezer-line: {e}")
+      json.Error(e) => io.report(exit_failed, "freezer-line: the record is damaged: {e}")
+    }
+  }
 }

@@ -1,5 +1,8 @@
 // These tests run the real main on a simulated computer, with a simulated clock.
-import server/scenarios { CommandResult, run_command }
+import server/scenarios {
+  CommandResult, HostProcess, move_clock, read_file, run_command, set_disk_fault, start_command,
+  wait, write_file,
+}
 
 import ./samples { example }
 
@@ -13,5 +16,127 @@ test "check says whether a plan is valid" with scenarios {
       == CommandResult { stdout: "The plan is valid: 3 orders, 4 vessels.\n" }
     expect run_command("check x")
       == CommandResult { exit_code: 2, stderr: "freezer-line: \"x\": no such file or folder\n" }
+  })
+}
+
+const run_line = "run plan.json --state state"
+
+fn start_line() -> HostProcess {
+  process = start_command(run_line)
+  wait(1s)
+  process
+}
+
+// Sends the replies, a second apart, and returns the instructions that they lead to.
+fn reply(process: HostProcess, replies: [Str]) -> Text {
+  seen = process.stdout().size
+  for text in replies {
+    process.type_text("{text}\n")
+    wait(1s)
+  }
+
+  copy process.stdout()[seen..]
+}
+
+// Runs the example until B1, the peanut mix, is being heated in P1.
+fn start_heating() -> HostProcess {
+  process = start_line()
+  expect process.stdout() == "P1 1 clean\nT1 1 clean\nT2 1 clean\n"
+  expect reply(process, ["P1 1 done", "T1 1 done", "T2 1 done", "P1 2 done"])
+    == "P1 2 fill B1 peanut 250\nP1 3 heat B1 80.00 25\n"
+  process
+}
+
+const heated = "P1 3 done 0:80 5:80 10:80 15:80 20:80 25:80"
+
+test "a timed-out batch keeps its vessel until the dump is confirmed, days later" with scenarios {
+  with_plan(example, () => {
+    process = start_heating()
+    wait(89m)
+    expect process.stdout().ends_with("P1 3 heat B1 80.00 25\n".repeat(2))
+    expect process.stderr().count("P1: no answer") == 1
+    wait(1m)
+    expect process.stdout().ends_with("P1 4 dump B1\n")
+
+    seen = process.stdout().size
+    _ = reply(process, [heated, "P1 4 busy", "P1 4 failed drain blocked", "P1 4 dun"])
+    wait(72h)
+    expect process.stdout()[seen..].lines().all(text => text == "P1 4 dump B1")
+    expect process.stderr().contains(`P1: instruction 4 failed: "drain blocked"`)
+    expect process.stderr().contains(`ignored an unreadable reply: "P1 4 dun"`)
+
+    expect reply(process, ["P1 4 done"]).ends_with("P1 5 clean\n")
+    expect reply(process, ["P1 4 done"]) == ""
+    expect reply(process, ["P1 5 done"]) == "P1 6 fill B2 vanilla 500\n"
+  })
+}
+
+test "a shutdown starts nothing, and the next run carries on from its record" with scenarios {
+  with_plan(example, () => {
+    first = start_heating()
+    sent = first.stdout()
+    first.signal(each(:term, :int, :hup))
+    first.type_text("{heated}\n")
+    expect first.wait_for_exit(1s) == 0 and first.stdout() == sent
+    expect run_command("status --state state").stdout.lines()[2..] == [
+      "T1: empty, free of allergens",
+      "T2: empty, free of allergens",
+      "F1: empty, not known to be clean",
+      "B2: not started",
+      "B3: not started",
+    ]
+
+    second = start_line()
+    _ = reply(second, [heated])
+    expect second.stdout().ends_with("P1 4 transfer B1 T2\n")
+  })
+}
+
+test "time between runs counts against a limit, but setting the date doesn't" with scenarios {
+  with_plan(example, () => {
+    first = start_heating()
+    move_clock(24h)
+    wait(1m)
+    first.signal(:term)
+    expect first.wait_for_exit(1s) == 0
+
+    second = start_line()
+    expect second.stdout() == "P1 3 heat B1 80.00 25\n"
+    second.signal(:kill)
+    wait(90m)
+    expect start_line().stdout() == "P1 4 dump B1\n"
+  })
+}
+
+test "an instruction that can't be saved isn't sent" with scenarios {
+  with_plan(example, () => {
+    process = start_heating()
+    set_disk_fault(:full)
+    expect reply(process, [heated]) == ""
+    expect process.exit_code() == 1 and process.stderr().contains("can't save the record")
+  })
+}
+
+test "a lost link ends the run, and a reply that it cut off isn't used" with scenarios {
+  with_plan(example, () => {
+    process = start_heating()
+    process.type_text(heated)
+    if each(true, false) { process.close_input() } else { process.close_output() }
+    expect process.wait_for_exit(1m) == 1
+    expect run_command("status --state state").stdout.contains("P1: pasteurizing B1\n")
+  })
+}
+
+test "a second controller, or one with a damaged record, refuses to start" with scenarios {
+  with_plan(example, () => {
+    first = start_line()
+    expect run_command(run_line)
+      == CommandResult { exit_code: 1, stderr: "freezer-line: another controller is using state\n" }
+
+    first.signal(:kill)
+    write_file("state/line.json", "")
+    refused = run_command(run_line)
+    expect refused.exit_code == 1 and refused.stdout == "" and refused.stderr.contains("damaged")
+    expect read_file("state/line.json") == ""
   })
 }

@@ -1,0 +1,164 @@
+// The event loop. It owns the line, and waits for replies, deadlines and signals all at once.
+// Another task writes the instructions, so a link that stops reading holds up none of those.
+import io
+import queue
+import sockets { SignalQueue }
+import streams
+import system
+import tasks
+import ./lines { Line }
+import ./plans { Plan }
+import ./protocol
+import ./records { Record }
+import ./report
+import ./retries { Retries }
+import ./scheduler
+
+pub type Ending = finished | stopped | failed(LogLine)
+
+pub type Controller {
+  plan: Plan,
+  folder: Path,
+  pub readonly line: Line,
+  // The line as it was last saved and logged.
+  saved: Line,
+  retries: Retries,
+  replies: streams.LineReader,
+  // The line's clock read `start_time` at `started`.
+  start_time: Moment,
+  started: MonotonicTime,
+}
+
+// Carries on from the record in `folder`, if there is one.
+pub fn Controller.open(take plan: Plan, take folder: Path) -> Controller {
+  date = Clock.now()
+  record = records.load(folder) else Record { saved_at: date, line_time: date, line: Line.new() }
+  if date < record.saved_at {
+    log("the date has gone back, so the time since the last run isn't counted")
+  }
+
+  var controller = Controller {
+    plan,
+    folder,
+    line: record.line,
+    saved: Line.new(),
+    retries: Retries.new(Duration.from_seconds(plan.limits.retry_seconds)),
+    replies: streams.LineReader.new(system.no_limit),
+    start_time: record.line_time_at(date),
+    started: Clock.monotonic(),
+  }
+
+  controller.line.follow(controller.plan)
+  controller.save()
+  controller
+}
+
+// Runs the line until its orders are finished, a signal comes or something fails.
+pub fn Controller.run(edit self, signals: SignalQueue) -> Ending {
+  // There's room for every vessel's instruction, and for the one that replaces it.
+  outbox = queue.Queue<Text>.new(@line.vessels.size * 2)
+  (ending, write_failure) = outbox.with_handle(
+    handle => tasks.race(
+      // If the link is so far behind that the queue is full, the instruction waits for its retry.
+      () => @steer(signals, text => { _ = queue.try_put(handle, text) }) catch e { cannot_save(e) },
+      () => write_instructions(() => queue.pop(handle)),
+    )
+  )
+
+  @save() catch e { return cannot_save(e) }
+  if write_failure is some(e) { :failed("can't reach the machines: {e}") } else { ending }
+}
+
+fn cannot_save(e: io.Error) -> Ending { :failed("can't save the record: {e}") }
+
+fn write_instructions(next: fn() -> tasks.Next<Text>) -> io.Error? {
+  while next() is :ok(text) {
+    io.write_stdout("{text}\n") catch e {
+      return if tasks.is_canceled() { none } else { e }
+    }
+  }
+
+  none
+}
+
+fn Controller.steer(edit self, signals: SignalQueue, send: fn(Str)) -> Ending {
+  loop {
+    now = @now()
+    @line.expire(now)
+    scheduler.schedule(edit @line, @plan, now)
+
+    // An instruction is saved before it's sent, so no crash can make us forget one.
+    if @line != @saved { @save() }
+    if @line.is_done() { return :finished }
+    if signals.next(wait: 0s) is not none { return :stopped }  // One may have come during the save.
+
+    for due in @retries.take_due(@line, @now()) {
+      if due.has_gone_quiet {
+        log_about(due.vessel, "no answer to {due.instruction}, so repeating it")
+      }
+
+      send(due.instruction)
+    }
+
+    if @wait_for_event(signals) is some(ending) { return ending }
+  }
+}
+
+fn Controller.wait_for_event(edit self, signals: SignalQueue) -> Ending? {
+  alarms: List<Moment?> = [@line.next_deadline(), @retries.next_repeat()]
+  pause = if alarms.filter_map(alarm => alarm).min() is some(at) {
+    max(at - @now(), 0s)
+  } else {
+    forever
+  }
+
+  (input, signal, _) =
+    tasks.race(() => Stdin.read(1 << 16), () => signals.next(), () => tasks.sleep(pause))
+
+  // Deadlines come first, so that a late reply can't save a batch.
+  @line.expire(@now())
+  if input is :ok(bytes) { @read_replies(bytes) }
+  if signal is not none or tasks.is_canceled() { return :stopped }
+  match input {
+    :ok(_) | :timed_out | :canceled => none
+    :closed => :failed("the machines' replies have ended")
+    :failed(_) | :malformed => :failed("can't read the machines' replies")
+  }
+}
+
+// A line counts only once its newline has come, so a reply that's cut off is never acted on.
+fn Controller.read_replies(edit self, take bytes: List<u8>) {
+  while (@replies.next_from_buffer(edit bytes, false) catch _ { panic("lines have no limit") }) {
+    text = @replies.line()
+    if protocol.parse_reply(text) is some(reply) {
+      @handle(reply)
+    } else if not text.trim().is_empty() {
+      log("ignored an unreadable reply: {text.utf8_lossy()}")
+    }
+  }
+}
+
+fn Controller.handle(edit self, reply: protocol.Reply) {
+  name = reply.vessel
+  if @line.is_current(reply) {
+    if @retries.note_reply(name) { log_about(name, "answering again") }
+    if reply.answer is :failed(why) { log_about(name, "instruction {reply.number} failed: {why}") }
+  } else {
+    log_about(name, "ignored a reply to {reply.number}, which isn't its latest instruction")
+  }
+
+  @line.handle(reply)
+}
+
+// Saves the line, and logs what has changed.
+fn Controller.save(edit self) {
+  records.save(@folder, Record { saved_at: Clock.now(), line_time: @now(), line: @line })
+  for change in report.changes(@saved, @line) { log(system.unquoted_line(change)) }
+  @saved = @line
+}
+
+fn Controller.now(self) -> Moment { @start_time + (Clock.monotonic() - @started) }
+
+pub fn log(message: LogLine) { Log.line("{Clock.now().round_down(1ms)} {message}") }
+
+fn log_about(vessel: Str, message: LogLine) { log("{system.unquoted_line(vessel)}: {message}") }
