@@ -1,0 +1,170 @@
+// Whole days, in which the real main steers the plant of plant.tests.
+import json
+import server/scenarios { HostProcess, run_command, start_command, wait }
+import ./main
+import ./plant { Delivery, Luck, Mix, Plant }
+
+with scenarios
+
+table Flavor | allergens: Str {
+  sorbet     | ""
+  vanilla    | "milk"
+  custard    | "milk egg"
+  peanut     | "milk peanut"
+}
+
+data Wanted { flavor: Flavor, is_large: Bool = false }
+
+fn Wanted.liters(self) -> Int {
+  if @is_large { 200 } else { 100 }
+}
+
+const vessels: List<(Text, Int)> = [
+  ("P1", 100),
+  ("P2", 200),
+  ("T1", 100),
+  ("T2", 200),
+  ("T3", 200),
+  ("F1", 200),
+]
+
+fn plan_json(orders: [Wanted], limit: Int) -> Text {
+  equipment = vessels.map(((name, liters)) => {
+    stage = match name[0] {
+      'P' => "pasteurizing"
+      'T' => "aging"
+      else => "freezing"
+    }
+
+    "\"{name}\": {json.object().put("stage", stage).put("liters", liters).finish()}"
+  })
+
+  recipes = Flavor.all.map(flavor => """
+    "{flavor.name}": \{
+      "allergens": {json.encode(flavor.allergen_list())},
+      "heating": \{ "celsius": 80, "hold_seconds": 2, "max_gap_seconds": 1 },
+      "aging_seconds": 6, "freezing_seconds": 1
+    }
+    """)
+
+  entries = List.filled_by(orders.size, i => {
+    json.object()
+      .put("id", "B{i}")
+      .put("recipe", orders[i].flavor.name)
+      .put("liters", orders[i].liters())
+      .finish()
+  })
+
+  """
+    \{
+      "vessels": \{ {equipment.join(",")} },
+      "recipes": \{ {recipes.join(",")} },
+      "orders": [{entries.join(",")}],
+      "limits": \{
+        "pasteurizing_seconds": {limit}, "aging_seconds": {limit * 3}, "freezing_seconds": {limit},
+        "cleaning_seconds": 10, "retry_seconds": 3
+      }
+    }
+    """
+}
+
+fn Flavor.allergen_list(self) -> List<Text> { @allergens.words().map(word => copy word) }
+
+// `heard` is how much of the controller's output the plant has been given.
+type Day { plant: Plant, controller: HostProcess, heard: Int = 0 }
+
+const run_line = "run plan.json --state state"
+
+// `limit` is the seconds that a batch may stay in a pasteurizer or a freezer. By default, a few
+// lost lines are enough to time a batch out.
+fn with_day(orders: [Wanted], limit: Int = 20, story: fn(edit Day)) {
+  var mixes = Map<Text, Mix>()
+  for i, order in orders {
+    mixes["B{i}"] = Mix { liters: order.liters(), allergens: order.flavor.allergen_list() }
+  }
+
+  plan = plan_json(orders, limit)
+  scenarios.run(main.main, autostart: false, files: [("plan.json", plan)], () => {
+    var day = Day { plant: Plant.new(vessels, mixes), controller: start_command(run_line) }
+    story(edit day)
+  })
+}
+
+// Stops early if the controller exits.
+fn Day.play(edit self, seconds: Int) {
+  for _ in 0..seconds {
+    wait(1s)
+    output = @controller.stdout()
+    replies = @plant.tick(output[@heard..])
+    @heard = output.size
+    if @controller.exit_code() is not none { return }
+    if not replies.is_empty() { @controller.type_text(replies) }
+  }
+}
+
+// Plays the rest of the day, checks the record against the plant, and returns how many orders it
+// shows as packed.
+fn Day.finish(edit self, order_count: Int) -> Int {
+  @play(3000)
+  status = run_command("status --state state").stdout
+  packed = status.count(": packed")
+  expect @controller.exit_code() == if packed == order_count { 0 } else { 3 }
+  expect @plant.is_empty()
+  for i in 0..order_count {
+    is_packed = status.contains("B{i}: packed")
+    expect if is_packed { @plant.packed.has("B{i}") } else { status.contains("B{i}: discarded") }
+  }
+
+  packed
+}
+
+const busy_day: List<Wanted> = [
+  Wanted { flavor: :peanut, is_large: true },
+  Wanted { flavor: :custard },
+  Wanted { flavor: :vanilla, is_large: true },
+  Wanted { flavor: :sorbet },
+  Wanted { flavor: :peanut },
+]
+
+type SomeOrders = List<Wanted> where it.size <= 8
+
+test "several batches are on the line at once" {
+  with_day(busy_day, (edit day) => { expect day.finish(5) == 5 and day.plant.most_at_once >= 3 })
+}
+
+test "when all goes well, every order is packed" (orders: SomeOrders) {
+  with_day(orders, (edit day) => { expect day.finish(orders.size) == orders.size })
+}
+
+test "retries get every order through a link that loses one line in five" {
+  with_day(busy_day, limit: 60, (edit day) => {
+    day.plant.deliveries = List.filled_by(1000, i => if i % 5 == 0 { :lost } else { :prompt })
+    expect day.finish(5) == 5
+  })
+}
+
+test "when the pasteurizers run cold, every batch is discarded" {
+  with_day(busy_day, (edit day) => {
+    day.plant.luck = List.filled(1000, Luck.runs_cold)
+    expect day.finish(5) == 0 and not day.controller.stdout().contains("transfer")
+  })
+}
+
+test "no harm comes of a bad link and bad machines" (
+  deliveries: [Delivery; 16],
+  luck: [Luck; 12],
+  spacing: u8,
+) {
+  with_day(busy_day, (edit day) => {
+    // The trouble is spread out, so that it reaches every stage and not just the first cleans.
+    for each in deliveries {
+      day.plant.deliveries += List.filled(spacing % 16, Delivery.prompt) + [each]
+    }
+
+    for each in luck {
+      day.plant.luck += List.filled(spacing % 5, Luck.fine) + [each]
+    }
+
+    _ = day.finish(5)
+  })
+}

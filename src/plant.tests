@@ -1,0 +1,183 @@
+// The machines, as README.md describes them, and the link to them. It's written from the spec, and
+// shares no code with the controller. A test fails as soon as an instruction would do harm.
+
+// What the link does with a line, in either direction.
+pub type Delivery = prompt | lost | late(Delay) | repeated(Delay)
+
+// How a machine gets on with an instruction. `runs_cold` only affects heating.
+pub type Luck = fine | slow(Delay) | breaks | runs_cold
+pub type Delay = Int where 1 <= it <= 60
+
+pub data Mix { liters: Int, allergens: List<Text> }
+
+type Machine {
+  liters: Int,
+  allergens: List<Text> = ["sesame"],  // The controller can't know what was made before it started.
+  contents: Text? = none,
+  // The instruction that emptied the vessel, until a confirmation has reached the controller.
+  emptied_by: Int? = none,
+  number: Int = 0,
+  job: Job? = none,
+  answer: Text = "busy",
+}
+
+type Job { words: List<Text>, ends_at: Int, luck: Luck }
+type Message { text: Text, arrives_at: Int, is_reply: Bool }
+
+pub type Plant {
+  machines: Map<Text, Machine>,
+  mixes: Map<Text, Mix>,
+  // These are used up from the end, and then all goes well.
+  pub deliveries: List<Delivery> = [],
+  pub luck: List<Luck> = [],
+  second: Int = 0,
+  in_transit: List<Message> = [],
+  filled: Set<Text> = Set(),
+  pasteurized: Set<Text> = Set(),
+  aged: Set<Text> = Set(),
+  frozen: Set<Text> = Set(),
+  pub readonly packed: Set<Text> = Set(),
+  pub readonly most_at_once: Int = 0,
+}
+
+// A vessel's name begins with P for a pasteurizer, T for a tank or F for a freezer.
+pub fn Plant.new(vessels: [(Text, Int)], take mixes: Map<Text, Mix>) -> Plant {
+  Plant { machines: Map.of(vessels, ((name, liters)) => (name, Machine { liters })), mixes }
+}
+
+pub fn Plant.is_empty(self) -> Bool { @machines.all((_, machine) => machine.contents is none) }
+
+// Lets a second pass. Takes the controller's new instructions, and returns the replies that arrive.
+pub fn Plant.tick(edit self, instructions: Str) -> Text {
+  @second += 1
+  for text in instructions.lines() { @post(text, is_reply: false) }
+  for text in @arrivals(is_reply: false) { @obey(text) }
+  for name in @machines.keys() { @finish_job(name) }
+
+  var replies = ""
+  for text in @arrivals(is_reply: true) {
+    (name, number, words) = split_line(text)
+    if words[0] == "done" and @machines[name].emptied_by is some(by) and by <= number {
+      @machines[name].emptied_by = none
+    }
+
+    replies += "{text}\n"
+  }
+
+  batches = Set.of(@machines.filter_map((_, machine) => machine.contents))
+  @most_at_once = max(@most_at_once, batches.size)
+  replies
+}
+
+fn split_line(text: Str) -> (Text, Int, List<Text>) {
+  words: List<Text> = text.words().map(word => copy word)
+  (words[0], words[1].to_int() else panic("a line has a number"), copy words[2..])
+}
+
+fn Plant.post(edit self, text: Str, is_reply: Bool) {
+  delays: List<Int> = match @deliveries.pop() else :prompt {
+    :prompt => [0]
+    :lost => []
+    :late(delay) => [delay]
+    :repeated(delay) => [0, delay]
+  }
+
+  for delay in delays {
+    @in_transit.push(Message { text, arrives_at: @second + delay, is_reply })
+  }
+}
+
+fn Plant.arrivals(edit self, is_reply: Bool) -> List<Text> {
+  now = @second
+  arrived =
+    @in_transit.filter(message => message.is_reply == is_reply and message.arrives_at <= now)
+  @in_transit.retain(message => not arrived.has(message))
+  arrived.map(message => message.text)
+}
+
+fn Plant.obey(edit self, text: Str) {
+  (name, number, words) = split_line(text)
+  if number < @machines[name].number { return }
+
+  tries_again = @machines[name].answer == "failed" and words[0] is "clean" | "dump"
+  if number > @machines[name].number or tries_again {
+    @begin(name, words)
+    luck = @luck.pop() else :fine
+    takes = if luck is :slow(delay) { 2 + delay } else if words[0] == "age" { 6 } else { 1 }
+    edit machine = @machines[name]
+    machine.number = number
+    machine.job = Job { words, ends_at: @second + takes, luck }
+    machine.answer = "busy"
+  }
+
+  @post("{name} {number} {@machines[name].answer}", is_reply: true)
+}
+
+fn Plant.begin(edit self, name: Str, words: [Text]) {
+  if words[0] == "clean" { return @expect_free(name) }
+
+  batch = words[1]
+  match words[0] {
+    "fill" => {
+      expect name.starts_with("P")
+      expect @filled.add(batch)  // No order is made twice.
+      @pour(batch, name)
+    }
+    "transfer" => {
+      expect @machines[name].contents == batch and @pasteurized.has(batch)
+      expect words[2].starts_with(if @aged.has(batch) { "F" } else { "T" })
+      @pour(batch, words[2])
+    }
+    "dump" => {
+      expect (@machines[name].contents else batch) == batch
+      expect not @machines.any((_, other) => other.job is some(job) and job.words.get(2) == name)
+    }
+    "pack" => expect @machines[name].contents == batch and @frozen.has(batch)
+    else => expect @machines[name].contents == batch
+  }
+}
+
+fn Plant.expect_free(self, name: Str) {
+  machine = @machines[name]
+  expect machine.contents is none and machine.emptied_by is none and machine.job is none
+}
+
+fn Plant.pour(edit self, batch: Str, name: Str) {
+  @expect_free(name)
+  mix = @mixes[batch]
+  edit machine = @machines[name]
+  expect machine.allergens.all(allergen => mix.allergens.has(allergen))
+  expect mix.liters <= machine.liters
+  machine.allergens.extend(mix.allergens)
+  machine.contents = batch
+}
+
+fn Plant.finish_job(edit self, name: Str) {
+  edit machine = @machines[name]
+  job = copy machine.job else return
+  if job.ends_at > @second { return }
+
+  machine.job = none
+  machine.answer = "done"
+  match job.words[0] {
+    _ if job.luck is :breaks => machine.answer = "failed"
+    "clean" => machine.allergens = []
+    "fill" => {}
+    "heat" if job.luck is :runs_cold => machine.answer = "done 0:81 1:79.9 2:81"
+    "heat" => {
+      @pasteurized.add(job.words[1])
+      machine.answer = "done 0:81 1:80 2:81"
+    }
+    "age" => @aged.add(job.words[1])
+    "freeze" => @frozen.add(job.words[1])
+    "transfer" | "dump" | "pack" => {
+      if job.words[0] == "pack" { @packed.add(job.words[1]) }
+      machine.contents = none
+      machine.emptied_by = machine.number
+    }
+    else => panic("there's no such instruction")
+  }
+
+  reply = "{name} {machine.number} {machine.answer}"
+  @post(reply, is_reply: true)
+}
