@@ -1,6 +1,6 @@
 // Whole days, in which the real main steers the plant of plant.tests.
 import json
-import server/scenarios { HostProcess, run_command, start_command, wait }
+import server/scenarios { HostProcess, run_command, start_command, wait, write_file }
 import ./main
 import ./plant { Delivery, Luck, Mix, Plant }
 
@@ -166,5 +166,68 @@ test "no harm comes of a bad link and bad machines" (
     }
 
     _ = day.finish(5)
+  })
+}
+
+// Starts a new controller, after the plant has heard the last words of the old one.
+fn Day.restart(edit self) {
+  expect @controller.wait_for_exit(1m) is not none
+  @play(1)
+  @controller = start_command(run_line)
+  @heard = 0
+}
+
+data Interruption { after: plant.Delay, lasts: plant.Delay, is_crash: Bool }
+
+test "no harm comes of stops and crashes" (
+  interruptions: [Interruption; 3],
+  deliveries: List<Delivery>,
+) {
+  with_day(busy_day, (edit day) => {
+    day.plant.deliveries = deliveries
+    for interruption in interruptions {
+      day.play(interruption.after)
+      if day.controller.exit_code() is none {
+        day.controller.signal(if interruption.is_crash { :kill } else { :term })
+      }
+
+      // The machines carry on meanwhile, and their replies are lost.
+      for _ in 0..interruption.lasts { day.play(1) }
+      day.restart()
+    }
+
+    _ = day.finish(5)
+  })
+}
+
+test "no harm comes of a power cut or a failing disk" {
+  with_day([busy_day[0], busy_day[2]], (edit day) => {
+    simulate(() => day.play(20))
+    if day.controller.exit_code() is not none { day.restart() }
+    _ = day.finish(2)
+  })
+}
+
+test "running a finished plan again makes nothing" {
+  with_day(busy_day, (edit day) => {
+    expect day.finish(5) == 5
+    day.restart()
+    expect day.finish(5) == 5 and day.controller.stdout() == ""
+  })
+}
+
+test "the next day's plan starts with the allergens that this one left" {
+  with_day([busy_day[0]], (edit day) => {
+    expect day.finish(1) == 1
+    tomorrow = plan_json([busy_day[2]], 20)
+    write_file("plan.json", tomorrow)
+    expect run_command(run_line).stderr
+      == "freezer-line: order B0 was already started as 200 L of peanut\n"
+
+    write_file("plan.json", tomorrow.replace("B0", "C0"))
+    day.restart()
+    wait(1s)
+    expect day.controller.stdout() == "P2 5 clean\nT2 4 clean\n"
+    expect not run_command("status --state state").stdout.contains("B0")
   })
 }
