@@ -6,7 +6,7 @@ import ./orders { Celsius, Heating }
 pub data Reading { second: Elapsed, celsius: Celsius }
 pub type Elapsed = Int where it >= 0
 
-pub spec fn is_in_order(readings: [Reading]) -> Bool {
+spec fn is_in_order(readings: [Reading]) -> Bool {
   every i in 1..readings.size { readings[i - 1].second <= readings[i].second }
 }
 
@@ -24,13 +24,16 @@ spec fn is_full_hold(heating: Heating, readings: [Reading], first: Int, last: In
     and readings[last].second - readings[first].second >= heating.hold_seconds
 }
 
-// Whether the readings show one whole, unbroken hold. Readings that are out of order never do,
-// since a cold one could then belong in the middle of the hold.
+// Readings that are out of order show nothing, since a cold one could then belong in the middle of
+// the hold.
+pub spec fn shows_full_hold(heating: Heating, readings: [Reading]) -> Bool {
+  is_in_order(readings) and any last in 0..readings.size {
+    any first in 0..=last { is_full_hold(heating, readings, first, last) }
+  }
+}
+
 pub fn is_met(heating: Heating, readings: [Reading]) -> Bool {
-  claim result
-    == (is_in_order(readings) and any last in 0..readings.size {
-      any first in 0..=last { is_full_hold(heating, readings, first, last) }
-    })
+  claim result == shows_full_hold(heating, readings)
 
   for i in 1..readings.size {
     if readings[i].second < readings[i - 1].second { return false }

@@ -1,10 +1,10 @@
 // The whole production line: where every vessel and every order stands.
 import json { Json }
-import ./heating { Reading }
 import ./orders { Liters, Name, Order }
 import ./plans { BadPlan, Equipment, Plan }
 import ./protocol { Reply }
-import ./vessels { Reason, Vessel }
+import ./rules
+import ./vessels { Batch, Reason, Vessel }
 
 pub type Outcome = packed | discarded(Reason)
 pub data Finished { recipe_name: Name, liters: Liters, outcome: Outcome }
@@ -15,6 +15,11 @@ pub type Line {
   pub readonly waiting: List<Name>,
   pub readonly finished: Map<Name, Finished>,
 }
+  claim every method { rules.changes_safely(old self, self) }
+  // Only a reply can free a vessel, clear its allergens or release a batch from pasteurizing.
+  claim every method except [handle] { rules.keeps_batches(old self, self, none) }
+  claim every method except [handle] { rules.keeps_allergens(old self, self, none) }
+  claim every method except [handle] { rules.releases_only_heated(old self, self, none) }
 
 pub Line is Json
 
@@ -30,8 +35,17 @@ pub fn Line.has_discards(self) -> Bool { @finished.any((_, made) => made.outcome
 // plan leaves out is still remembered, and sees out the batch that it has.
 pub fn Line.follow(edit self, plan: Plan) {
   @check_agrees_with(plan)
-  for name, equipment in plan.vessels { @add_vessel(name, equipment) }
-  for name in @vessels.keys() { @vessels[name].set_capacity(plan.vessels.get(name)?.liters) }
+  for name, equipment in plan.vessels {
+    invariant rules.leaves_work_alone(old self, self)
+
+    @add_vessel(name, equipment)
+  }
+
+  for name in @vessels.keys() {
+    invariant rules.leaves_work_alone(old self, self)
+
+    @vessels[name].set_capacity(plan.vessels.get(name)?.liters)
+  }
 
   @finished.retain((id, _) => plan.orders.has(id))
   @waiting = plan.orders.keys().filter(id => @started_as(id) is none)
@@ -72,13 +86,13 @@ fn Line.started_as(self, id: Name) -> (Name, Liters)? {
 }
 
 pub fn Line.clean(edit self, name: Name, deadline: Moment) {
-  require @vessels.has(name) and @vessels[name].state is :empty
+  proved require @vessels.has(name) and @vessels[name].state is :empty
 
   @vessels[name].clean(deadline)
 }
 
 pub fn Line.start(edit self, order: Order, name: Name, deadline: Moment) {
-  require @can_start(order, name)
+  proved require @can_start(order, name)
 
   @vessels[name].fill(order, deadline)
   @waiting.retain(id => id != order.id)
@@ -90,7 +104,7 @@ pub fn Line.can_start(self, order: Order, name: Name) -> Bool {
 }
 
 pub fn Line.transfer(edit self, from: Name, to: Name, deadline: Moment) {
-  require @can_transfer(from, to)
+  proved require @can_transfer(from, to)
 
   order = copy @vessels[from].batch()?.order else panic("the sender holds a batch")
   @vessels[to].receive(order, from, deadline)
@@ -106,6 +120,12 @@ pub fn Line.can_transfer(self, from: Name, to: Name) -> Bool {
 
 // Discards each batch that has overstayed.
 pub fn Line.expire(edit self, now: Moment) {
+  claim every _, vessel in @vessels {
+    if vessel.state is :holding(batch) and batch.deadline <= now {
+      batch.step is :dumping(_, _) | :receiving(_)
+    }
+  }
+
   for _, edit vessel in @vessels { vessel.expire(now) }
 }
 
@@ -119,16 +139,23 @@ pub fn Line.is_current(self, reply: Reply) -> Bool {
 }
 
 pub fn Line.handle(edit self, reply: Reply) {
+  claim rules.keeps_batches(old self, self, reply)
+  claim rules.keeps_allergens(old self, self, reply)
+  claim rules.releases_only_heated(old self, self, reply)
+  claim rules.acts_on(old self, self, reply)
+
   if not @is_current(reply) { return }
   match reply.answer {
     :busy => {}
-    :done(readings) => @confirm(reply.vessel, readings)
+    :done(readings) => {
+      if @vessels[reply.vessel].confirm(readings) is some(emptied) { @pass_on(emptied) }
+    }
     :failed(_) => @vessels[reply.vessel].handle_failure(reply.vessel)
   }
 }
 
-fn Line.confirm(edit self, name: Name, readings: [Reading]) {
-  emptied = @vessels[name].confirm(readings) else return
+// Follows a batch that has just left a vessel.
+fn Line.pass_on(edit self, emptied: Batch) {
   match emptied.step {
     :sending(receiver) => @vessels[receiver].start_work()
     // Only now is it certain that no more mix will reach the receiver.

@@ -90,7 +90,11 @@ pub fn Vessel.send(edit self, to: Name, receiver_deadline: Moment) {
   @instruct(:sending(to))
 }
 
-pub fn Vessel.start_work(edit self) { @instruct(:working) }
+pub fn Vessel.start_work(edit self) {
+  require @batch()?.step is some(:filling | :receiving(_))
+
+  @instruct(:working)
+}
 
 // The vessel goes on holding the batch until its machine confirms the dump.
 pub fn Vessel.discard(edit self, reason: Reason) {

@@ -1,0 +1,143 @@
+// The safety rules, each as a comparison of the line before and after a change. Line claims them of
+// its methods. They read only fields, so they share no mistake with the code's own tests.
+import ./heating
+import ./lines { Line }
+import ./orders { Name, Order }
+import ./protocol { Reply }
+import ./vessels { Vessel }
+
+spec fn holds(vessel: Vessel, order: Order) -> Bool {
+  vessel.state is :holding(batch) and batch.order == order
+}
+
+spec fn is_cleaning(vessel: Vessel) -> Bool { vessel.state is :cleaning(_) | :cleaning_overdue }
+
+spec fn is_dumping(vessel: Vessel) -> Bool {
+  vessel.state is :holding(batch) and batch.step is :dumping(_, _)
+}
+
+spec fn is_emptying(vessel: Vessel) -> Bool {
+  vessel.state is :holding(batch) and batch.step is :sending(_) | :packing | :dumping(_, _)
+}
+
+// Mix only enters a vessel that's empty, is large enough, and is known to have held no allergen
+// that the mix lacks. From then on, the vessel has held the mix's allergens.
+spec fn enters_safely(was: Vessel, now: Vessel) -> Bool {
+  :holding(batch) = now.state else return true
+  if holds(was, batch.order) { return true }
+  allergens = batch.order.recipe.allergens
+  was.state is :empty
+    and was.capacity is some(liters)
+    and batch.order.liters <= liters
+    and was.residue is some(held)
+    and (every allergen in held { allergens.has(allergen) })
+    and now.residue == allergens
+}
+
+// An instruction to clean or to empty gets a number that the vessel has never had, so a reply to an
+// earlier instruction can't confirm it.
+spec fn numbers_afresh(was: Vessel, now: Vessel) -> Bool {
+  is_new =
+    (is_cleaning(now) and not is_cleaning(was)) or (is_emptying(now) and now.state != was.state)
+  if is_new { now.number > was.number } else { now.number >= was.number }
+}
+
+// A batch that's being dumped is never put back to work.
+spec fn stays_discarded(was: Vessel, now: Vessel) -> Bool {
+  not is_dumping(was) or is_dumping(now) or now.state is :empty
+}
+
+// No vessel is forgotten, and a new one isn't assumed to be clean.
+pub spec fn changes_safely(before: Line, after: Line) -> Bool {
+  (every name, was in before.vessels {
+    after.vessels.get(name) is some(now)
+      and now.stage == was.stage
+      and enters_safely(was, now)
+      and numbers_afresh(was, now)
+      and stays_discarded(was, now)
+  })
+    and every name, now in after.vessels {
+      before.vessels.has(name) or (now.state is :empty and now.residue is none)
+    }
+}
+
+// Whether `reply` is this vessel's own machine saying that its latest instruction is done.
+spec fn confirms(reply: Reply?, name: Name, vessel: Vessel) -> Bool {
+  reply is some(heard)
+    and heard.vessel == name
+    and heard.number == vessel.number
+    and heard.answer is :done(_)
+}
+
+// A batch keeps its vessel, unless `reply` confirms that the vessel has been emptied.
+pub spec fn keeps_batches(before: Line, after: Line, reply: Reply?) -> Bool {
+  every name, was in before.vessels {
+    if was.state is :holding(batch) and not (is_emptying(was) and confirms(reply, name, was)) {
+      after.vessels.get(name) is some(now) and holds(now, batch.order)
+    }
+  }
+}
+
+// No allergen is forgotten, unless `reply` confirms that its vessel has been cleaned.
+pub spec fn keeps_allergens(before: Line, after: Line, reply: Reply?) -> Bool {
+  every name, was in before.vessels {
+    if after.vessels.get(name) is some(now)
+        and now.residue is some(known)
+        and not (is_cleaning(was) and confirms(reply, name, was)) {
+      was.residue is some(held) and every allergen in held { known.has(allergen) }
+    }
+  }
+}
+
+// Whether this vessel holds a batch that's past pasteurizing, or is free to leave it.
+spec fn is_released(vessel: Vessel) -> Bool {
+  vessel.state is :holding(batch)
+    and (vessel.stage is not :pasteurizing or batch.step is :ready | :sending(_) | :packing)
+}
+
+// A batch is only released if it already was, or if `reply` brings readings from its own
+// pasteurizer that meet its own recipe.
+pub spec fn releases_only_heated(before: Line, after: Line, reply: Reply?) -> Bool {
+  every name, now in after.vessels {
+    if now.state is :holding(batch) and is_released(now) {
+      (any _, was in before.vessels { holds(was, batch.order) and is_released(was) })
+        or (before.vessels.get(name) is some(was) and shows_heated(reply, name, was, batch.order))
+    }
+  }
+}
+
+spec fn shows_heated(reply: Reply?, name: Name, vessel: Vessel, order: Order) -> Bool {
+  vessel.state is :holding(batch)
+    and batch.order == order
+    and batch.step is :working
+    and confirms(reply, name, vessel)
+    and reply?.answer is some(:done(readings))
+    and heating.shows_full_hold(order.recipe.heating, readings)
+}
+
+// A confirmation does free its vessel, and good readings do release their batch.
+pub spec fn acts_on(before: Line, after: Line, reply: Reply) -> Bool {
+  name = reply.vessel
+  was = before.vessels.get(name) else return true
+  now = after.vessels.get(name) else return false
+  if confirms(reply, name, was) and (is_cleaning(was) or is_emptying(was)) {
+    return now.state is :empty
+  }
+
+  :holding(batch) = was.state else return true
+  is_released(now) or not shows_heated(reply, name, was, batch.order)
+}
+
+// Vessels may have been added or taken out of service, but none has been given anything to do.
+pub spec fn leaves_work_alone(before: Line, after: Line) -> Bool {
+  (every name, was in before.vessels {
+    after.vessels.get(name) is some(now)
+      and now.stage == was.stage
+      and now.state == was.state
+      and now.number == was.number
+      and (now.residue is none or now.residue == was.residue)
+  })
+    and every name, now in after.vessels {
+      before.vessels.has(name) or (now.state is :empty and now.residue is none)
+    }
+}
