@@ -1,0 +1,85 @@
+#!/usr/bin/env python3
+# Plays the machines to the built program, $PROGRAM, with real pipes, signals and time.
+# ORDERS sets the size of the large day.
+import fcntl
+import json
+import os
+import signal
+import subprocess
+import time
+
+PROGRAM = os.environ["PROGRAM"]
+
+
+def start(state, orders, limit=600, stdout=subprocess.PIPE):
+    vessels = {
+        f"{letter}{i}": {"stage": stage, "liters": 500}
+        for letter, stage, count in [("P", "pasteurizing", 10), ("T", "aging", 40), ("F", "freezing", 10)]
+        for i in range(count)
+    }
+    heating = {"celsius": 80, "hold_seconds": 1, "max_gap_seconds": 1}
+    recipes = {
+        f"mix{i}": {"allergens": allergens, "heating": heating, "aging_seconds": 1, "freezing_seconds": 1}
+        for i, allergens in enumerate([[], ["milk"], ["milk", "peanut"]])
+    }
+    limits = {f"{stage}_seconds": limit for stage in ["pasteurizing", "aging", "freezing"]}
+    with open("plan.json", "w") as plan:
+        json.dump({
+            "vessels": vessels,
+            "recipes": recipes,
+            "orders": [{"id": f"B{i}", "recipe": f"mix{i % 3}", "liters": 400} for i in range(orders)],
+            "limits": {**limits, "cleaning_seconds": 5, "retry_seconds": 1},
+        }, plan)
+    with open(f"{state}.log", "a") as log:
+        command = [PROGRAM, "run", "plan.json", "--state", state]
+        return subprocess.Popen(command, stdin=subprocess.PIPE, stdout=stdout, stderr=log, bufsize=0)
+
+
+def status(state):
+    return subprocess.run([PROGRAM, "status", "--state", state], capture_output=True, text=True).stdout
+
+
+def wait_for_status(state, text):
+    while text not in status(state):
+        time.sleep(0.05)
+
+
+# Does every instruction at once, and sends SIGTERM when `stop_at` batches have been filled.
+def play(controller, fills, stop_at=None):
+    for line in open(controller.stdout.fileno(), closefd=False):
+        vessel, number, verb = line.split()[:3]
+        if verb == "fill" and line not in fills:
+            fills.add(line)
+            if len(fills) == stop_at:
+                controller.terminate()
+        readings = " 0:80 1:80" if verb == "heat" else ""
+        try:
+            controller.stdin.write(f"{vessel} {number} done{readings}\n".encode())
+        except BrokenPipeError:
+            pass  # It has exited, and its exit code says why.
+    return controller.wait()
+
+
+def large_day_with_a_restart():
+    orders = int(os.environ.get("ORDERS", 500))
+    fills = set()
+    assert play(start("large", orders), fills, stop_at=orders // 2) == 0
+    assert "not started" in status("large")
+    assert play(start("large", orders), fills) == 0
+    assert status("large").count(": packed") == orders == len(fills)
+
+
+def full_pipe_holds_up_no_deadline_or_signal():
+    _reader, writer = os.pipe()
+    os.write(writer, b"\n" * fcntl.fcntl(writer, fcntl.F_GETPIPE_SZ))
+    controller = start("stalled", 1, limit=2, stdout=writer)
+    wait_for_status("stalled", "P0: cleaning")
+    controller.stdin.write(b"P0 1 done\nT0 1 done\n")
+    wait_for_status("stalled", "P0: dumping B0")
+    controller.terminate()
+    assert controller.wait() == 0
+
+
+signal.alarm(300)  # A hang fails the script.
+large_day_with_a_restart()
+full_pipe_holds_up_no_deadline_or_signal()
