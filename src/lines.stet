@@ -25,8 +25,9 @@ pub Line is Json
 
 pub fn Line.new() -> Line { Line { vessels: Map(), waiting: [], finished: Map() } }
 
+// A dead machine that holds no batch doesn't keep the day from ending.
 pub fn Line.is_done(self) -> Bool {
-  @waiting.is_empty() and @vessels.all((_, vessel) => vessel.state is :empty)
+  @waiting.is_empty() and @vessels.all((_, vessel) => vessel.state is :empty | :cleaning_overdue)
 }
 
 pub fn Line.has_discards(self) -> Bool { @finished.any((_, made) => made.outcome is :discarded(_)) }

@@ -66,3 +66,18 @@ test "a plan that contradicts the record is refused" {
   expect line.follow(moved) fails e and "{e}" == "vessel T2 is on record for aging"
   expect line == line_in_transfer()
 }
+
+test "the day waits for a clean until it's overdue, and for a dump forever" {
+  no_orders = Plan { ..example_plan(), orders: Map() }
+  var cleaning = Line.new()
+  cleaning.follow(no_orders)
+  cleaning.clean("T1", minute(10))
+  expect not cleaning.is_done()
+  cleaning.expire(minute(10))
+  expect cleaning.is_done()
+
+  var dumping = line_in_transfer()
+  dumping.follow(no_orders)
+  dumping.expire(minute(1_000_000))
+  expect not dumping.is_done()
+}
