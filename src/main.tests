@@ -140,3 +140,17 @@ test "a second controller, or one with a damaged record, refuses to start" with 
     expect read_file("state/line.json") == ""
   })
 }
+
+test "a signal during a slow save holds its instruction back for the next run" with scenarios {
+  with_plan(example, () => {
+    first = start_heating()
+    sent = first.stdout()
+    set_disk_fault(:slow(2s))
+    _ = reply(first, [heated])
+    first.signal(:term)
+    expect first.wait_for_exit(1m) == 0 and first.stdout() == sent
+
+    set_disk_fault(:ok)
+    expect start_line().stdout() == "P1 4 transfer B1 T2\n"
+  })
+}
