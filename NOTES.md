@@ -18,3 +18,30 @@
 5. A batch that overstays a limit is discarded, and an unanswered instruction is sent again.
 6. After a shutdown begins, nothing new starts.
 7. A stop, a crash or a power cut loses track of no batch and no allergen, and makes no order twice.
+
+## Other rules
+- A vessel that's new to the record, or back in service, is cleaned before its first use.
+- Orders start in the plan's order, but one that can't start may be passed by one that can.
+- An order starts only when a tank is ready for it, and the working freezers look able to take it
+  before it would overstay.
+- Batches on the line get vessels before new orders do, earliest deadline first. For a freezer, a
+  batch that has finished aging goes before one that hasn't.
+- A batch gets the smallest vessel that can take it now, or else one that's being cleaned, or else
+  one is cleaned for it. An order is never split.
+- A batch is discarded if its machine reports a failure. The vessel stays in service once it has
+  confirmed the dump.
+- A reply that comes at or after a deadline doesn't save the batch, even if it confirms packing. So
+  anything that was packed from a discarded batch should be held back.
+- If a transfer is cut short, both vessels are dumped, and the receiver only after the sender has
+  confirmed. Both count as having held the batch's allergens.
+- Only heating is checked against readings. The machines are trusted to time aging and freezing.
+- Time between runs counts against the limits. Setting the date during a run doesn't.
+- The record shows what a machine is to do, which at a shutdown may not have been sent yet.
+- A run stops if the link closes or the record can't be saved.
+- A run ends by itself once every order is finished. It waits for a dump forever, and for a clean
+  that no order needs only until that's overdue.
+- The plan may change between runs. A batch on the line keeps its recipe and its current deadline,
+  and overstays if no vessel is left that fits it. A vessel that's left out takes nothing new. No
+  vessel may change its stage.
+- An order's id stands for one batch. A finished one is skipped for as long as each run's plan lists
+  it, and is then forgotten. A plan that gives that id another recipe or size is refused.
