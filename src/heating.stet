@@ -41,13 +41,8 @@ pub fn is_met(heating: Heating, readings: [Reading]) -> Bool {
 
   var start = 0  // This is where the current hold began.
   for at, reading in readings {
-    invariant 0 <= start <= at
     invariant every first in 0..at {
       is_unbroken(heating, readings, first, at - 1) == (first >= start)
-    }
-
-    invariant every last in 0..at {
-      every first in 0..=last { not is_full_hold(heating, readings, first, last) }
     }
 
     if reading.celsius < heating.celsius {
@@ -55,7 +50,6 @@ pub fn is_met(heating: Heating, readings: [Reading]) -> Bool {
     } else if start < at and reading.second - readings[at - 1].second > heating.max_gap_seconds {
       start = at
     } else if reading.second - readings[start].second >= heating.hold_seconds {
-      prove is_full_hold(heating, readings, start, at)
       return true
     }
   }

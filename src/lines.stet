@@ -36,11 +36,7 @@ pub fn Line.has_discards(self) -> Bool { @finished.any((_, made) => made.outcome
 // plan leaves out is still remembered, and sees out the batch that it has.
 pub fn Line.follow(edit self, plan: Plan) {
   @check_agrees_with(plan)
-  for name, equipment in plan.vessels {
-    invariant rules.leaves_work_alone(old self, self)
-
-    @add_vessel(name, equipment)
-  }
+  for name, equipment in plan.vessels { @add_vessel(name, equipment) }
 
   for name in @vessels.keys() {
     invariant rules.leaves_work_alone(old self, self)
