@@ -20,7 +20,8 @@
 7. A stop, a crash or a power cut loses track of no batch and no allergen, and makes no order twice.
 
 ## Other rules
-- A vessel that's new to the record, or back in service, is cleaned before its first use.
+- A vessel that's new to the record, or back in service, is cleaned before its first use. A clean
+  that was ordered before it came back doesn't count.
 - Orders start in the plan's order, but one that can't start may be passed by one that can.
 - An order starts only when a tank is ready for it, and the working freezers look able to take it
   before it would overstay.

@@ -1,7 +1,7 @@
 // The whole production line: where every vessel and every order stands.
 import json { Json }
 import ./orders { Liters, Name, Order }
-import ./plans { BadPlan, Equipment, Plan }
+import ./plans { BadPlan, Plan }
 import ./protocol { Reply }
 import ./rules
 import ./vessels { Batch, Reason, Vessel }
@@ -20,6 +20,7 @@ pub type Line {
   claim every method except [handle] { rules.keeps_batches(old self, self, none) }
   claim every method except [handle] { rules.keeps_allergens(old self, self, none) }
   claim every method except [handle] { rules.releases_only_heated(old self, self, none) }
+  claim every method except [follow, set_capacities] { rules.keeps_capacities(old self, self) }
 
 pub Line is Json
 
@@ -35,26 +36,45 @@ pub fn Line.has_discards(self) -> Bool { @finished.any((_, made) => made.outcome
 // Takes up a plan, which may not be the one that the line was last following. A vessel that the
 // plan leaves out is still remembered, and sees out the batch that it has.
 pub fn Line.follow(edit self, plan: Plan) {
+  claim if succeeds { rules.has_equipment_of(self, plan) }
+  claim rules.distrusts_returning_vessels(old self, self)
+
   @check_agrees_with(plan)
-  for name, equipment in plan.vessels { @add_vessel(name, equipment) }
-
-  for name in @vessels.keys() {
-    invariant rules.leaves_work_alone(old self, self)
-
-    @vessels[name].set_capacity(plan.vessels.get(name)?.liters)
-  }
-
+  @add_new_vessels(plan)
+  @set_capacities(plan)
   @finished.retain((id, _) => plan.orders.has(id))
   @waiting = plan.orders.keys().filter(id => @started_as(id) is none)
 }
 
-fn Line.add_vessel(edit self, name: Name, equipment: Equipment) {
-  if not @vessels.has(name) {
-    @vessels[name] = Vessel.new(equipment.stage, equipment.liters)
+fn Line.add_new_vessels(edit self, plan: Plan) {
+  claim rules.only_adds_vessels(old self, self, plan)
+  claim every name, _ in plan.vessels { @vessels.has(name) }
+
+  for name, equipment in plan.vessels {
+    invariant rules.only_adds_vessels(old self, self, plan)
+    invariant every other, _ in plan.vessels { _rest.has(other) or @vessels.has(other) }
+
+    if not @vessels.has(name) {
+      @vessels[name] = Vessel.new(equipment.stage, equipment.liters)
+    }
   }
 }
 
+fn Line.set_capacities(edit self, plan: Plan) {
+  claim rules.leaves_work_alone(old self, self)
+  claim rules.distrusts_returning_vessels(old self, self)
+  claim every name, vessel in @vessels { vessel.capacity == plan.vessels.get(name)?.liters }
+
+  for name, edit vessel in @vessels { vessel.set_capacity(plan.vessels.get(name)?.liters) }
+}
+
 fn Line.check_agrees_with(self, plan: Plan) {
+  claim if succeeds {
+    every name, equipment in plan.vessels {
+      if @vessels.get(name) is some(known) { known.stage == equipment.stage }
+    }
+  }
+
   for name, equipment in plan.vessels {
     if @vessels.get(name) is some(known) and known.stage != equipment.stage {
       fail BadPlan { reason: "vessel {name} is on record for {known.stage.name}" }

@@ -81,3 +81,19 @@ test "the day waits for a clean until it's overdue, and for a dump forever" {
   dumping.expire(minute(1_000_000))
   expect not dumping.is_done()
 }
+
+test "a clean from before a vessel was out of service doesn't count once it's back" {
+  var line = Line.new(), without_tank = example_plan()
+  without_tank.vessels.swap_remove("T2")
+  line.follow(example_plan())
+  line.clean("T2", minute(10))
+  line.follow(without_tank)
+  line.expire(minute(each(0, 10)))
+
+  // The machine did that clean, and then held something else. It would answer a repeat from memory.
+  line.follow(example_plan())
+  hear(edit line, ["T2 1 done"])
+  expect line.vessels["T2"].residue is none and instructions(line) == ["T2 2 clean"]
+  hear(edit line, ["T2 2 done"])
+  expect line.vessels["T2"].residue == []
+}

@@ -3,6 +3,7 @@
 import ./heating
 import ./lines { Line }
 import ./orders { Name, Order }
+import ./plans { Plan }
 import ./protocol { Reply }
 import ./vessels { Vessel }
 
@@ -128,16 +129,52 @@ pub spec fn acts_on(before: Line, after: Line, reply: Reply) -> Bool {
   is_released(now) or not shows_heated(reply, name, was, batch.order)
 }
 
-// Vessels may have been added or taken out of service, but none has been given anything to do.
+// Vessels may have been added or taken out of service, but none has been given a different job.
 pub spec fn leaves_work_alone(before: Line, after: Line) -> Bool {
   (every name, was in before.vessels {
     after.vessels.get(name) is some(now)
       and now.stage == was.stage
       and now.state == was.state
-      and now.number == was.number
+      and now.number >= was.number
       and (now.residue is none or now.residue == was.residue)
   })
     and every name, now in after.vessels {
       before.vessels.has(name) or (now.state is :empty and now.residue is none)
     }
+}
+
+pub spec fn only_adds_vessels(before: Line, after: Line, plan: Plan) -> Bool {
+  identical(after.waiting, before.waiting)
+    and identical(after.finished, before.finished)
+    and (every name, was in before.vessels { after.vessels.get(name) == was })
+    and every name, now in after.vessels {
+      before.vessels.has(name)
+        or (plan.vessels.get(name)?.stage == now.stage
+          and now.state is :empty
+          and now.residue is none)
+    }
+}
+
+// A vessel's size is the one that the plan gives, and one that the plan leaves out has none.
+pub spec fn has_equipment_of(line: Line, plan: Plan) -> Bool {
+  (every name, equipment in plan.vessels {
+    line.vessels.get(name) is some(vessel)
+      and vessel.stage == equipment.stage
+      and vessel.capacity == equipment.liters
+  }) and every name, vessel in line.vessels { plan.vessels.has(name) or vessel.capacity is none }
+}
+
+pub spec fn keeps_capacities(before: Line, after: Line) -> Bool {
+  every name, was in before.vessels {
+    after.vessels.get(name) is some(now) and now.capacity == was.capacity
+  }
+}
+
+// A vessel that's back in service isn't known to be clean, and no earlier instruction can show it.
+pub spec fn distrusts_returning_vessels(before: Line, after: Line) -> Bool {
+  every name, was in before.vessels {
+    if after.vessels.get(name) is some(now) and was.capacity is none and now.capacity is not none {
+      now.residue is none and (not is_cleaning(now) or now.number > was.number)
+    }
+  }
 }

@@ -49,9 +49,14 @@ pub fn Vessel.can_take(self, order: Order) -> Bool {
   @state is :empty and @fits(order) and @is_clean_for(order)
 }
 
-// Nobody knows what a vessel was used for while it was out of service.
+// Nobody knows what a vessel was used for while it was out of service. So a clean that's still
+// unconfirmed gets a new number, or the machine could answer for one that it did before then.
 pub fn Vessel.set_capacity(edit self, capacity: Liters?) {
-  if @capacity is none { @residue = none }
+  if @capacity is none {
+    @residue = none
+    if capacity is not none and @state is :cleaning(_) | :cleaning_overdue { @number += 1 }
+  }
+
   @capacity = capacity
 }
 
