@@ -43,6 +43,6 @@
   that no order needs only until that's overdue.
 - The plan may change between runs. A batch on the line keeps its recipe and its current deadline,
   and overstays if no vessel is left that fits it. A vessel that's left out takes nothing new. No
-  vessel may change its stage.
+  vessel may change its stage, or become too small for a batch that's still on its way in.
 - An order's id stands for one batch. A finished one is skipped for as long as each run's plan lists
   it, and is then forgotten. A plan that gives that id another recipe or size is refused.

@@ -36,7 +36,10 @@ pub fn Line.has_discards(self) -> Bool { @finished.any((_, made) => made.outcome
 // Takes up a plan, which may not be the one that the line was last following. A vessel that the
 // plan leaves out is still remembered, and sees out the batch that it has.
 pub fn Line.follow(edit self, plan: Plan) {
-  claim if succeeds { rules.has_equipment_of(self, plan) }
+  claim if succeeds {
+    rules.has_equipment_of(self, plan) and rules.overfills_nothing(self)
+  }
+
   claim rules.distrusts_returning_vessels(old self, self)
 
   @check_agrees_with(plan)
@@ -71,13 +74,24 @@ fn Line.set_capacities(edit self, plan: Plan) {
 fn Line.check_agrees_with(self, plan: Plan) {
   claim if succeeds {
     every name, equipment in plan.vessels {
-      if @vessels.get(name) is some(known) { known.stage == equipment.stage }
+      if @vessels.get(name) is some(known) {
+        known.stage == equipment.stage and rules.has_room(known, equipment.liters)
+      }
     }
   }
 
   for name, equipment in plan.vessels {
-    if @vessels.get(name) is some(known) and known.stage != equipment.stage {
+    known = @vessels.get(name) else continue
+    if known.stage != equipment.stage {
       fail BadPlan { reason: "vessel {name} is on record for {known.stage.name}" }
+    }
+
+    // That fill or transfer may not have begun, and would be sent again.
+    if known.batch() is some(batch)
+        and batch.step is :filling | :receiving(_)
+        and batch.order.liters > equipment.liters {
+      order = batch.order
+      fail BadPlan { reason: "vessel {name} is still to take {order.liters} L of order {order.id}" }
     }
   }
 

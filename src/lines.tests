@@ -97,3 +97,25 @@ test "a clean from before a vessel was out of service doesn't count once it's ba
   hear(edit line, ["T2 2 done"])
   expect line.vessels["T2"].residue == []
 }
+
+test "a plan is refused if it makes a vessel too small for the batch that's on its way in" {
+  var line = line_in_transfer(), plan = example_plan()
+  plan.vessels["T1"].liters = 249
+  expect line.follow(plan) fails e and "{e}" == "vessel T1 is still to take 250 L of order B1"
+  expect line == line_in_transfer()
+
+  // It's no harm if the batch just fits, or is already there.
+  plan.vessels["P1"].liters = 249
+  plan.vessels["T1"].liters = 250
+  expect line.follow(plan) succeeds
+}
+
+test "a plan is refused if it makes a pasteurizer too small for its fill" {
+  var line = Line.new(), plan = example_plan()
+  line.follow(plan)
+  line.clean("P1", minute(10))
+  hear(edit line, ["P1 1 done"])
+  line.start(plan.orders["B1"], "P1", minute(60))
+  plan.vessels["P1"].liters = 249
+  expect line.follow(plan) fails e and "{e}" == "vessel P1 is still to take 250 L of order B1"
+}

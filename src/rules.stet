@@ -178,3 +178,15 @@ pub spec fn distrusts_returning_vessels(before: Line, after: Line) -> Bool {
     }
   }
 }
+
+// Whether a batch that's on its way into this vessel would fit in `liters`.
+pub spec fn has_room(vessel: Vessel, liters: Int) -> Bool {
+  :holding(batch) = vessel.state else return true
+  batch.step is not (:filling | :receiving(_)) or batch.order.liters <= liters
+}
+
+pub spec fn overfills_nothing(line: Line) -> Bool {
+  every _, vessel in line.vessels {
+    if vessel.capacity is some(liters) { has_room(vessel, liters) }
+  }
+}
