@@ -38,6 +38,7 @@
 - Only heating is checked against readings. The machines are trusted to time aging and freezing.
 - Time between runs counts against the limits. Setting the date during a run doesn't.
 - The record shows what a machine is to do, which at a shutdown may not have been sent yet.
+- A run won't start on a record that's damaged, as it is if it has an order in two places.
 - A run stops if the link closes or the record can't be saved.
 - A run ends by itself once every order is finished. It waits for a dump forever, and for a clean
   that no order needs only until that's overdue.

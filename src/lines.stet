@@ -1,6 +1,7 @@
 // The whole production line: where every vessel and every order stands.
 import json { Json }
 import ./orders { Liters, Name, Order }
+import ./places
 import ./plans { BadPlan, Plan }
 import ./protocol { Reply }
 import ./rules
@@ -9,12 +10,18 @@ import ./vessels { Batch, Reason, Vessel }
 pub type Outcome = packed | discarded(Reason)
 pub data Finished { recipe_name: Name, liters: Liters, outcome: Outcome }
 
-// Each order is waiting, in a vessel or finished.
+// Each order is waiting, in a vessel or finished. A record that breaks the first three claims isn't
+// read.
 pub type Line {
   pub readonly vessels: Map<Name, Vessel>,
   pub readonly waiting: List<Name>,
   pub readonly finished: Map<Name, Finished>,
 }
+  // allow(slow-guard): The inner loop is over the vessels, of which a plant has few.
+  claim places.are_apart(@vessels, @waiting, @finished)
+  // allow(slow-guard): Both loops are over the vessels.
+  claim places.holds_each_once(@vessels)
+  claim places.transfers_agree(@vessels)
   claim every method { rules.changes_safely(old self, self) }
   // Only a reply can free a vessel, clear its allergens or release a batch from pasteurizing.
   claim every method except [handle] { rules.keeps_batches(old self, self, none) }
@@ -45,8 +52,14 @@ pub fn Line.follow(edit self, plan: Plan) {
   @check_agrees_with(plan)
   @add_new_vessels(plan)
   @set_capacities(plan)
-  @finished.retain((id, _) => plan.orders.has(id))
+  @list_orders(plan)
+}
+
+fn Line.list_orders(edit self, plan: Plan) {
+  claim identical(@vessels, old @vessels)
+
   @waiting = plan.orders.keys().filter(id => @started_as(id) is none)
+  @finished.retain((id, _) => plan.orders.has(id))
 }
 
 fn Line.add_new_vessels(edit self, plan: Plan) {
@@ -106,6 +119,8 @@ fn Line.check_agrees_with(self, plan: Plan) {
 
 // The recipe and the size of this order, if it's on the line or finished.
 fn Line.started_as(self, id: Name) -> (Name, Liters)? {
+  claim (result is not none) == (@finished.has(id) or places.is_on_line(@vessels, id))
+
   if @finished.get(id) is some(made) { return (made.recipe_name, made.liters) }
   for _, vessel in @vessels {
     if vessel.batch() is some(batch) and batch.order.id == id {
@@ -179,24 +194,32 @@ pub fn Line.handle(edit self, reply: Reply) {
   match reply.answer {
     :busy => {}
     :done(readings) => {
-      if @vessels[reply.vessel].confirm(readings) is some(emptied) { @pass_on(emptied) }
+      if @vessels[reply.vessel].confirm(readings) is some(emptied) {
+        pass_on(edit @vessels, edit @finished, emptied)
+      }
     }
     :failed(_) => @vessels[reply.vessel].handle_failure(reply.vessel)
   }
 }
 
-// Follows a batch that has just left a vessel.
-fn Line.pass_on(edit self, emptied: Batch) {
+// Follows a batch that has just left a vessel. It isn't a method, since the line's claims don't
+// hold until it's done.
+inline fn pass_on(
+  edit vessels: Map<Name, Vessel>,
+  edit finished: Map<Name, Finished>,
+  emptied: Batch,
+) {
+  order = emptied.order
   match emptied.step {
-    :sending(receiver) => @vessels[receiver].start_work()
+    :sending(receiver) => vessels[receiver].start_work()
     // Only now is it certain that no more mix will reach the receiver.
-    :dumping(reason, some(receiver)) => @vessels[receiver].discard(reason)
-    :dumping(reason, none) => @finish(emptied.order, :discarded(reason))
-    :packing => @finish(emptied.order, :packed)
+    :dumping(reason, some(receiver)) => vessels[receiver].discard(reason)
+    :dumping(reason, none) => finished[order.id] = Finished.new(order, :discarded(reason))
+    :packing => finished[order.id] = Finished.new(order, :packed)
     :filling | :receiving(_) | :working | :ready => panic("that step doesn't empty a vessel")
   }
 }
 
-fn Line.finish(edit self, order: Order, take outcome: Outcome) {
-  @finished[order.id] = Finished { recipe_name: order.recipe_name, liters: order.liters, outcome }
+fn Finished.new(order: Order, take outcome: Outcome) -> Finished {
+  Finished { recipe_name: order.recipe_name, liters: order.liters, outcome }
 }

@@ -1,16 +1,4 @@
-import ./samples { example_plan, hear, instructions, minute }
-
-// B1 is pasteurized and on its way to T1. It has to be out of P1 by minute 60.
-fn line_in_transfer() -> Line {
-  var line = Line.new()
-  line.follow(example_plan())
-  for name in line.vessels.keys() { line.clean(name, minute(10)) }
-  hear(edit line, ["P1 1 done", "T1 1 done", "T2 1 done", "F1 1 done"])
-  line.start(example_plan().orders["B1"], "P1", minute(60))
-  hear(edit line, ["P1 2 done", "P1 3 done 0:80 5:80 10:80 15:80 20:80 25:80"])
-  line.transfer("P1", "T1", minute(600))
-  line
-}
+import ./samples { example_plan, hear, instructions, line_in_transfer, minute }
 
 test "a batch goes through each stage and is packed" {
   var line = line_in_transfer()

@@ -1,5 +1,5 @@
 import system { FakeDisk }
-import ./samples { example_plan, minute }
+import ./samples { example_plan, line_in_transfer, minute }
 import ./scheduler
 
 with Fs, Disk, FileInfo, FileControl = FakeDisk.new()
@@ -16,6 +16,22 @@ test "a record is read as it was saved" {
 test "a damaged record isn't taken for a missing one" {
   expect load(".") is none
   io.save("./line.json", "\{")
+  expect load(".") fails json.Error { .. }
+}
+
+test "a record is refused if it has an order in two places, or half of a transfer" {
+  record = Record { saved_at: minute(0), line_time: minute(0), line: line_in_transfer() }
+  save(".", record)
+  expect load(".") == record
+
+  (from, to) = each(
+    (`"waiting":[`, `"waiting":["B1",`),
+    (`"finished":{`, `"finished":{"B2":{"recipe_name":"vanilla","liters":500,"outcome":"packed"}`),
+    (`{"sending":"T1"}`, `{"sending":"T2"}`),
+    (`{"receiving":"P1"}`, `"working"`),
+  )
+
+  io.save("./line.json", json.encode(record).replace(from, to))
   expect load(".") fails json.Error { .. }
 }
 

@@ -32,3 +32,15 @@ pub fn hear(edit line: Line, replies: [Str]) {
 pub fn instructions(line: Line) -> List<Text> {
   line.vessels.filter_map((name, vessel) => protocol.instruction(name, vessel))
 }
+
+// B1 is pasteurized and on its way to T1. It has to be out of P1 by minute 60.
+pub fn line_in_transfer() -> Line {
+  var line = Line.new()
+  line.follow(example_plan())
+  for name in line.vessels.keys() { line.clean(name, minute(10)) }
+  hear(edit line, ["P1 1 done", "T1 1 done", "T2 1 done", "F1 1 done"])
+  line.start(example_plan().orders["B1"], "P1", minute(60))
+  hear(edit line, ["P1 2 done", "P1 3 done 0:80 5:80 10:80 15:80 20:80 25:80"])
+  line.transfer("P1", "T1", minute(600))
+  line
+}

@@ -97,6 +97,7 @@ pub fn Vessel.send(edit self, to: Name, receiver_deadline: Moment) {
 
 pub fn Vessel.start_work(edit self) {
   require @batch()?.step is some(:filling | :receiving(_))
+  proved require @batch()?.step is some(:filling | :receiving(_))
 
   @instruct(:working)
 }
