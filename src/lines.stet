@@ -23,10 +23,12 @@ pub type Line {
   claim places.holds_each_once(@vessels)
   claim places.transfers_agree(@vessels)
   claim every method { rules.changes_safely(old self, self) }
-  // Only a reply can free a vessel, clear its allergens or release a batch from pasteurizing.
+  // Only a reply can free a vessel, clear its allergens, release a batch or finish an order.
   claim every method except [handle] { rules.keeps_batches(old self, self, none) }
   claim every method except [handle] { rules.keeps_allergens(old self, self, none) }
   claim every method except [handle] { rules.releases_only_heated(old self, self, none) }
+  claim every method except [handle] { places.finishes_as_confirmed(old self, self, none) }
+  claim every method except [follow, list_orders] { places.moves_forward(old self, self) }
   claim every method except [follow, set_capacities] { rules.keeps_capacities(old self, self) }
 
 pub Line is Json
@@ -47,6 +49,8 @@ pub fn Line.follow(edit self, plan: Plan) {
     rules.has_equipment_of(self, plan) and rules.overfills_nothing(self)
   }
 
+  claim if succeeds { places.has_orders_of(old self, self, plan) }
+  claim if fails { identical(self, old self) }
   claim rules.distrusts_returning_vessels(old self, self)
 
   @check_agrees_with(plan)
@@ -56,7 +60,7 @@ pub fn Line.follow(edit self, plan: Plan) {
 }
 
 fn Line.list_orders(edit self, plan: Plan) {
-  claim identical(@vessels, old @vessels)
+  claim identical(@vessels, old @vessels) and places.has_orders_of(old self, self, plan)
 
   @waiting = plan.orders.keys().filter(id => @started_as(id) is none)
   @finished.retain((id, _) => plan.orders.has(id))
@@ -188,6 +192,7 @@ pub fn Line.handle(edit self, reply: Reply) {
   claim rules.keeps_batches(old self, self, reply)
   claim rules.keeps_allergens(old self, self, reply)
   claim rules.releases_only_heated(old self, self, reply)
+  claim places.finishes_as_confirmed(old self, self, reply)
   claim rules.acts_on(old self, self, reply)
 
   if not @is_current(reply) { return }

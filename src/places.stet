@@ -1,6 +1,9 @@
 // The rules about where each order is. Like those in rules.stet, they read only fields.
-import ./lines { Finished }
+import ./lines { Finished, Line }
 import ./orders { Name }
+import ./plans { Plan }
+import ./protocol { Reply }
+import ./rules
 import ./vessels { Vessel }
 
 // The vessel that this one has been told to pump its batch into, until it confirms that it's empty.
@@ -67,4 +70,49 @@ pub spec fn are_apart(
   (every id in waiting { not finished.has(id) }) and every _, vessel in vessels {
     if id_in(vessel) is some(id) { not waiting.has(id) and not finished.has(id) }
   }
+}
+
+// An order only goes from waiting to the line, and from there to finished, where it stays. So none
+// is lost, and none is started again.
+pub spec fn moves_forward(before: Line, after: Line) -> Bool {
+  (every id in before.waiting { after.waiting.has(id) or is_on_line(after.vessels, id) })
+    and (every id in after.waiting { before.waiting.has(id) })
+    and (every _, was in before.vessels {
+      if id_in(was) is some(id) { is_on_line(after.vessels, id) or after.finished.has(id) }
+    })
+    and (every _, now in after.vessels {
+      if id_in(now) is some(id) { before.waiting.has(id) or is_on_line(before.vessels, id) }
+    })
+    and every id, made in before.finished { after.finished.get(id) == made }
+}
+
+// An order is only finished when `reply` confirms its pack or its last dump, and is recorded as
+// that.
+pub spec fn finishes_as_confirmed(before: Line, after: Line, reply: Reply?) -> Bool {
+  every id, made in after.finished {
+    before.finished.has(id)
+      or (reply is some(heard)
+        and before.vessels.get(heard.vessel) is some(was)
+        and rules.confirms(reply, heard.vessel, was)
+        and ends_as(was, id, made))
+  }
+}
+
+spec fn ends_as(vessel: Vessel, id: Name, made: Finished) -> Bool {
+  :holding(batch) = vessel.state else return false
+  batch.order.id == id
+    and batch.order.recipe_name == made.recipe_name
+    and batch.order.liters == made.liters
+    and match made.outcome {
+      :packed => batch.step is :packing
+      :discarded(reason) => batch.step is :dumping(why, none) and why == reason
+    }
+}
+
+// Each of the plan's orders waits, unless it has been started before, and no other order does.
+pub spec fn has_orders_of(before: Line, after: Line, plan: Plan) -> Bool {
+  (every id, _ in plan.orders {
+    after.finished.get(id) == before.finished.get(id)
+      and (after.waiting.has(id) or is_on_line(after.vessels, id) or after.finished.has(id))
+  }) and every id in after.waiting { plan.orders.has(id) }
 }

@@ -63,7 +63,7 @@ pub spec fn changes_safely(before: Line, after: Line) -> Bool {
 }
 
 // Whether `reply` is this vessel's own machine saying that its latest instruction is done.
-spec fn confirms(reply: Reply?, name: Name, vessel: Vessel) -> Bool {
+pub spec fn confirms(reply: Reply?, name: Name, vessel: Vessel) -> Bool {
   reply is some(heard)
     and heard.vessel == name
     and heard.number == vessel.number
