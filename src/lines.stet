@@ -1,5 +1,6 @@
 // The whole production line: where every vessel and every order stands.
 import json { Json }
+import ./discards
 import ./orders { Liters, Name, Order }
 import ./places
 import ./plans { BadPlan, Plan }
@@ -28,6 +29,8 @@ pub type Line {
   claim every method except [handle] { rules.keeps_allergens(old self, self, none) }
   claim every method except [handle] { rules.releases_only_heated(old self, self, none) }
   claim every method except [handle] { places.finishes_as_confirmed(old self, self, none) }
+  claim every method except [handle, expire] { discards.follow_replies(old self, self, none) }
+  claim every method { discards.keep_deadlines(old self, self) }
   claim every method except [follow, list_orders] { places.moves_forward(old self, self) }
   claim every method except [follow, set_capacities] { rules.keeps_capacities(old self, self) }
 
@@ -170,16 +173,18 @@ pub fn Line.can_transfer(self, from: Name, to: Name) -> Bool {
 
 // Discards each batch that has overstayed.
 pub fn Line.expire(edit self, now: Moment) {
-  claim every _, vessel in @vessels {
-    if vessel.state is :holding(batch) and batch.deadline <= now {
-      batch.step is :dumping(_, _) | :receiving(_)
-    }
-  }
+  claim discards.follow_deadlines(old self, self, now)
+  claim discards.leave_none_overdue(self, now)
 
   for _, edit vessel in @vessels { vessel.expire(now) }
 }
 
 pub fn Line.next_deadline(self) -> Moment? {
+  // Nothing is overdue any sooner.
+  claim every time: Moment {
+    if not (result is some(next) and next <= time) { discards.leave_none_overdue(self, time) }
+  }
+
   @vessels.filter_map((_, vessel) => vessel.deadline()).min()
 }
 
@@ -193,6 +198,7 @@ pub fn Line.handle(edit self, reply: Reply) {
   claim rules.keeps_allergens(old self, self, reply)
   claim rules.releases_only_heated(old self, self, reply)
   claim places.finishes_as_confirmed(old self, self, reply)
+  claim discards.follow_replies(old self, self, reply)
   claim rules.acts_on(old self, self, reply)
 
   if not @is_current(reply) { return }

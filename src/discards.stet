@@ -1,0 +1,90 @@
+// The rules about deadlines, and about why a batch may be discarded. Like those in rules.stet, they
+// read only fields.
+import ./heating
+import ./lines { Line }
+import ./orders { Name }
+import ./places
+import ./protocol { Reply }
+import ./rules { confirms }
+import ./vessels { Reason, Vessel }
+
+spec fn reason_in(vessel: Vessel) -> Reason? {
+  if vessel.state is :holding(batch) and batch.step is :dumping(reason, _) { reason } else { none }
+}
+
+// Why `reply` condemns the batch in this vessel, if it does.
+spec fn cause(line: Line, reply: Reply?, name: Name, vessel: Vessel) -> Reason? {
+  heard = try reply
+  :holding(batch) = vessel.state else return none
+  match batch.step {
+    :ready | :dumping(_, _) => none
+    :receiving(from) => {
+      sender = try line.vessels.get(from)
+      if confirms(reply, from, sender) { reason_in(sender) } else { none }
+    }
+    :filling | :working | :sending(_) | :packing => {
+      if heard.vessel != name or heard.number != vessel.number { return none }
+      match heard.answer {
+        :busy => none
+        :failed(_) => :machine_failed(name)
+        :done(readings) => {
+          was_heating = vessel.stage is :pasteurizing and batch.step is :working
+          falls_short = not heating.shows_full_hold(batch.order.recipe.heating, readings)
+          if was_heating and falls_short { :underheated } else { none }
+        }
+      }
+    }
+  }
+}
+
+// A batch is discarded exactly when `reply` gives cause, and for that reason.
+pub spec fn follow_replies(before: Line, after: Line, reply: Reply?) -> Bool {
+  every name, was in before.vessels {
+    if reason_in(was) is none {
+      after.vessels.get(name) is some(now) and reason_in(now) == cause(before, reply, name, was)
+    }
+  }
+}
+
+// A vessel is left alone until its deadline comes. A receiver waits for its sender even then.
+spec fn expires(was: Vessel, now: Vessel, time: Moment) -> Bool {
+  match was.state {
+    :cleaning(deadline) if deadline <= time => now.state is :cleaning_overdue
+    :holding(batch)
+      if batch.deadline <= time and batch.step is not (:receiving(_) | :dumping(_, _)) =>
+        reason_in(now) is some(:overstayed(stage)) and stage == was.stage
+    else => now == was
+  }
+}
+
+pub spec fn follow_deadlines(before: Line, after: Line, time: Moment) -> Bool {
+  every name, was in before.vessels {
+    after.vessels.get(name) is some(now) and expires(was, now, time)
+  }
+}
+
+// Each batch that's overdue is being dumped, or is in a receiver whose sender is being dumped.
+pub spec fn leave_none_overdue(line: Line, time: Moment) -> Bool {
+  every _, vessel in line.vessels {
+    if vessel.state is :holding(batch) and batch.deadline <= time and reason_in(vessel) is none {
+      places.sender_of(vessel) is some(from)
+        and line.vessels.get(from) is some(sender)
+        and reason_in(sender) is not none
+    }
+  }
+}
+
+// A batch's deadline is never put back. It's only brought forward as a transfer begins, to the
+// receiver's deadline.
+pub spec fn keep_deadlines(before: Line, after: Line) -> Bool {
+  every name, was in before.vessels {
+    if was.state is :holding(earlier) and after.vessels.get(name)?.state is some(:holding(later)) {
+      if earlier.step is :ready and later.step is :sending(to) {
+        after.vessels.get(to)?.state is some(:holding(received))
+          and later.deadline == min(earlier.deadline, received.deadline)
+      } else {
+        later.deadline == earlier.deadline
+      }
+    }
+  }
+}
