@@ -28,6 +28,7 @@ pub type Line {
   claim every method except [handle] { rules.keeps_batches(old self, self, none) }
   claim every method except [handle] { rules.keeps_allergens(old self, self, none) }
   claim every method except [handle] { rules.releases_only_heated(old self, self, none) }
+  claim every method except [handle] { rules.keeps_steps_in_order(old self, self, none) }
   claim every method except [handle] { places.finishes_as_confirmed(old self, self, none) }
   claim every method except [handle, expire] { discards.follow_replies(old self, self, none) }
   claim every method { discards.keep_deadlines(old self, self) }
@@ -197,6 +198,7 @@ pub fn Line.handle(edit self, reply: Reply) {
   claim rules.keeps_batches(old self, self, reply)
   claim rules.keeps_allergens(old self, self, reply)
   claim rules.releases_only_heated(old self, self, reply)
+  claim rules.keeps_steps_in_order(old self, self, reply)
   claim places.finishes_as_confirmed(old self, self, reply)
   claim discards.follow_replies(old self, self, reply)
   claim rules.acts_on(old self, self, reply)

@@ -190,3 +190,39 @@ pub spec fn overfills_nothing(line: Line) -> Bool {
     if vessel.capacity is some(liters) { has_room(vessel, liters) }
   }
 }
+
+// Whether the batch in this vessel may take the step that it's now at. Only a confirmation ends a
+// step that a machine is carrying out, and the next instruction has a new number.
+spec fn may_step(before: Line, reply: Reply?, name: Name, was: Vessel, now: Vessel) -> Bool {
+  :holding(later) = now.state else return true
+  :holding(earlier) = was.state
+    else return (later.step is :filling and now.stage is :pasteurizing and now.number > was.number)
+      or (later.step is :receiving(from) and comes_after(before.vessels.get(from), now))
+
+  if later.step == earlier.step { return now.number == was.number }
+  is_done = confirms(reply, name, was)
+  is_in_order = match (earlier.step, later.step) {
+    (:filling, :working) => is_done
+    (:receiving(from), :working) => before.vessels.get(from) is some(sender)
+      and confirms(reply, from, sender)
+      and not is_dumping(sender)
+    (:working, :ready) => is_done and now.stage is not :freezing
+    (:working, :packing) => is_done and now.stage is :freezing
+    (:ready, :sending(_)) => true
+    (_, :dumping(_, _)) => not is_dumping(was)
+    else => false
+  }
+
+  is_in_order and (later.step is :ready or now.number > was.number)
+}
+
+spec fn comes_after(sender: Vessel?, receiver: Vessel) -> Bool {
+  (sender?.stage, receiver.stage) is (some(:pasteurizing), :aging) | (some(:aging), :freezing)
+}
+
+// A batch is filled, heated, aged, frozen and packed in that order, and skips none of them.
+pub spec fn keeps_steps_in_order(before: Line, after: Line, reply: Reply?) -> Bool {
+  every name, was in before.vessels {
+    after.vessels.get(name) is some(now) and may_step(before, reply, name, was, now)
+  }
+}
