@@ -4,6 +4,7 @@ import ./heating
 import ./lines { Line }
 import ./orders { Name }
 import ./places
+import ./plans { Limits }
 import ./protocol { Reply }
 import ./rules { confirms }
 import ./vessels { Reason, Vessel }
@@ -87,4 +88,23 @@ pub spec fn keep_deadlines(before: Line, after: Line) -> Bool {
       }
     }
   }
+}
+
+pub spec fn deadline_in(line: Line, name: Name) -> Moment? {
+  match try line.vessels.get(name)?.state {
+    :holding(batch) => batch.deadline
+    :cleaning(deadline) => deadline
+    :empty | :cleaning_overdue => none
+  }
+}
+
+// The deadline for a batch that's sent into this vessel at `time`, by the limit for its stage.
+pub spec fn deadline_for(line: Line, name: Name, limits: Limits, time: Moment) -> Moment? {
+  seconds = match try line.vessels.get(name)?.stage {
+    :pasteurizing => limits.pasteurizing_seconds
+    :aging => limits.aging_seconds
+    :freezing => limits.freezing_seconds
+  }
+
+  time + Duration.from_seconds(seconds)
 }

@@ -141,12 +141,14 @@ fn Line.started_as(self, id: Name) -> (Name, Liters)? {
 
 pub fn Line.clean(edit self, name: Name, deadline: Moment) {
   proved require @vessels.has(name) and @vessels[name].state is :empty
+  claim discards.deadline_in(self, name) == deadline
 
   @vessels[name].clean(deadline)
 }
 
 pub fn Line.start(edit self, order: Order, name: Name, deadline: Moment) {
   proved require @can_start(order, name)
+  claim discards.deadline_in(self, name) == deadline
 
   @vessels[name].fill(order, deadline)
   @waiting.retain(id => id != order.id)
@@ -159,6 +161,7 @@ pub fn Line.can_start(self, order: Order, name: Name) -> Bool {
 
 pub fn Line.transfer(edit self, from: Name, to: Name, deadline: Moment) {
   proved require @can_transfer(from, to)
+  claim discards.deadline_in(self, to) == deadline
 
   order = copy @vessels[from].batch()?.order else panic("the sender holds a batch")
   @vessels[to].receive(order, from, deadline)

@@ -2,6 +2,7 @@
 //
 // Bookings are worked out afresh on every call, so there are none to undo when a batch is discarded
 // or a machine goes quiet.
+import ./discards { deadline_for }
 import ./lines { Line }
 import ./orders { Name, Order, Stage }
 import ./plans { Plan }
@@ -12,6 +13,18 @@ type Round { plan: read Plan, now: Moment, booked: Set<Name> = Set() }
 // Starts every clean, transfer and fill that's worth starting now. Batches on the line choose their
 // vessels before new orders do.
 pub fn schedule(edit line: Line, plan: Plan, now: Moment) {
+  claim before Line.start(was, _, name, deadline) {
+    deadline == deadline_for(was, name, plan.limits, now)
+  }
+
+  claim before Line.transfer(was, _, to, deadline) {
+    deadline == deadline_for(was, to, plan.limits, now)
+  }
+
+  claim before Line.clean(_, _, deadline) {
+    deadline == now + Duration.from_seconds(plan.limits.cleaning_seconds)
+  }
+
   var round = Round { plan, now }
   round.move_batches(edit line, :aging, :freezing)
   round.move_batches(edit line, :pasteurizing, :aging)
@@ -78,6 +91,8 @@ fn Round.can_freeze_in_time(self, line: Line, order: Order) -> Bool {
 // Books the vessel that can take this order soonest, or the smallest of several, and starts
 // cleaning it if it needs that.
 fn Round.book(edit self, edit line: Line, stage: Stage, order: Order) -> Name? {
+  claim if result is some(name) { line.vessels.get(name)?.stage == stage }
+
   candidates = line.vessels.keys().filter(name => {
     @is_open(name, line.vessels[name], stage) and line.vessels[name].fits(order)
   })

@@ -69,3 +69,19 @@ test "another vessel is cleaned when one takes too long" {
   day.now = minute(30)
   expect day.after([]) == ["P1 5 clean", "T2 2 age A 3600", "P2 1 clean"]
 }
+
+test "each stage and each clean gets its own limit" {
+  var day = day_of([order("A", ["egg"]), order("B")])
+  day.plan.limits.cleaning_seconds = 600
+  expect day.after([]) == ["P1 2 fill A mix 100"]
+  expect day.line.vessels["P1"].deadline() == minute(90)
+
+  day.now = minute(5)
+  expect day.after_first_transfer() == ["P1 5 clean", "T2 2 age A 3600"]
+  expect day.line.vessels["P1"].deadline() == minute(5 + 10)
+  expect day.line.vessels["T2"].deadline() == minute(5 + 24 * 60)
+
+  day.now = minute(70)
+  expect day.after(["T2 2 done", "T2 3 done"]) == ["P1 5 clean", "F1 2 freeze A 600"]
+  expect day.line.vessels["F1"].deadline() == minute(70 + 30)
+}
