@@ -42,6 +42,10 @@ fn Round.move_batches(edit self, edit line: Line, stage: Stage, next: Stage) {
 // aging gives way to any that's ready. One that's still heating doesn't, so that it keeps the tank
 // that it was started for.
 fn Round.queue(self, line: Line, stage: Stage) -> List<(Name, Batch)> {
+  claim every later in 0..result.size {
+    every earlier in 0..later { not outranks(result[later].1, result[earlier].1, stage) }
+  }
+
   var queue = List<(Name, Batch)>()
   for name, vessel in line.vessels {
     batch = vessel.batch() else continue
@@ -55,6 +59,12 @@ fn Round.queue(self, line: Line, stage: Stage) -> List<(Name, Batch)> {
     position = @plan.orders.position(batch.order.id) else -1  // An earlier plan's orders go first.
     (gives_way, batch.deadline, position)
   })
+}
+
+spec fn outranks(batch: Batch, other: Batch, stage: Stage) -> Bool {
+  is_ready = batch.step is :ready
+  if stage is :aging and is_ready != (other.step is :ready) { return is_ready }
+  batch.deadline < other.deadline
 }
 
 // Hot mix can't wait long, so an order starts only when a tank is standing ready for it.

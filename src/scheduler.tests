@@ -4,8 +4,10 @@ import ./samples { example_plan, hear, instructions, minute, order }
 type Day { plan: Plan, line: Line, now: Moment }
 
 // The example's vessels, all clean: P1, T1 and F1 hold 600 L, and T2 holds 300 L.
-fn day_of(orders: [Order]) -> Day {
-  plan = Plan { ..example_plan(), orders: Map.of(orders, each => (each.id, each)) }
+fn day_of(orders: [Order]) -> Day { day_with(example_plan(), orders) }
+
+fn day_with(equipment: Plan, orders: [Order]) -> Day {
+  plan = Plan { ..equipment, orders: Map.of(orders, each => (each.id, each)) }
   var line = Line.new()
   line.follow(plan)
   for name in plan.vessels.keys() {
@@ -84,4 +86,102 @@ test "each stage and each clean gets its own limit" {
   day.now = minute(70)
   expect day.after(["T2 2 done", "T2 3 done"]) == ["P1 5 clean", "F1 2 freeze A 600"]
   expect day.line.vessels["F1"].deadline() == minute(70 + 30)
+}
+
+// A batch that wants the same vessel as others do. `number` is that of the vessels that it uses.
+data Rival { number: Int, due: Int, is_ready: Bool }
+
+// Three batches, in every mix of deadlines and progress, and in two orders for the plan to list.
+fn each_three_rivals() -> List<Rival> {
+  rivals = List.filled_by(3, i => {
+    Rival { number: i + 1, due: each(100, 200), is_ready: each(true, false) }
+  })
+
+  if each(true, false) { rivals } else { rivals.reversed() }
+}
+
+// Each rival is being heated in a pasteurizer of its own, and one more order is waiting.
+fn day_heating(rivals: [Rival], vessels: [(Name, Stage)]) -> Day {
+  var plan = example_plan()
+  plan.vessels = Map.of(vessels, ((name, stage)) => (name, Equipment { stage, liters: 100 }))
+  var day = day_with(plan, [order("new")] + rivals.map(rival => order("B{rival.number}")))
+  for Rival { number, due, .. } in rivals {
+    day.line.start(day.plan.orders["B{number}"], "P{number}", minute(due))
+    hear(edit day.line, ["P{number} 2 done"])
+  }
+
+  day
+}
+
+fn named(letter: Str, count: Int, stage: Stage) -> List<(Name, Stage)> {
+  List.filled_by(count, i => ("{letter}{i + 1}", stage))
+}
+
+// Of those that tie, this is the first in the plan.
+fn most_urgent(rivals: [Rival]) -> Rival? {
+  copy rivals.first_where(rival => rivals.all(other => rival.due <= other.due))
+}
+
+fn moves(instructions: [Text]) -> List<Text> {
+  instructions.filter(text => text.contains("transfer") or text.contains("fill"))
+}
+
+test "a tank goes to the earliest deadline, heated or not, and to no new order" {
+  rivals = each_three_rivals()
+  vessels = named("P", 4, :pasteurizing) + named("T", 1, :aging) + named("F", 1, :freezing)
+  var day = day_heating(rivals, vessels)
+  for rival in rivals {
+    if rival.is_ready { hear(edit day.line, ["P{rival.number} 3 done 0:80 25:80"]) }
+  }
+
+  Rival { number, is_ready, .. } = most_urgent(rivals) else panic("there are three")
+  expect moves(day.after([])) == if is_ready { ["P{number} 4 transfer B{number} T1"] } else { [] }
+}
+
+test "a freezer goes to the earliest deadline of those that have finished aging" {
+  rivals = each_three_rivals()
+  vessels = named("P", 3, :pasteurizing) + named("T", 3, :aging) + named("F", 1, :freezing)
+  var day = day_heating(rivals, vessels)
+  for Rival { number, due, is_ready } in rivals {
+    hear(edit day.line, ["P{number} 3 done 0:80 25:80"])
+    day.line.transfer("P{number}", "T{number}", minute(due))
+    hear(edit day.line, ["P{number} 4 done"])
+    if is_ready { hear(edit day.line, ["T{number} 2 done"]) }
+  }
+
+  expect moves(day.after([])) == match most_urgent(rivals.filter(rival => rival.is_ready)) {
+    some(first) => ["T{first.number} 3 transfer B{first.number} F1"]
+    none => []
+  }
+}
+
+// The state of a tank when a batch chooses one, from best to worst.
+type Readiness = clean | being_cleaned | dirty
+
+test "a batch gets a clean vessel, or else one being cleaned, and of those the smallest" {
+  var plan = example_plan(), line = Line.new()
+  plan.vessels["T2"].liters = each(99, 100, 700)
+  plan.orders = Map.of_pairs([("A", order("A"))])
+  line.follow(plan)
+  line.clean("P1", minute(10))
+  hear(edit line, ["P1 1 done"])
+  line.start(order("A"), "P1", minute(60))
+  hear(edit line, ["P1 2 done", "P1 3 done 0:80 25:80"])
+
+  (large, other) = (each(Readiness.all), each(Readiness.all))
+  for (name, readiness) in [("T1", large), ("T2", other)] {
+    if readiness is not :dirty { line.clean(name, minute(10)) }
+    if readiness is :clean { hear(edit line, ["{name} 1 done"]) }
+  }
+
+  liters = plan.vessels["T2"].liters
+  other_wins = liters >= 100 and (Int(other) < Int(large) or (other == large and liters < 600))
+  (chosen, readiness) = if other_wins { ("T2", other) } else { ("T1", large) }
+  before = instructions(line)
+  schedule(edit line, plan, minute(0))
+  expect instructions(line).filter(text => not before.has(text)) == match readiness {
+    :clean => ["P1 4 transfer A {chosen}"]
+    :being_cleaned => []
+    :dirty => ["{chosen} 1 clean"]
+  }
 }
