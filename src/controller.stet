@@ -6,6 +6,7 @@ import sockets { SignalQueue }
 import streams
 import system
 import tasks
+import ./discards
 import ./lines { Line }
 import ./plans { Plan }
 import ./protocol
@@ -105,6 +106,13 @@ fn Controller.steer(edit self, signals: SignalQueue, send: fn(Str)) -> Ending {
 }
 
 fn Controller.wait_for_event(edit self, signals: SignalQueue) -> Ending? {
+  // Replies are only read once all that's overdue is being dumped, by the time after they came.
+  claim before Controller.read_replies(controller, _) {
+    (after Stdin.read(_) returned _ { Controller.now called })
+      and last Controller.now returned time
+      and discards.leave_none_overdue(controller.line, time)
+  }
+
   alarms: List<Moment?> = [@line.next_deadline(), @retries.next_repeat()]
   pause = if alarms.filter_map(alarm => alarm).min() is some(at) {
     max(at - @now(), 0s)

@@ -154,3 +154,46 @@ test "a signal during a slow save holds its instruction back for the next run" w
     expect start_line().stdout() == "P1 4 transfer B1 T2\n"
   })
 }
+
+// Runs the example until a batch is being emptied out of a vessel. Returns the reply that would
+// confirm that, and the time that's left for it. T1's clean is still to be confirmed.
+fn start_emptying(is_packing: Bool) -> (HostProcess, Str, Duration) {
+  process = start_line()
+  expect reply(process, ["P1 1 done", "T2 1 done", "P1 2 done", heated])
+    .ends_with("P1 4 transfer B1 T2\n")
+  if not is_packing { return (process, "P1 4 done", 90m - 3s) }
+
+  expect reply(process, ["P1 4 done", "F1 1 done", "T2 2 done", "T2 3 done", "F1 2 done"])
+    .ends_with("F1 3 pack B1\n")
+  (process, "F1 3 done", 30m - 3s)
+}
+
+fn is_b1_discarded() -> Bool {
+  run_command("status --state state").stdout.contains("dumping B1")
+}
+
+test "a confirmation saves its batch just before the deadline, and not at it" with scenarios {
+  with_plan(example, () => {
+    (process, confirmation, left) = start_emptying(each(true, false))
+    early = each(1ms, 0s)
+    wait(left - early)
+    _ = reply(process, [confirmation])
+    expect is_b1_discarded() == (early == 0s)
+  })
+}
+
+test "a late confirmation doesn't save its batch by coming during a slow save" with scenarios {
+  with_plan(example, () => {
+    (process, confirmation, left) = start_emptying(each(true, false))
+    wait(left - 1s)
+
+    // The controller finds the deadline and the confirmation together, once it has saved this.
+    set_disk_fault(:slow(2s))
+    _ = reply(process, ["T1 1 done"])
+    wait(500ms)
+    _ = reply(process, [confirmation])
+    set_disk_fault(:ok)
+    wait(10s)
+    expect is_b1_discarded()
+  })
+}
