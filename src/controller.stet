@@ -32,6 +32,10 @@ pub type Controller {
 
 // Carries on from the record in `folder`, if there is one.
 pub fn Controller.open(take plan: Plan, take folder: Path) -> Controller {
+  claim if succeeds {
+    last records.save(_, stored) returned _ and stored.line == result.saved
+  }
+
   date = Clock.now()
   record = records.load(folder) else Record { saved_at: date, line_time: date, line: Line.new() }
   if date < record.saved_at {
@@ -82,8 +86,23 @@ fn write_instructions(next: fn() -> tasks.Next<Text>) -> io.Error? {
   none
 }
 
+// The record holds this line, if it held `earlier` before the saves that have been made since.
+spec fn is_on_record(line: Line, earlier: Line) -> Bool {
+  (last records.save(_, record) returned _ and record.line == line)
+    or (records.save never called and line == earlier)
+}
+
 fn Controller.steer(edit self, signals: SignalQueue, send: fn(Str)) -> Ending {
+  // Instructions are only drawn from a line that's saved, after a look for a signal finds none.
+  claim before Retries.take_due(_, line, _) { is_on_record(line, old @saved) }
+  claim before Retries.take_due(_, _, _) {
+    last SignalQueue.next returned none
+      and after records.save returned _ { SignalQueue.next called }
+  }
+
   loop {
+    invariant is_on_record(@saved, old @saved)
+
     now = @now()
     @line.expire(now)
     scheduler.schedule(edit @line, @plan, now)
