@@ -2,21 +2,36 @@
 import json
 import server/scenarios { HostProcess, run_command, start_command, wait, write_file }
 import ./main
-import ./plant { Delivery, Luck, Mix, Plant }
+import ./plant { Delivery, Luck, Mix, Plant, Shortfall }
 
 with scenarios
 
-table Flavor | allergens: Str {
-  sorbet     | ""
-  vanilla    | "milk"
-  custard    | "milk egg"
-  peanut     | "milk peanut"
+// Each recipe has its own numbers, so one that's taken from the wrong batch is noticed.
+table Flavor | allergens: Str | celsius: Int | hold: Int | max_gap: Int | aging: Int
+    | freezing: Int {
+  sorbet  | ""            | 72 | 8  | 4 | 5 | 4
+  vanilla | "milk"        | 69 | 10 | 5 | 7 | 2
+  custard | "milk egg"    | 83 | 4  | 2 | 9 | 3
+  peanut  | "milk peanut" | 80 | 9  | 3 | 6 | 1
 }
 
 data Wanted { flavor: Flavor, is_large: Bool = false }
 
 fn Wanted.liters(self) -> Int {
   if @is_large { 200 } else { 100 }
+}
+
+fn Wanted.mix(self) -> Mix {
+  Mix {
+    recipe: @flavor.name,
+    liters: @liters(),
+    allergens: @flavor.allergen_list(),
+    celsius: @flavor.celsius,
+    hold: @flavor.hold,
+    max_gap: @flavor.max_gap,
+    aging: @flavor.aging,
+    freezing: @flavor.freezing,
+  }
 }
 
 const vessels: List<(Text, Int)> = [
@@ -42,8 +57,11 @@ fn plan_json(orders: [Wanted], limit: Int) -> Text {
   recipes = Flavor.all.map(flavor => """
     "{flavor.name}": \{
       "allergens": {json.encode(flavor.allergen_list())},
-      "heating": \{ "celsius": 80, "hold_seconds": 2, "max_gap_seconds": 1 },
-      "aging_seconds": 6, "freezing_seconds": 1
+      "heating": \{
+        "celsius": {flavor.celsius}, "hold_seconds": {flavor.hold},
+        "max_gap_seconds": {flavor.max_gap}
+      },
+      "aging_seconds": {flavor.aging}, "freezing_seconds": {flavor.freezing}
     }
     """)
 
@@ -79,10 +97,7 @@ const run_line = "run plan.json --state state"
 // lost lines are enough to time a batch out.
 fn with_day(orders: [Wanted], limit: Int = 20, story: fn(edit Day)) {
   var mixes = Map<Text, Mix>()
-  for i, order in orders {
-    mixes["B{i}"] = Mix { liters: order.liters(), allergens: order.flavor.allergen_list() }
-  }
-
+  for i, order in orders { mixes["B{i}"] = order.mix() }
   plan = plan_json(orders, limit)
   scenarios.run(main.main, autostart: false, files: [("plan.json", plan)], () => {
     var day = Day { plant: Plant.new(vessels, mixes), controller: start_command(run_line) }
@@ -143,9 +158,9 @@ test "retries get every order through a link that loses one line in five" {
   })
 }
 
-test "when the pasteurizers run cold, every batch is discarded" {
+test "when the heating falls just short, every batch is discarded" {
   with_day(busy_day, (edit day) => {
-    day.plant.luck = List.filled(1000, Luck.runs_cold)
+    day.plant.luck = List.filled(1000, Luck.underheats(each(Shortfall.all)))
     expect day.finish(5) == 0 and not day.controller.stdout().contains("transfer")
   })
 }

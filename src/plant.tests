@@ -4,11 +4,35 @@
 // What the link does with a line, in either direction.
 pub type Delivery = prompt | lost | late(Delay) | repeated(Delay)
 
-// How a machine gets on with an instruction. `runs_cold` only affects heating.
-pub type Luck = fine | slow(Delay) | breaks | runs_cold
+// How a machine gets on with an instruction. `underheats` only affects heating.
+pub type Luck = fine | slow(Delay) | breaks | underheats(Shortfall)
+pub type Shortfall = runs_cold | stops_early | misses_readings
 pub type Delay = Int where 1 <= it <= 60
 
-pub data Mix { liters: Int, allergens: List<Text> }
+// `hold` is a multiple of `max_gap`, and more than it. All the times are in seconds.
+pub data Mix {
+  recipe: Text,
+  liters: Int,
+  allergens: List<Text>,
+  celsius: Int,
+  hold: Int,
+  max_gap: Int,
+  aging: Int,
+  freezing: Int,
+}
+
+// Readings that only just meet the recipe, or only just fall short of it.
+fn Mix.readings(self, shortfall: Shortfall?) -> Text {
+  var seconds = List.filled_by(@hold / @max_gap + 1, i => i * @max_gap)
+  if shortfall is some(:stops_early) { seconds[seconds.size - 1] -= 1 }
+  if shortfall is some(:misses_readings) { seconds[1] += 1 }
+  words = seconds.map(second => {
+    is_cold = shortfall is some(:runs_cold) and second == @max_gap
+    if is_cold { "{second}:{@celsius - 1}.99" } else { "{second}:{@celsius}" }
+  })
+
+  words.join(" ")
+}
 
 type Machine {
   liters: Int,
@@ -71,8 +95,10 @@ pub fn Plant.tick(edit self, instructions: Str) -> Text {
 
 fn split_line(text: Str) -> (Text, Int, List<Text>) {
   words: List<Text> = text.words().map(word => copy word)
-  (words[0], words[1].to_int() else panic("a line has a number"), copy words[2..])
+  (words[0], number_in(words[1]), copy words[2..])
 }
+
+fn number_in(word: Str) -> Int { word.to_int() else panic("that word is a number") }
 
 fn Plant.post(edit self, text: Str, is_reply: Bool) {
   delays: List<Int> = match @deliveries.pop() else :prompt {
@@ -103,7 +129,8 @@ fn Plant.obey(edit self, text: Str) {
   if number > @machines[name].number or tries_again {
     @begin(name, words)
     luck = @luck.pop() else :fine
-    takes = if luck is :slow(delay) { 2 + delay } else if words[0] == "age" { 6 } else { 1 }
+    usual = if words[0] is "age" | "freeze" { number_in(words[2]) } else { 1 }
+    takes = if luck is :slow(delay) { usual + 1 + delay } else { usual }
     edit machine = @machines[name]
     machine.number = number
     machine.job = Job { words, ends_at: @second + takes, luck }
@@ -117,9 +144,11 @@ fn Plant.begin(edit self, name: Str, words: [Text]) {
   if words[0] == "clean" { return @expect_free(name) }
 
   batch = words[1]
+  mix = copy @mixes[batch]
+  given = words[2..].join(" ")
   match words[0] {
     "fill" => {
-      expect name.starts_with("P")
+      expect name.starts_with("P") and given == "{mix.recipe} {mix.liters}"
       expect @filled.add(batch)  // No order is made twice.
       @pour(batch, name)
     }
@@ -133,7 +162,14 @@ fn Plant.begin(edit self, name: Str, words: [Text]) {
       expect not @machines.any((_, other) => other.job is some(job) and job.words.get(2) == name)
     }
     "pack" => expect @machines[name].contents == batch and @frozen.has(batch)
-    else => expect @machines[name].contents == batch
+    else => {
+      expect @machines[name].contents == batch
+      expect "{words[0]} {given}" == match name[0] {
+        'P' => "heat {mix.celsius}.00 {mix.hold}"
+        'T' => "age {mix.aging}"
+        else => "freeze {mix.freezing}"
+      }
+    }
   }
 }
 
@@ -163,10 +199,10 @@ fn Plant.finish_job(edit self, name: Str) {
     _ if job.luck is :breaks => machine.answer = "failed"
     "clean" => machine.allergens = []
     "fill" => {}
-    "heat" if job.luck is :runs_cold => machine.answer = "done 0:81 1:79.9 2:81"
     "heat" => {
-      @pasteurized.add(job.words[1])
-      machine.answer = "done 0:81 1:80 2:81"
+      shortfall: Shortfall? = if job.luck is :underheats(how) { how } else { none }
+      if shortfall is none { @pasteurized.add(job.words[1]) }
+      machine.answer = "done {@mixes[job.words[1]].readings(shortfall)}"
     }
     "age" => @aged.add(job.words[1])
     "freeze" => @frozen.add(job.words[1])
