@@ -1,8 +1,10 @@
 // Whole days, in which the real main steers the plant of plant.tests.
 import json
-import server/scenarios { HostProcess, run_command, start_command, wait, write_file }
+import server/scenarios { HostProcess, read_file, run_command, start_command, wait, write_file }
 import ./main
 import ./plant { Delivery, Luck, Mix, Plant, Shortfall }
+import ./records { Record }
+import ./referee { Limits, Referee }
 
 with scenarios
 
@@ -43,7 +45,10 @@ const vessels: List<(Text, Int)> = [
   ("F1", 200),
 ]
 
-fn plan_json(orders: [Wanted], limit: Int) -> Text {
+// With these, a few lost lines are enough to time a batch out.
+const tight = Limits { pasteurizing: 20, aging: 60, freezing: 15, retry: 3 }
+
+fn plan_json(orders: [Wanted], limits: Limits) -> Text {
   equipment = vessels.map(((name, liters)) => {
     stage = match name[0] {
       'P' => "pasteurizing"
@@ -79,8 +84,9 @@ fn plan_json(orders: [Wanted], limit: Int) -> Text {
       "recipes": \{ {recipes.join(",")} },
       "orders": [{entries.join(",")}],
       "limits": \{
-        "pasteurizing_seconds": {limit}, "aging_seconds": {limit * 3}, "freezing_seconds": {limit},
-        "cleaning_seconds": 10, "retry_seconds": 3
+        "pasteurizing_seconds": {limits.pasteurizing}, "aging_seconds": {limits.aging},
+        "freezing_seconds": {limits.freezing},
+        "cleaning_seconds": 10, "retry_seconds": {limits.retry}
       }
     }
     """
@@ -89,18 +95,21 @@ fn plan_json(orders: [Wanted], limit: Int) -> Text {
 fn Flavor.allergen_list(self) -> List<Text> { @allergens.words().map(word => copy word) }
 
 // `heard` is how much of the controller's output the plant has been given.
-type Day { plant: Plant, controller: HostProcess, heard: Int = 0 }
+type Day { plant: Plant, referee: Referee, controller: HostProcess, heard: Int = 0 }
 
 const run_line = "run plan.json --state state"
 
-// `limit` is the seconds that a batch may stay in a pasteurizer or a freezer. By default, a few
-// lost lines are enough to time a batch out.
-fn with_day(orders: [Wanted], limit: Int = 20, story: fn(edit Day)) {
+fn with_day(orders: [Wanted], limits: Limits = tight, story: fn(edit Day)) {
   var mixes = Map<Text, Mix>()
   for i, order in orders { mixes["B{i}"] = order.mix() }
-  plan = plan_json(orders, limit)
+  plan = plan_json(orders, limits)
   scenarios.run(main.main, autostart: false, files: [("plan.json", plan)], () => {
-    var day = Day { plant: Plant.new(vessels, mixes), controller: start_command(run_line) }
+    var day = Day {
+      plant: Plant.new(vessels, mixes),
+      referee: Referee.new(limits),
+      controller: start_command(run_line),
+    }
+
     story(edit day)
   })
 }
@@ -111,8 +120,11 @@ fn Day.play(edit self, seconds: Int) {
     wait(1s)
     output = @controller.stdout()
     replies = @plant.tick(output[@heard..])
+    @referee.see(output[@heard..])
     @heard = output.size
     if @controller.exit_code() is not none { return }
+    @referee.expect_nothing_late()
+    @referee.hear(replies, @plant.pasteurized)
     if not replies.is_empty() { @controller.type_text(replies) }
   }
 }
@@ -128,6 +140,7 @@ fn Day.finish(edit self, order_count: Int) -> Int {
   for i in 0..order_count {
     is_packed = status.contains("B{i}: packed")
     expect if is_packed { @plant.packed.has("B{i}") } else { status.contains("B{i}: discarded") }
+    expect is_packed != @referee.dumped.has("B{i}")
   }
 
   packed
@@ -152,16 +165,41 @@ test "when all goes well, every order is packed" (orders: SomeOrders) {
 }
 
 test "retries get every order through a link that loses one line in five" {
-  with_day(busy_day, limit: 60, (edit day) => {
-    day.plant.deliveries = List.filled_by(1000, i => if i % 5 == 0 { :lost } else { :prompt })
-    expect day.finish(5) == 5
-  })
+  with_day(
+    busy_day,
+    limits: Limits { pasteurizing: 60, aging: 180, freezing: 60, retry: 3 },
+    (edit day) => {
+      day.plant.deliveries = List.filled_by(1000, i => if i % 5 == 0 { :lost } else { :prompt })
+      expect day.finish(5) == 5
+    },
+  )
 }
 
 test "when the heating falls just short, every batch is discarded" {
   with_day(busy_day, (edit day) => {
     day.plant.luck = List.filled(1000, Luck.underheats(each(Shortfall.all)))
     expect day.finish(5) == 0 and not day.controller.stdout().contains("transfer")
+  })
+}
+
+// The jobs of a day with one order, in the order that they start, and the stage that the log names
+// if one stalls. The others are cleans.
+const limited_jobs: List<(Int, Text)> = [
+  (2, "pasteurizing"),  // fill
+  (3, "pasteurizing"),  // heat
+  (4, "pasteurizing"),  // transfer
+  (5, "aging"),         // age
+  (7, "aging"),         // transfer
+  (8, "freezing"),      // freeze
+  (9, "freezing"),      // pack
+]
+
+test "whichever machine stalls, its batch is dumped on time" {
+  (position, stage) = each(limited_jobs)
+  with_day([busy_day[0]], (edit day) => {
+    day.plant.luck = [Luck.slow(60)] + List.filled(position, Luck.fine)
+    expect day.finish(1) == 0
+    expect day.controller.stderr().contains("B0: discarded, because it ran out of time in {stage}")
   })
 }
 
@@ -190,6 +228,20 @@ fn Day.restart(edit self) {
   @play(1)
   @controller = start_command(run_line)
   @heard = 0
+  @referee.excuses_dumps = true
+}
+
+// A line that's being written as the signal comes may still get out, but nothing that's decided
+// after it does.
+fn Day.stop(self, is_crash: Bool) {
+  record = json.decode<Record>(read_file("state/line.json") else panic("a run begins by saving"))
+  seen = @controller.stdout().size
+  @controller.signal(if is_crash { :kill } else { :term })
+  expect @controller.wait_for_exit(1s) is not none
+  for text in @controller.stdout()[seen..].lines() {
+    (name, number, _) = plant.split_line(text)
+    expect number <= record.line.vessels[name].number
+  }
 }
 
 data Interruption { after: plant.Delay, lasts: plant.Delay, is_crash: Bool }
@@ -202,9 +254,7 @@ test "no harm comes of stops and crashes" (
     day.plant.deliveries = deliveries
     for interruption in interruptions {
       day.play(interruption.after)
-      if day.controller.exit_code() is none {
-        day.controller.signal(if interruption.is_crash { :kill } else { :term })
-      }
+      if day.controller.exit_code() is none { day.stop(interruption.is_crash) }
 
       // The machines carry on meanwhile, and their replies are lost.
       for _ in 0..interruption.lasts { day.play(1) }
@@ -217,6 +267,7 @@ test "no harm comes of stops and crashes" (
 
 test "no harm comes of a power cut or a failing disk" {
   with_day([busy_day[0], busy_day[2]], (edit day) => {
+    (day.referee.excuses_dumps, day.referee.excuses_delays) = (true, true)
     simulate(() => day.play(20))
     if day.controller.exit_code() is not none { day.restart() }
     _ = day.finish(2)
@@ -234,7 +285,7 @@ test "running a finished plan again makes nothing" {
 test "the next day's plan starts with the allergens that this one left" {
   with_day([busy_day[0]], (edit day) => {
     expect day.finish(1) == 1
-    tomorrow = plan_json([busy_day[2]], 20)
+    tomorrow = plan_json([busy_day[2]], tight)
     write_file("plan.json", tomorrow)
     expect run_command(run_line).stderr
       == "freezer-line: order B0 was already started as 200 L of peanut\n"

@@ -57,7 +57,7 @@ pub type Plant {
   second: Int = 0,
   in_transit: List<Message> = [],
   filled: Set<Text> = Set(),
-  pasteurized: Set<Text> = Set(),
+  pub readonly pasteurized: Set<Text> = Set(),
   aged: Set<Text> = Set(),
   frozen: Set<Text> = Set(),
   pub readonly packed: Set<Text> = Set(),
@@ -93,7 +93,7 @@ pub fn Plant.tick(edit self, instructions: Str) -> Text {
   replies
 }
 
-fn split_line(text: Str) -> (Text, Int, List<Text>) {
+pub fn split_line(text: Str) -> (Text, Int, List<Text>) {
   words: List<Text> = text.words().map(word => copy word)
   (words[0], number_in(words[1]), copy words[2..])
 }
