@@ -102,15 +102,19 @@ fn each_three_rivals() -> List<Rival> {
 
 // Each rival is being heated in a pasteurizer of its own, and one more order is waiting.
 fn day_heating(rivals: [Rival], vessels: [(Name, Stage)]) -> Day {
-  var plan = example_plan()
-  plan.vessels = Map.of(vessels, ((name, stage)) => (name, Equipment { stage, liters: 100 }))
-  var day = day_with(plan, [order("new")] + rivals.map(rival => order("B{rival.number}")))
+  var day =
+    day_with(plan_of(vessels), [order("new")] + rivals.map(rival => order("B{rival.number}")))
   for Rival { number, due, .. } in rivals {
     day.line.start(day.plan.orders["B{number}"], "P{number}", minute(due))
     hear(edit day.line, ["P{number} 2 done"])
   }
 
   day
+}
+
+fn plan_of(vessels: [(Name, Stage)]) -> Plan {
+  equipment = Map.of(vessels, ((name, stage)) => (name, Equipment { stage, liters: 100 }))
+  Plan { ..example_plan(), vessels: equipment }
 }
 
 fn named(letter: Str, count: Int, stage: Stage) -> List<(Name, Stage)> {
@@ -184,4 +188,60 @@ test "a batch gets a clean vessel, or else one being cleaned, and of those the s
     :being_cleaned => []
     :dirty => ["{chosen} 1 clean"]
   }
+}
+
+test "orders start in the plan's order, whatever their ids" {
+  var day = day_of([order("M"), order("Z"), order("A")])
+  expect day.line.waiting == ["M", "Z", "A"]
+  expect day.after_first_transfer() == ["P1 5 fill Z mix 100", "T2 2 age M 3600"]
+}
+
+test "an order doesn't start until its tank is clean" {
+  var day = day_of([order("A", liters: 500)])
+  day.line.clean("T1", minute(10))
+  expect day.after([]) == ["T1 2 clean"]
+  expect day.after(["T1 2 done"]) == ["P1 2 fill A mix 500"]
+}
+
+test "a batch that's still filling keeps the tank that it was started for" {
+  vessels = named("P", 2, :pasteurizing) + named("T", 1, :aging) + named("F", 1, :freezing)
+  var day = day_with(plan_of(vessels), [order("A"), order("B")])
+  expect day.after(["P1 2 busy"]) == ["P1 2 fill A mix 100"]
+}
+
+test "of two batches that tie, one from an earlier plan goes first" {
+  rivals = [1, 2].map(number => Rival { number, due: 100, is_ready: true })
+  var day = day_heating(rivals, named("P", 2, :pasteurizing) + named("T", 1, :aging))
+  hear(edit day.line, ["P1 3 done 0:80 25:80", "P2 3 done 0:80 25:80"])
+  day.plan.orders.swap_remove("B2")
+  expect moves(day.after([])) == ["P2 4 transfer B2 T1"]
+}
+
+test "nothing waits for a clean that's overdue" {
+  var day = day_of([order("A", ["egg"]), order("B")])
+  day.plan.vessels["P2"] = Equipment { stage: :pasteurizing, liters: 900 }
+  expect day.after_first_transfer() == ["P1 5 clean", "T2 2 age A 3600"]
+  day.line.follow(day.plan)
+  day.now = minute(30) - 1us
+  expect day.after([]) == ["P1 5 clean", "T2 2 age A 3600"]
+  day.now = minute(30)
+  expect day.after([]) == ["P1 5 clean", "T2 2 age A 3600", "P2 1 clean"]
+}
+
+type SecondFreezer = working | too_small | stuck_cleaning
+
+test "the freezers' backlog is shared among those that are working and large enough" {
+  var plan =
+    plan_of(named("P", 2, :pasteurizing) + named("T", 2, :aging) + named("F", 2, :freezing))
+  second = each(SecondFreezer.all)
+  if second is :too_small { plan.vessels["F2"].liters = 99 }
+
+  // A takes 600 s to freeze and 1,800 s to clean up after, though it's in two vessels for now.
+  spare = each(0, 1)
+  plan.limits.aging_seconds = 3600 + spare + if second is :working { 1200 } else { 2400 }
+  var day = day_with(plan, [order("A"), order("B")])
+  if second is :stuck_cleaning { day.line.clean("F2", minute(0)) }
+  day.line.start(order("A"), "P1", minute(60))
+  hear(edit day.line, ["P1 2 done", "P1 3 done 0:80 25:80"])
+  expect day.after([]).has("P2 2 fill B mix 100") == (spare == 1)
 }
