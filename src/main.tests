@@ -197,3 +197,36 @@ test "a late confirmation doesn't save its batch by coming during a slow save" w
     expect is_b1_discarded()
   })
 }
+
+test "a long reply counts once all of it has come" with scenarios {
+  with_plan(example, () => {
+    process = start_heating()
+    warming = List.filled_by(20_000, second => " {second}:40").join("")
+    process.type_text("P1 3 done{warming} 20000:80 20005:80 20010:80 20015:80 20020:80 20025:8")
+    wait(1s)
+    expect reply(process, ["0"]) == "P1 4 transfer B1 T2\n"
+  })
+}
+
+test "the log has each change once" with scenarios {
+  with_plan(example, () => {
+    process = start_heating()
+    seen = process.stderr().size
+    _ = reply(process, ["P1 3 done 0:79", "P1 4 busy", "P1 4 done"])
+    expect process.stderr()[seen..].lines().map(text => text.cut(' ').1 else "") == [
+      "P1: dumping B1, because its temperature readings fell short",
+      "P1: cleaning",
+      "B1: discarded, because its temperature readings fell short",
+    ]
+  })
+}
+
+test "a limit that's as good as forever is saved, and never runs out" with scenarios {
+  with_plan(example.replace("5400", "{Int.max_value()}"), () => {
+    first = start_heating()
+    first.signal(:term)
+    expect first.wait_for_exit(1s) == 0
+    move_clock(24h * 365 * 100)
+    expect start_line().stdout() == "P1 3 heat B1 80.00 25\n"
+  })
+}

@@ -32,3 +32,34 @@ test "a slip in the file is refused, with the place where it is" {
   expect refusal(`"T2"`, `"T 2"`).contains("vessels")
   expect refusal(`"T2"`, `"T1"`) == `"vessels.*, line 5": appears twice`
 }
+
+test "each stage's limit has to be longer than the recipe needs there" {
+  (stage, given, needed) =
+    each(("pasteurizing", 5400, 1800), ("aging", 86400, 14400), ("freezing", 1800, 720))
+  field = "\"{stage}_seconds\": "
+  expect refusal("{field}{given}", "{field}{needed + 1}") == "accepted"
+  expect refusal("{field}{given}", "{field}{needed}").contains("the {stage} limit is too short")
+}
+
+test "an order gets all of its recipe, as it was written" (recipe: Recipe, liters: Liters) {
+  var file = json.decode<PlanFile>(example)
+  file.recipes["peanut"] = recipe
+  file.orders[0].liters = liters
+  for _, edit vessel in file.vessels { vessel.liters = Int.max_value() }
+  longest = Stage.all.map(stage => recipe.time_in(stage)).max() else panic("there are stages")
+  seconds = Int.max_value()
+  file.limits = Limits {
+    ..file.limits,
+    pasteurizing_seconds: seconds,
+    aging_seconds: seconds,
+    freezing_seconds: seconds,
+  }
+
+  // A Duration stops at about 36,000 years, so no limit allows a recipe that needs that long.
+  if longest == Duration.from_seconds(seconds) {
+    expect parse(json.encode(file)) fails BadPlan { .. }
+  } else {
+    expect parse(json.encode(file)).orders["B1"]
+      == Order { id: "B1", liters, recipe_name: "peanut", recipe }
+  }
+}

@@ -39,3 +39,7 @@ test "any readings are read as they were sent" (readings: List<Reading>) {
   words = readings.map(reading => "{reading.second}:{reading.celsius}")
   expect parse_reply("P1 7 done {words.join(" ")}")?.answer == :done(readings)
 }
+
+test "any vessel and number are read as they were sent" (vessel: Name, number: Size) {
+  expect parse_reply("{vessel} {number} done") == Reply { vessel, number, answer: :done([]) }
+}

@@ -19,6 +19,11 @@ test "a damaged record isn't taken for a missing one" {
   expect load(".") fails json.Error { .. }
 }
 
+test "a record that can't be read isn't taken for a missing one" {
+  io.make_folders("./line.json")
+  expect load(".") fails io.Error { .. }
+}
+
 test "a record is refused if it has an order in two places, or half of a transfer" {
   record = Record { saved_at: minute(0), line_time: minute(0), line: line_in_transfer() }
   save(".", record)
