@@ -7,6 +7,8 @@
   shouldn't. The machines finish the instruction that they have, and nothing is discarded until the
   next run.
 - **Should a discarded order be made again?** We leave that to the operator, who gives it a new id.
+- **Should taking a vessel out of the plan stop a fill or a transfer that's already on record?** It
+  may have begun, so we take it that it shouldn't. The next run sends that instruction again.
 
 ## Rules that must always hold
 1. No mix enters a vessel that has held an allergen which the mix doesn't contain, unless the vessel
@@ -40,6 +42,7 @@
 - Only heating is checked against readings. The machines are trusted to time aging and freezing.
 - Time between runs counts against the limits. Setting the date during a run doesn't.
 - The record shows what a machine is to do, which at a shutdown may not have been sent yet.
+- An instruction that was already queued for the link when a signal comes may still be written.
 - A run won't start on a record that's damaged, as it is if it has an order in two places.
 - A run stops if the link closes or the record can't be saved.
 - A run ends by itself once every order is finished. It waits for a dump forever, and for a clean

@@ -58,19 +58,53 @@ may be lost, delayed, repeated or reordered, as long as each machine keeps to th
   `dump` that failed, which is tried again.
 
 ## What's proved
-These hold for every change that the controller makes to its picture of the line:
-- Mix only enters a vessel that's empty, is large enough, and is known to have held no allergen
-  that the mix lacks. Only a confirmed clean clears a vessel's allergens.
-- A batch keeps its vessel until that vessel's machine confirms its latest instruction, and that
-  instruction is to empty it. Such a confirmation always frees the vessel, however late it is.
-- A batch is only released from pasteurizing by readings that show its recipe's whole hold, and
-  such readings do release a batch that's being heated.
-- When deadlines are checked, every overdue batch is marked to be dumped, apart from the receiving
-  end of a transfer, which waits for the sender. A vessel that's dumping never goes back to work on
-  that batch.
+These hold for every change that the controller makes to its picture of the line, through the
+methods of `Line`. The rules are written out in src/rules.stet, src/places.stet and
+src/discards.stet.
+- **Allergens.** Mix only enters a vessel that's empty, and is known to have held no allergen that
+  the mix lacks. Only a confirmed clean clears a vessel's allergens. For a vessel that's back in
+  service, it has to be a clean that was ordered since.
+- **Sizes.** Mix only enters a vessel that the plan says is large enough. A new plan can't make it
+  too small while the batch is on its way in.
+- **Emptying.** A batch keeps its vessel until that vessel's machine confirms its latest
+  instruction, and that instruction is to empty it. Such a confirmation always frees the vessel,
+  however late it is.
+- **Heating.** A batch is only released from pasteurizing by readings that show its recipe's whole
+  hold, and such readings do release a batch that's being heated.
+- **Steps.** A batch is filled, heated, aged, frozen and packed in that order, and each step needs
+  its own confirmation. That a confirmation does lead to the next step is only tested.
+- **Orders.** Each of the plan's orders is just one of waiting, on the line and finished, and never
+  goes back. It's only in two vessels during a transfer, whose ends agree. It's recorded as packed or
+  discarded only when its pack or its last dump is confirmed. A finished order is forgotten only by
+  a plan that leaves it out.
+- **Deadlines.** Each vessel gets the limit for its own stage, and each clean the cleaning limit. A
+  batch's deadline in a vessel is never put back, and only a transfer brings it forward. When
+  deadlines are checked, every overdue batch is marked to be dumped, apart from the receiving end of
+  a transfer, which is marked when its sender confirms its own dump.
+- **Discards.** A batch is marked to be dumped for just these reasons: it's overdue, its machine
+  fails, or its readings fall short. Each of them does mark it, and it never goes back to work.
 
-The rest is only tested: reading plans and replies, turning that picture into instructions, checking
-deadlines on time, dumping the receiving end of a transfer, scheduling, retries, shutting down, and
-saving and resuming without making an order twice. The tests run the real program against a
-simulated plant, with a bad link, failing machines, crashes and power cuts. That a vessel was
-expecting a batch when its transfer is confirmed is checked at run time.
+These are proved of the code around that picture:
+- When replies come, the clock is read and deadlines are checked before any is acted on.
+- Instructions are only drawn from a picture that has been saved, and only if a look for a signal,
+  made after that save, has found none.
+- The batches that want a vessel are ranked by deadline, and for a freezer those that have finished
+  aging come first. That they're served in that order is only tested.
+
+## What's checked at run time
+A record is refused when it's read if it has an order in two places, or a transfer whose ends don't
+agree. Names, sizes and times are checked as a plan, a record or a reply is read.
+
+## What's only tested
+- Reading plans and replies, the words and numbers in each instruction, and the log.
+- Keeping time, within a run and between runs, and waking for a deadline.
+- Choosing a vessel, deciding when an order starts, and that every order is finished in the end.
+- Repeating instructions, writing them out, and exiting on a signal.
+- That a record reads back as it was saved, and survives a crash or a power cut.
+
+The tests run the real program against a simulated plant, with a bad link, failing machines, crashes
+and power cuts. The plant checks each instruction against the recipe and what its vessels hold. A
+referee checks, to within a second, that each dump and each repeat comes on time, and on days
+without a restart, that each dump has a reason. It doesn't time the days on which the disk fails.
+
+Nothing checks that real machines keep to the rules under "The machines".
