@@ -74,15 +74,16 @@ src/discards.stet.
 - **Steps.** A batch is filled, heated, aged, frozen and packed in that order, and each step needs
   its own confirmation. That a confirmation does lead to the next step is only tested.
 - **Orders.** Each of the plan's orders is just one of waiting, on the line and finished, and never
-  goes back. It's only in two vessels during a transfer, whose ends agree. It's recorded as packed or
-  discarded only when its pack or its last dump is confirmed. A finished order is forgotten only by
-  a plan that leaves it out.
+  goes back. It's only in two vessels during a transfer, whose ends agree. It's recorded as packed
+  or discarded only when its pack or its last dump is confirmed. A finished order is forgotten only
+  by a plan that leaves it out.
 - **Deadlines.** Each vessel gets the limit for its own stage, and each clean the cleaning limit. A
   batch's deadline in a vessel is never put back, and only a transfer brings it forward. When
   deadlines are checked, every overdue batch is marked to be dumped, apart from the receiving end of
   a transfer, which is marked when its sender confirms its own dump.
 - **Discards.** A batch is marked to be dumped for just these reasons: it's overdue, its machine
-  fails, or its readings fall short. Each of them does mark it, and it never goes back to work.
+  says that its latest instruction failed, or its readings fall short. Each of them does mark it,
+  and it never goes back to work.
 
 These are proved of the code around that picture:
 - When replies come, the clock is read and deadlines are checked before any is acted on.
@@ -98,13 +99,14 @@ agree. Names, sizes and times are checked as a plan, a record or a reply is read
 ## What's only tested
 - Reading plans and replies, the words and numbers in each instruction, and the log.
 - Keeping time, within a run and between runs, and waking for a deadline.
-- Choosing a vessel, deciding when an order starts, and that every order is finished in the end.
+- Starting each order with the plan's recipe and size, deciding when, and choosing its vessels.
+- That every order is finished in the end.
 - Repeating instructions, writing them out, and exiting on a signal.
 - That a record reads back as it was saved, and survives a crash or a power cut.
 
 The tests run the real program against a simulated plant, with a bad link, failing machines, crashes
 and power cuts. The plant checks each instruction against the recipe and what its vessels hold. A
-referee checks, to within a second, that each dump and each repeat comes on time, and on days
-without a restart, that each dump has a reason. It doesn't time the days on which the disk fails.
+referee checks, to within a second, that each dump and each repeat comes on time, and until the
+first restart, that each dump has a reason. It makes neither check on a day when the disk may fail.
 
 Nothing checks that real machines keep to the rules under "The machines".

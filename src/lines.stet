@@ -212,6 +212,9 @@ pub fn Line.handle(edit self, reply: Reply) {
     :done(readings) => {
       if @vessels[reply.vessel].confirm(readings) is some(emptied) {
         pass_on(edit @vessels, edit @finished, emptied)
+
+        // The batch is still in its receiver, if it had one.
+        prove @finished.has(emptied.order.id) or places.is_on_line(@vessels, emptied.order.id)
       }
     }
     :failed(_) => @vessels[reply.vessel].handle_failure(reply.vessel)
