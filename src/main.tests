@@ -155,6 +155,25 @@ test "a signal during a slow save holds its instruction back for the next run" w
   })
 }
 
+test "mix isn't sent into a tank that's out of service, or back and not cleaned" with scenarios {
+  with_plan(example, () => {
+    first = start_heating()
+    expect reply(first, [heated]) == "P1 4 transfer B1 T2\n"  // The link loses this.
+    first.signal(:kill)
+
+    write_file("plan.json", example.replace(`"T2": { "stage": "aging", "liters": 300 },`, ""))
+    without_tank = start_line()
+    without_tank.signal(:kill)
+
+    write_file("plan.json", example)
+    with_tank = start_line()
+    expect without_tank.stdout() == "P1 5 dump B1\n" and with_tank.stdout() == "P1 5 dump B1\n"
+    expect reply(with_tank, ["P1 5 done"]).contains("T2 2 dump B1\n")
+    expect reply(with_tank, ["T2 2 done"]).contains("T2 3 clean\n")
+    expect with_tank.stderr().contains("B1: discarded, because T2 was taken out of service")
+  })
+}
+
 // Runs the example until a batch is being emptied out of a vessel. Returns the reply that would
 // confirm that, and the time that's left for it. T1's clean is still to be confirmed.
 fn start_emptying(is_packing: Bool) -> (HostProcess, Str, Duration) {
