@@ -13,6 +13,7 @@ import ./protocol
 import ./records { Record }
 import ./report
 import ./retries { Retries }
+import ./rules
 import ./scheduler
 
 pub type Ending = finished | stopped | failed(LogLine)
@@ -29,6 +30,7 @@ pub type Controller {
   start_time: Moment,
   started: MonotonicTime,
 }
+  claim rules.pours_safely(@line)
 
 // Carries on from the record in `folder`, if there is one.
 pub fn Controller.open(take plan: Plan, take folder: Path) -> Controller {
@@ -42,10 +44,12 @@ pub fn Controller.open(take plan: Plan, take folder: Path) -> Controller {
     log("the date has gone back, so the time since the last run isn't counted")
   }
 
+  var line = copy record.line
+  line.follow(plan)
   var controller = Controller {
     plan,
     folder,
-    line: record.line,
+    line,
     saved: Line.new(),
     retries: Retries.new(Duration.from_seconds(plan.limits.retry_seconds)),
     replies: streams.LineReader.new(system.no_limit),
@@ -53,7 +57,6 @@ pub fn Controller.open(take plan: Plan, take folder: Path) -> Controller {
     started: Clock.monotonic(),
   }
 
-  controller.line.follow(controller.plan)
   controller.save()
   controller
 }

@@ -34,6 +34,9 @@ pub type Line {
   claim every method { discards.keep_deadlines(old self, self) }
   claim every method except [follow, list_orders] { places.moves_forward(old self, self) }
   claim every method except [follow, set_capacities] { rules.keeps_capacities(old self, self) }
+  claim every method except [follow, set_capacities] {
+    if rules.pours_safely(old self) { rules.pours_safely(self) }
+  }
 
 pub Line is Json
 
@@ -53,6 +56,7 @@ pub fn Line.follow(edit self, plan: Plan) {
     rules.has_equipment_of(self, plan) and rules.overfills_nothing(self)
   }
 
+  claim if succeeds { rules.pours_safely(self) }
   claim if succeeds { places.has_orders_of(old self, self, plan) }
   claim if fails { identical(self, old self) }
   claim rules.distrusts_returning_vessels(old self, self)

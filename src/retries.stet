@@ -3,6 +3,7 @@
 import ./lines { Line }
 import ./orders { Name }
 import ./protocol
+import ./rules
 
 pub type Retries { interval: Duration, attempts: Map<Name, Attempt> }
 
@@ -16,6 +17,8 @@ pub fn Retries.new(interval: Duration) -> Retries { Retries { interval, attempts
 
 // Returns the instructions that are new or due again, and counts them as sent.
 pub fn Retries.take_due(edit self, line: Line, now: Moment) -> List<Due> {
+  proved require rules.pours_safely(line)
+
   var due = List<Due>()
   for name, vessel in line.vessels {
     instruction = protocol.instruction(name, vessel) else {

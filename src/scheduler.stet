@@ -6,6 +6,7 @@ import ./discards { deadline_for }
 import ./lines { Line }
 import ./orders { Name, Order, Stage }
 import ./plans { Plan }
+import ./rules
 import ./vessels { Batch, Vessel }
 
 type Round { plan: read Plan, now: Moment, booked: Set<Name> = Set() }
@@ -13,6 +14,7 @@ type Round { plan: read Plan, now: Moment, booked: Set<Name> = Set() }
 // Starts every clean, transfer and fill that's worth starting now. Batches on the line choose their
 // vessels before new orders do.
 pub fn schedule(edit line: Line, plan: Plan, now: Moment) {
+  claim if rules.pours_safely(old line) { rules.pours_safely(line) }
   claim before Line.start(was, _, name, deadline) {
     deadline == deadline_for(was, name, plan.limits, now)
   }
