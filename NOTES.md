@@ -7,8 +7,10 @@
   shouldn't. The machines finish the instruction that they have, and nothing is discarded until the
   next run.
 - **Should a discarded order be made again?** We leave that to the operator, who gives it a new id.
-- **Should taking a vessel out of the plan stop a fill or a transfer that's already on record?** It
-  may have begun, so we take it that it shouldn't. The next run sends that instruction again.
+- **Should a batch be discarded if the vessel that it's on its way into is taken out of the plan?**
+  Its fill or transfer may not have begun, and sending that again could pump mix into a vessel
+  that's open or dirty. So we discard it, even if it had in fact arrived. We could refuse such a
+  plan instead, which loses no mix, but then a broken vessel couldn't be taken out.
 
 ## Rules that must always hold
 1. No mix enters a vessel that has held an allergen which the mix doesn't contain, unless the vessel
@@ -48,7 +50,9 @@
 - A run ends by itself once every order is finished. It waits for a dump forever, and for a clean
   that no order needs only until that's overdue.
 - The plan may change between runs. A batch on the line keeps its recipe and its current deadline,
-  and overstays if no vessel is left that fits it. A vessel that's left out takes nothing new. No
-  vessel may change its stage, or become too small for a batch that's still on its way in.
+  and overstays if no vessel is left that fits it. No vessel may change its stage, or become too
+  small for a batch that's still on its way in.
+- A vessel that the plan leaves out takes nothing new, and a batch that's on its way in is
+  discarded. Its machine is still told to see out a batch that has arrived, a dump or a clean.
 - An order's id stands for one batch. A finished one is skipped for as long as each run's plan lists
   it, and is then forgotten. A plan that gives that id another recipe or size is refused.

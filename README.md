@@ -66,6 +66,8 @@ src/discards.stet.
   service, it has to be a clean that was ordered since.
 - **Sizes.** Mix only enters a vessel that the plan says is large enough. A new plan can't make it
   too small while the batch is on its way in.
+- **Repeats.** A fill or a transfer only stands, in this run or a later one, while its vessel is in
+  service, large enough and known to be free of other allergens.
 - **Emptying.** A batch keeps its vessel until that vessel's machine confirms its latest
   instruction, and that instruction is to empty it. Such a confirmation always frees the vessel,
   however late it is.
@@ -82,8 +84,8 @@ src/discards.stet.
   deadlines are checked, every overdue batch is marked to be dumped, apart from the receiving end of
   a transfer, which is marked when its sender confirms its own dump.
 - **Discards.** A batch is marked to be dumped for just these reasons: it's overdue, its machine
-  says that its latest instruction failed, or its readings fall short. Each of them does mark it,
-  and it never goes back to work.
+  says that its latest instruction failed, its readings fall short, or the vessel that it's on its
+  way into has been taken out of service. Each of them does mark it, and it never goes back to work.
 
 These are proved of the code around that picture:
 - When replies come, the clock is read and deadlines are checked before any is acted on.

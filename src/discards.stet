@@ -47,6 +47,19 @@ pub spec fn follow_replies(before: Line, after: Line, reply: Reply?) -> Bool {
   }
 }
 
+// A batch is discarded exactly when it was being poured into a vessel that's no longer fit for it.
+pub spec fn follow_equipment(before: Line, after: Line) -> Bool {
+  every name, was in before.vessels {
+    after.vessels.get(name) is some(now)
+      and is_stopped_by(rules.unfit_target(after.vessels, name, was), was, now)
+  }
+}
+
+pub spec fn is_stopped_by(unfit: Name?, was: Vessel, now: Vessel) -> Bool {
+  target = unfit else return now.state == was.state
+  reason_in(now) is some(:out_of_service(blamed)) and blamed == target
+}
+
 // A vessel is left alone until its deadline comes. A receiver waits for its sender even then.
 spec fn expires(was: Vessel, now: Vessel, time: Moment) -> Bool {
   match was.state {

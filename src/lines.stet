@@ -30,7 +30,9 @@ pub type Line {
   claim every method except [handle] { rules.releases_only_heated(old self, self, none) }
   claim every method except [handle] { rules.keeps_steps_in_order(old self, self, none) }
   claim every method except [handle] { places.finishes_as_confirmed(old self, self, none) }
-  claim every method except [handle, expire] { discards.follow_replies(old self, self, none) }
+  claim every method except [handle, expire, follow, stop_unsafe_pours] {
+    discards.follow_replies(old self, self, none)
+  }
   claim every method { discards.keep_deadlines(old self, self) }
   claim every method except [follow, list_orders] { places.moves_forward(old self, self) }
   claim every method except [follow, set_capacities] { rules.keeps_capacities(old self, self) }
@@ -50,13 +52,16 @@ pub fn Line.is_done(self) -> Bool {
 pub fn Line.has_discards(self) -> Bool { @finished.any((_, made) => made.outcome is :discarded(_)) }
 
 // Takes up a plan, which may not be the one that the line was last following. A vessel that the
-// plan leaves out is still remembered, and sees out the batch that it has.
+// plan leaves out is still remembered, and sees out a batch that's already in it.
 pub fn Line.follow(edit self, plan: Plan) {
   claim if succeeds {
     rules.has_equipment_of(self, plan) and rules.overfills_nothing(self)
   }
 
-  claim if succeeds { rules.pours_safely(self) }
+  claim if succeeds {
+    rules.pours_safely(self) and discards.follow_equipment(old self, self)
+  }
+
   claim if succeeds { places.has_orders_of(old self, self, plan) }
   claim if fails { identical(self, old self) }
   claim rules.distrusts_returning_vessels(old self, self)
@@ -64,6 +69,7 @@ pub fn Line.follow(edit self, plan: Plan) {
   @check_agrees_with(plan)
   @add_new_vessels(plan)
   @set_capacities(plan)
+  @stop_unsafe_pours()
   @list_orders(plan)
 }
 
@@ -94,6 +100,15 @@ fn Line.set_capacities(edit self, plan: Plan) {
   claim every name, vessel in @vessels { vessel.capacity == plan.vessels.get(name)?.liters }
 
   for name, edit vessel in @vessels { vessel.set_capacity(plan.vessels.get(name)?.liters) }
+}
+
+// A fill or a transfer may not have begun, so it can't be repeated once its vessel has been out of
+// service. But it may have begun too, so the batch is dumped.
+fn Line.stop_unsafe_pours(edit self) {
+  claim rules.pours_safely(self) and discards.follow_equipment(old self, self)
+
+  before = copy @vessels
+  for name, edit vessel in @vessels { vessel.stop_unsafe_pour(name, before) }
 }
 
 fn Line.check_agrees_with(self, plan: Plan) {

@@ -38,12 +38,27 @@ test "repeated, early and stray replies change nothing" {
 
 test "a new plan keeps the batches on the line, and doesn't start them again" {
   var line = line_in_transfer(), plan = example_plan()
-  plan.vessels.swap_remove("T1")
+  plan.vessels.swap_remove("P1")
   plan.orders.swap_remove("B3")
   line.follow(plan)
-  expect line.waiting == ["B2"] and line.vessels["T1"].capacity is none
+  expect line.waiting == ["B2"] and line.vessels["P1"].capacity is none
   hear(edit line, ["P1 4 done"])
+  plan.vessels.swap_remove("T1")
+  line.follow(plan)
   expect instructions(line) == ["T1 2 age B1 14400"]
+}
+
+test "a fill is stopped if its pasteurizer is taken out of service" {
+  var line = Line.new(), plan = example_plan()
+  line.follow(plan)
+  line.clean("P1", minute(10))
+  hear(edit line, ["P1 1 done"])
+  line.start(plan.orders["B1"], "P1", minute(60))
+  plan.vessels.swap_remove("P1")
+  line.follow(plan)
+  expect instructions(line) == ["P1 3 dump B1"]
+  hear(edit line, ["P1 3 done"])
+  expect line.finished["B1"].outcome == :discarded(:out_of_service("P1"))
 }
 
 test "a plan that contradicts the record is refused" {

@@ -62,5 +62,6 @@ fn describe_reason(reason: Reason) -> Text {
     :overstayed(stage) => "it ran out of time in {stage.name}"
     :underheated => "its temperature readings fell short"
     :machine_failed(name) => "{name} failed"
+    :out_of_service(name) => "{name} was taken out of service"
   }
 }

@@ -43,7 +43,7 @@ spec fn is_fit_for(vessel: Vessel, order: Order) -> Bool {
 }
 
 // The vessel that this one's instruction would pour mix into, if it isn't fit for that mix.
-pub spec fn unfit_target(line: Line, name: Name, vessel: Vessel) -> Name? {
+pub spec fn unfit_target(vessels: Map<Name, Vessel>, name: Name, vessel: Vessel) -> Name? {
   :holding(batch) = vessel.state else return none
   target = match batch.step {
     :filling => name
@@ -51,18 +51,14 @@ pub spec fn unfit_target(line: Line, name: Name, vessel: Vessel) -> Name? {
     else => return none
   }
 
-  if line.vessels.get(target) is some(into) and is_fit_for(into, batch.order) {
-    none
-  } else {
-    target
-  }
+  if vessels.get(target) is some(into) and is_fit_for(into, batch.order) { none } else { target }
 }
 
 // A fill or a transfer may not begin until it's repeated, in this run or a later one. So for as
 // long as it stands, its vessel is in service, is large enough, and has held no allergen that the
 // mix lacks.
 pub spec fn pours_safely(line: Line) -> Bool {
-  every name, vessel in line.vessels { unfit_target(line, name, vessel) is none }
+  every name, vessel in line.vessels { unfit_target(line.vessels, name, vessel) is none }
 }
 
 // An instruction to clean or to empty gets a number that the vessel has never had, so a reply to an

@@ -1,10 +1,12 @@
 // One vessel: what's in it, what it has held, and what its machine has been told to do.
 import json { Json }
+import ./discards
 import ./heating { Reading }
 import ./orders { Liters, Name, Order, Stage }
+import ./rules
 
 // Why a batch is discarded.
-pub type Reason = overstayed(Stage) | underheated | machine_failed(Name)
+pub type Reason = overstayed(Stage) | underheated | machine_failed(Name) | out_of_service(Name)
 
 pub type Step =
   | filling                // A pasteurizer is drawing raw mix.
@@ -106,6 +108,23 @@ pub fn Vessel.start_work(edit self) {
 pub fn Vessel.discard(edit self, reason: Reason) {
   receiver: Name? = if @batch()?.step is some(:sending(to)) { to } else { none }
   @instruct(:dumping(reason, receiver))
+}
+
+// Discards the batch if the vessel that it's being poured into couldn't be given it now. `name` is
+// this vessel's name in `all`.
+pub fn Vessel.stop_unsafe_pour(edit self, name: Name, all: Map<Name, Vessel>) {
+  claim discards.is_stopped_by(rules.unfit_target(all, name, old self), old self, self)
+
+  batch = copy @batch() else return
+  target = match batch.step {
+    :filling => name
+    :sending(to) => to
+    :receiving(_) | :working | :ready | :packing | :dumping(_, _) => return
+  }
+
+  if not (all[target].fits(batch.order) and all[target].is_clean_for(batch.order)) {
+    @discard(:out_of_service(target))
+  }
 }
 
 pub fn Vessel.batch(self) -> edit Batch? {
