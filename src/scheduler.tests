@@ -63,6 +63,15 @@ test "no order starts while the only freezer is stuck" {
   expect day.after(["F1 3 done"]) == ["P1 5 fill B mix 100"]
 }
 
+test "no order starts while the only freezer is waiting on a tank that's stuck" {
+  var day = day_of([order("A"), order("B")])
+  day.plan.limits.aging_seconds = 3601
+  _ = day.after_first_transfer()
+  expect day.after(["T2 2 done", "T2 3 failed"]) == ["T2 4 dump A"]
+  expect day.after(["T2 4 done"]) == ["F1 2 dump A"]
+  expect day.after(["F1 2 done"]) == ["P1 5 fill B mix 100"]
+}
+
 test "another vessel is cleaned when one takes too long" {
   var day = day_of([order("A", ["egg"]), order("B")])
   day.plan.vessels["P2"] = Equipment { stage: :pasteurizing, liters: 900 }
