@@ -1,0 +1,88 @@
+// Whole days of scheduling in generated plants, some of whose machines die for good.
+import ./lines { Line }
+import ./orders { Liters, Name, Order, Stage }
+import ./plans { Equipment, Plan }
+import ./protocol
+import ./samples { example_plan, hear, instructions, minute, order }
+import ./scheduler
+
+type Lifespan = Int where 0 <= it <= 8
+
+// A machine with a lifespan answers that many instructions, and then no more.
+data Machine { is_large: Bool, lifespan: Lifespan? }
+
+// One machine of each stage is large, so that every order can be made.
+data Bank { large: Lifespan?, other: Machine? }
+data Wanted { is_large: Bool, has_egg: Bool }
+
+fn liters(is_large: Bool) -> Liters {
+  if is_large { 200 } else { 100 }
+}
+
+type Day { plan: Plan, line: Line, lifespans: Map<Name, Lifespan>, now: Moment }
+
+fn Day.new(banks: [Bank; 3], wanted: [Wanted]) -> Day {
+  var plan = Plan { ..example_plan(), vessels: Map(), orders: Map() }
+  var lifespans = Map<Name, Lifespan>()
+  for i, stage in Stage.all {
+    var machines: List<Machine> = [Machine { is_large: true, lifespan: banks[i].large }]
+    if banks[i].other is some(other) { machines.push(other) }
+    for number, machine in machines {
+      name: Name = "{stage.name}{number}"
+      plan.vessels[name] = Equipment { stage, liters: liters(machine.is_large) }
+      if machine.lifespan is some(lifespan) { lifespans[name] = lifespan }
+    }
+  }
+
+  for i, Wanted { is_large, has_egg } in wanted {
+    plan.orders["B{i}"] = order("B{i}", if has_egg { ["egg"] } else { [] }, liters(is_large))
+  }
+
+  var line = Line.new()
+  line.follow(plan)
+  Day { plan, line, lifespans, now: minute(0) }
+}
+
+// Schedules, and then has the living machines answer, or else waits for the next deadline. Returns
+// false if nothing more can happen.
+fn Day.step(edit self) -> Bool {
+  @line.expire(@now)
+  scheduler.schedule(edit @line, @plan, @now)
+  replies = @line.vessels.filter_map((name, vessel) => {
+    _ = try protocol.instruction(name, vessel)
+    is_dead = @lifespans.get(name) is some(lifespan) and vessel.number > lifespan
+    if is_dead { none } else { "{name} {vessel.number} done 0:80 25:80" }
+  })
+
+  for reply in replies { hear(edit @line, [reply]) }
+  if replies.is_empty() { @now = @line.next_deadline() else return false }
+  true
+}
+
+// The vessels of this stage that are large enough for the order.
+fn Day.options(self, order: Order, stage: Stage) -> List<Name> {
+  @plan.vessels.filter_map((name, vessel) => {
+    if vessel.stage == stage and vessel.liters >= order.liters { name } else { none }
+  })
+}
+
+// Whether this vessel is waiting on a machine that has run out of time.
+fn Day.has_given_up_on(self, name: Name) -> Bool {
+  vessel = @line.vessels[name]
+  batch = vessel.batch() else return vessel.state is :cleaning_overdue
+  instructions(@line).any(text => text.ends_with("dump {batch.order.id}"))
+}
+
+test "no mix is drawn that no working vessel could finish" (banks: [Bank; 3], wanted: [Wanted; 5]) {
+  var day = Day.new(banks, wanted)
+  loop {
+    day.line.expire(day.now)
+    hopeless = day.line.waiting.filter(id => Stage.all.any(stage => {
+      day.options(day.plan.orders[id], stage).all(name => day.has_given_up_on(name))
+    }))
+
+    goes_on = day.step()
+    expect hopeless.all(id => day.line.waiting.has(id))
+    if not goes_on { break }
+  }
+}
