@@ -89,8 +89,7 @@ fn Round.start_orders(edit self, edit line: Line) {
 fn Round.can_freeze_in_time(self, line: Line, order: Order) -> Bool {
   var freezers = 0, backlog = 0s
   for _, vessel in line.vessels {
-    is_stuck = vessel.state is :cleaning_overdue or vessel.batch()?.step is some(:dumping(_, _))
-    if is_stuck { continue }
+    if is_stuck(line, vessel) { continue }
     if vessel.stage is :freezing and vessel.fits(order) { freezers += 1 }
     if vessel.batch() is some(batch) and batch.step is not :receiving(_) {
       backlog += batch.order.recipe.time_in(:freezing) + @cleaning_limit()
@@ -98,6 +97,14 @@ fn Round.can_freeze_in_time(self, line: Line, order: Order) -> Bool {
   }
 
   freezers > 0 and order.recipe.time_in(:aging) + backlog / freezers < @plan.limits.stay(:aging)
+}
+
+// Whether a vessel is waiting on a machine that may never answer. For a receiver, that's its
+// sender's.
+fn is_stuck(line: Line, vessel: Vessel) -> Bool {
+  batch = vessel.batch() else return vessel.state is :cleaning_overdue
+  step = if batch.step is :receiving(from) { line.vessels[from].batch()?.step } else { batch.step }
+  step is some(:dumping(_, _))
 }
 
 // Books the vessel that can take this order soonest, or the smallest of several, and starts
