@@ -48,6 +48,14 @@ test "an order waits for a tank that fits, and a later one may pass it" {
   expect day.after_first_transfer() == ["P1 5 fill C mix 100", "T1 2 age A 3600"]
 }
 
+test "an order whose only pasteurizer is stuck doesn't keep the tank from the next" {
+  var plan = example_plan()
+  plan.vessels.swap_remove("T2")
+  plan.vessels["P2"] = Equipment { stage: :pasteurizing, liters: 100 }
+  var day = day_with(plan, [order("A", liters: 500), order("B", liters: 500), order("C")])
+  expect day.after(["P1 2 failed"]) == ["P1 3 dump A", "P2 2 fill C mix 100"]
+}
+
 test "an order waits while the freezers have too much ahead of it" {
   var day = day_of([order("A"), order("B")])
   day.plan.limits.aging_seconds = 3600 + 600 + 1800
