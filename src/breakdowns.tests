@@ -73,16 +73,26 @@ fn Day.has_given_up_on(self, name: Name) -> Bool {
   instructions(@line).any(text => text.ends_with("dump {batch.order.id}"))
 }
 
+fn Day.is_hopeless(self, id: Name) -> Bool {
+  Stage.all.any(stage => @options(@plan.orders[id], stage).all(name => @has_given_up_on(name)))
+}
+
 test "no mix is drawn that no working vessel could finish" (banks: [Bank; 3], wanted: [Wanted; 5]) {
   var day = Day.new(banks, wanted)
   loop {
     day.line.expire(day.now)
-    hopeless = day.line.waiting.filter(id => Stage.all.any(stage => {
-      day.options(day.plan.orders[id], stage).all(name => day.has_given_up_on(name))
-    }))
-
+    hopeless = day.line.waiting.filter(id => day.is_hopeless(id))
     goes_on = day.step()
     expect hopeless.all(id => day.line.waiting.has(id))
     if not goes_on { break }
   }
+}
+
+test "a dead machine only holds up the orders that need it" (
+  banks: [Bank; 3],
+  wanted: [Wanted; 5],
+) {
+  var day = Day.new(banks, wanted)
+  while day.step() {}
+  expect day.line.waiting.all(id => day.is_hopeless(id))
 }
