@@ -26,7 +26,8 @@
 ## Other rules
 - A vessel that's new to the record, or back in service, is cleaned before its first use. A clean
   that was ordered before it came back doesn't count.
-- Orders start in the plan's order, but one that can't start may be passed by one that can.
+- Orders start in the plan's order, but one that can't start may be passed by one that can. One
+  that has no working vessel for some stage holds up no other.
 - An order starts only when a tank is ready for it, and the working freezers look able to take it
   before it would overstay. A vessel isn't working while its clean is overdue, or while its batch is
   being dumped from it or from its sender.

@@ -74,6 +74,9 @@ fn Round.start_orders(edit self, edit line: Line) {
   for id in copy line.waiting {
     if not line.vessels.any((name, vessel) => @is_open(name, vessel, :aging)) { return }
     order = @plan.orders[id]
+
+    // An order that may never start mustn't book vessels that the next could use.
+    if Stage.all.any(stage => count_working(line, stage, order) == 0) { continue }
     tank = @book(edit line, :aging, order) else continue
     pasteurizer = @book(edit line, :pasteurizing, order) else continue
     if line.vessels[tank].can_take(order)
@@ -87,16 +90,23 @@ fn Round.start_orders(edit self, edit line: Line) {
 // Estimates whether the working freezers can get through the batches on the line before this order
 // would overstay in its tank. It allows for a clean after each of them.
 fn Round.can_freeze_in_time(self, line: Line, order: Order) -> Bool {
-  var freezers = 0, backlog = 0s
+  var backlog = 0s
   for _, vessel in line.vessels {
     if is_stuck(line, vessel) { continue }
-    if vessel.stage is :freezing and vessel.fits(order) { freezers += 1 }
     if vessel.batch() is some(batch) and batch.step is not :receiving(_) {
       backlog += batch.order.recipe.time_in(:freezing) + @cleaning_limit()
     }
   }
 
+  freezers = count_working(line, :freezing, order)
   freezers > 0 and order.recipe.time_in(:aging) + backlog / freezers < @plan.limits.stay(:aging)
+}
+
+// The vessels of this stage that could take the order, now or once they're free.
+fn count_working(line: Line, stage: Stage, order: Order) -> Int {
+  line.vessels.count((_, vessel) => {
+    vessel.stage == stage and vessel.fits(order) and not is_stuck(line, vessel)
+  })
 }
 
 // Whether a vessel is waiting on a machine that may never answer. For a receiver, that's its
