@@ -11,7 +11,7 @@ import time
 PROGRAM = os.environ["PROGRAM"]
 
 
-def start(state, orders, limit=600, stdout=subprocess.PIPE):
+def start(state, orders, limit=600, stdout=subprocess.PIPE, stderr=None):
     vessels = {
         f"{letter}{i}": {"stage": stage, "liters": 500}
         for letter, stage, count in [("P", "pasteurizing", 10), ("T", "aging", 40), ("F", "freezing", 10)]
@@ -32,7 +32,7 @@ def start(state, orders, limit=600, stdout=subprocess.PIPE):
         }, plan)
     with open(f"{state}.log", "a") as log:
         command = [PROGRAM, "run", "plan.json", "--state", state]
-        return subprocess.Popen(command, stdin=subprocess.PIPE, stdout=stdout, stderr=log, bufsize=0)
+        return subprocess.Popen(command, stdin=subprocess.PIPE, stdout=stdout, stderr=stderr or log, bufsize=0)
 
 
 def status(state):
@@ -40,7 +40,9 @@ def status(state):
 
 
 def wait_for_status(state, text):
+    give_up_at = time.monotonic() + 60
     while text not in status(state):
+        assert time.monotonic() < give_up_at, f"the status never showed {text}"
         time.sleep(0.05)
 
 
@@ -69,9 +71,14 @@ def large_day_with_a_restart():
     assert status("large").count(": packed") == orders == len(fills)
 
 
-def full_pipe_holds_up_no_deadline_or_signal():
-    _reader, writer = os.pipe()
+def full_pipe():
+    reader, writer = os.pipe()
     os.write(writer, b"\n" * fcntl.fcntl(writer, fcntl.F_GETPIPE_SZ))
+    return reader, writer
+
+
+def full_pipe_holds_up_no_deadline_or_signal():
+    _reader, writer = full_pipe()
     controller = start("stalled", 1, limit=2, stdout=writer)
     wait_for_status("stalled", "P0: cleaning")
     controller.stdin.write(b"P0 1 done\nT0 1 done\n")
@@ -80,6 +87,23 @@ def full_pipe_holds_up_no_deadline_or_signal():
     assert controller.wait() == 0
 
 
+def stalled_log_holds_up_no_deadline():
+    reader, writer = full_pipe()
+    controller = start("unread", 1, limit=2, stderr=writer)
+    os.close(writer)
+    wait_for_status("unread", "P0: cleaning")
+    controller.stdin.write(b"P0 1 done\nT0 1 done\n")
+    assert b"P0 3 dump B0\n" in controller.stdout
+
+    # The log catches up once it's read.
+    log = open(reader)
+    assert any("P0: dumping B0" in line for line in log)
+    controller.terminate()
+    assert "stopped by a signal" in log.read()
+    assert controller.wait() == 0
+
+
 signal.alarm(300)  # A hang fails the script.
 large_day_with_a_restart()
 full_pipe_holds_up_no_deadline_or_signal()
+stalled_log_holds_up_no_deadline()
