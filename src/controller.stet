@@ -96,6 +96,12 @@ spec fn is_on_record(line: Line, earlier: Line) -> Bool {
 }
 
 fn Controller.steer(edit self, signals: SignalQueue, send: fn(Str)) -> Ending {
+  // It makes none of the writes that stop every task until they're read.
+  claim never uses Log
+  claim never uses Stderr
+  claim never uses Console
+  claim never uses Stdout
+
   // Instructions are only drawn from a line that's saved, after a look for a signal finds none.
   claim before Retries.take_due(_, line, _) { is_on_record(line, old @saved) }
   claim before Retries.take_due(_, _, _) {
