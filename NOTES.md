@@ -48,6 +48,8 @@
 - The record shows what a machine is to do, which at a shutdown may not have been sent yet.
 - An instruction that was already queued for the link when a signal comes may still be written.
 - A run won't start on a record that's damaged, as it is if it has an order in two places.
+- The line carries on if its log isn't read. Up to 100,000 lines wait, and the log says how many
+  more were dropped. A crash loses those that are waiting.
 - A run stops if the link closes or the record can't be saved.
 - A run ends by itself once every order is finished. It waits for a dump forever, and for a clean
   that no order needs only until that's overdue.

@@ -12,9 +12,8 @@ Build it with `stet build`, which writes tmp/main.
     tmp/main status --state data
 
 `run` writes instructions to standard output, reads the machines' replies from standard input, and
-logs to standard error. Connect the first two to the plant's gateway, and send the log somewhere
-that won't block, such as a file. Ctrl-C, SIGTERM or SIGHUP stops it. Use the same state folder
-every day, since it remembers what each vessel has held.
+logs to standard error. Connect the first two to the plant's gateway. Ctrl-C, SIGTERM or SIGHUP
+stops it. Use the same state folder every day, since it remembers what each vessel has held.
 
 To play the machines yourself, type these lines. The last one gets batch B1 dumped.
 

@@ -1,5 +1,5 @@
 // The event loop. It owns the line, and waits for replies, deadlines and signals all at once.
-// Another task writes the instructions, so a link that stops reading holds up none of those.
+// Other tasks write the instructions and the log, so a reader that stalls holds up none of those.
 import io
 import queue
 import sockets { SignalQueue }
@@ -8,6 +8,7 @@ import system
 import tasks
 import ./discards
 import ./lines { Line }
+import ./logbook { log }
 import ./plans { Plan }
 import ./protocol
 import ./records { Record }
@@ -194,7 +195,5 @@ fn Controller.save(edit self) {
 }
 
 fn Controller.now(self) -> Moment { @start_time + (Clock.monotonic() - @started) }
-
-pub fn log(message: LogLine) { Log.line("{Clock.now().round_down(1ms)} {message}") }
 
 fn log_about(vessel: Str, message: LogLine) { log("{system.unquoted_line(vessel)}: {message}") }

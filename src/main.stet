@@ -6,8 +6,9 @@ import io
 import json
 import sockets
 import system
-import ./controller { Controller, log }
+import ./controller { Controller }
 import ./lines
+import ./logbook { log_now }
 import ./plans { BadPlan, Plan }
 import ./records
 import ./report
@@ -42,7 +43,7 @@ fn run(plan: Plan, folder: Path) -> u8 {
 
   sockets.receive_signals([:int, :term, :hup], signals => {
     var running = Controller.open(plan, folder)
-    ending = running.run(signals)
+    ending = logbook.write_during(() => running.run(signals))
     log_ending(ending, running.line)
     match ending {
       :failed(_) => exit_failed
@@ -53,13 +54,13 @@ fn run(plan: Plan, folder: Path) -> u8 {
 }
 
 fn log_ending(ending: controller.Ending, line: lines.Line) {
-  log(match ending {
+  log_now(match ending {
     :finished => "every order is finished"
     :stopped => "stopped by a signal"
     :failed(why) => "stopped: {why}"
   })
 
-  for entry in report.summary(line) { log("  {system.unquoted_line(entry)}") }
+  for entry in report.summary(line) { log_now("  {system.unquoted_line(entry)}") }
 }
 
 fn status(folder: Path) -> u8 {
