@@ -108,6 +108,16 @@ test "time between runs counts against a limit, but setting the date doesn't" wi
   })
 }
 
+test "setting the date doesn't count against a limit, even if the run then crashes" with scenarios {
+  with_plan(example, () => {
+    first = start_heating()
+    move_clock(24h)
+    wait(1m)
+    first.signal(:kill)
+    expect start_line().stdout() == "P1 3 heat B1 80.00 25\n"
+  })
+}
+
 test "an instruction that can't be saved isn't sent" with scenarios {
   with_plan(example, () => {
     process = start_heating()
