@@ -118,6 +118,37 @@ test "setting the date doesn't count against a limit, even if the run then crash
   })
 }
 
+type Minutes = Int where 1 <= it <= 5
+type DateChange = Int where -3000 <= it <= 3000
+
+// The date is set, and later the run ends. Then there's a pause, and the next run's disk is slow.
+data Upset { minutes: DateChange, runs_on: Minutes, is_crash: Bool, pause: Minutes, load: Minutes }
+
+test "a batch gets just its limit, across dates and runs" (upsets: [Upset; 2]) with scenarios {
+  // No retry wakes the controller.
+  with_plan(example.replace(`"retry_seconds": 30`, `"retry_seconds": 9999`), () => {
+    var process = start_heating(), left = 90m - 3s
+    for upset in upsets {
+      move_clock(1m * upset.minutes)
+      wait(1m * upset.runs_on + 1s)
+      process.signal(if upset.is_crash { :kill } else { :term })
+      wait(1m * upset.pause)
+
+      set_disk_fault(:stalled("state/line.json"))
+      process = start_command(run_line)
+      wait(1m * upset.load)
+      set_disk_fault(:ok)
+      wait(1s)
+      left -= 1m * (upset.runs_on + upset.pause + upset.load) + 2s
+    }
+
+    wait(left - 1s)
+    expect not is_b1_discarded()
+    wait(2s)
+    expect is_b1_discarded()
+  })
+}
+
 test "an instruction that can't be saved isn't sent" with scenarios {
   with_plan(example, () => {
     process = start_heating()
