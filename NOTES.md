@@ -44,7 +44,8 @@
 - If a transfer is cut short, both vessels are dumped, and the receiver only after the sender has
   confirmed. Both count as having held the batch's allergens.
 - Only heating is checked against readings. The machines are trusted to time aging and freezing.
-- Time between runs counts against the limits. Setting the date during a run doesn't.
+- Time between runs counts against the limits. Setting the date during a run doesn't, unless the run
+  crashes within a minute of that.
 - The record shows what a machine is to do, which at a shutdown may not have been sent yet.
 - An instruction that was already queued for the link when a signal comes may still be written.
 - A run won't start on a record that's damaged, as it is if it has an order in two places.

@@ -19,6 +19,10 @@ import ./scheduler
 
 pub type Ending = finished | stopped | failed(LogLine)
 
+// The next run goes by the date of the last save, so there's a new one when the date has been set.
+const date_check_interval = 1m
+const date_tolerance = 500ms
+
 pub type Controller {
   plan: Plan,
   folder: Path,
@@ -30,6 +34,8 @@ pub type Controller {
   // The line's clock read `start_time` at `started`.
   start_time: Moment,
   started: MonotonicTime,
+  // How far the date was ahead of the line's clock, at the last save.
+  date_lead: Duration = 0s,
 }
   claim rules.pours_safely(@line)
 
@@ -39,7 +45,7 @@ pub fn Controller.open(take plan: Plan, take folder: Path) -> Controller {
     last records.save(_, stored) returned _ and stored.line == result.saved
   }
 
-  date = Clock.now()
+  (date, started) = (Clock.now(), Clock.monotonic())
   record = records.load(folder) else Record { saved_at: date, line_time: date, line: Line.new() }
   if date < record.saved_at {
     log("the date has gone back, so the time since the last run isn't counted")
@@ -55,7 +61,7 @@ pub fn Controller.open(take plan: Plan, take folder: Path) -> Controller {
     retries: Retries.new(Duration.from_seconds(plan.limits.retry_seconds)),
     replies: streams.LineReader.new(system.no_limit),
     start_time: record.line_time_at(date),
-    started: Clock.monotonic(),
+    started,
   }
 
   controller.save()
@@ -118,7 +124,7 @@ fn Controller.steer(edit self, signals: SignalQueue, send: fn(Str)) -> Ending {
     scheduler.schedule(edit @line, @plan, now)
 
     // An instruction is saved before it's sent, so no crash can make us forget one.
-    if @line != @saved { @save() }
+    if @line != @saved or @has_date_been_set() { @save() }
     if @line.is_done() { return :finished }
     if signals.next(wait: 0s) is not none { return :stopped }  // One may have come during the save.
 
@@ -142,11 +148,9 @@ fn Controller.wait_for_event(edit self, signals: SignalQueue) -> Ending? {
       and discards.leave_none_overdue(controller.line, time)
   }
 
-  alarms: List<Moment?> = [@line.next_deadline(), @retries.next_repeat()]
-  pause = if alarms.filter_map(alarm => alarm).min() is some(at) {
-    max(at - @now(), 0s)
-  } else {
-    forever
+  var pause = date_check_interval
+  for alarm in [@line.next_deadline(), @retries.next_repeat()] {
+    if alarm is some(at) { pause = min(pause, max(at - @now(), 0s)) }
   }
 
   (input, signal, _) =
@@ -189,9 +193,15 @@ fn Controller.handle(edit self, reply: protocol.Reply) {
 
 // Saves the line, and logs what has changed.
 fn Controller.save(edit self) {
-  records.save(@folder, Record { saved_at: Clock.now(), line_time: @now(), line: @line })
+  (saved_at, line_time) = (Clock.now(), @now())
+  records.save(@folder, Record { saved_at, line_time, line: @line })
+  @date_lead = saved_at - line_time
   for change in report.changes(@saved, @line) { log(system.unquoted_line(change)) }
   @saved = @line
+}
+
+fn Controller.has_date_been_set(self) -> Bool {
+  (Clock.now() - @now() - @date_lead).abs() > date_tolerance
 }
 
 fn Controller.now(self) -> Moment { @start_time + (Clock.monotonic() - @started) }
