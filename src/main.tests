@@ -4,7 +4,7 @@ import server/scenarios {
   wait, write_file,
 }
 
-import ./samples { example }
+import ./samples { example, example_plan, hear, minute }
 
 fn with_plan(plan: [u8], scene: fn()) {
   scenarios.run(main, autostart: false, files: [("plan.json", plan)], scene)
@@ -193,6 +193,25 @@ test "a signal during a slow save holds its instruction back for the next run" w
 
     set_disk_fault(:ok)
     expect start_line().stdout() == "P1 4 transfer B1 T2\n"
+  })
+}
+
+test "a signal while the controller is starting up begins no order" with scenarios {
+  var line = lines.Line.new()
+  line.follow(example_plan())
+  for name in line.vessels.keys() { line.clean(name, minute(10)) }
+  hear(edit line, ["P1 1 done", "T1 1 done", "T2 1 done", "F1 1 done"])
+  with_plan(example, () => {
+    record = records.Record { saved_at: minute(0), line_time: minute(0), line }
+    write_file("state/line.json", json.encode(record))
+    set_disk_fault(:stalled("state/line.json"))
+    first = start_line()
+    first.signal(:term)
+    set_disk_fault(:ok)
+    expect first.wait_for_exit(1s) == 0 and first.stdout() == ""
+
+    wait(12h)
+    expect start_line().stdout() == "P1 2 fill B1 peanut 250\n"
   })
 }
 
