@@ -109,6 +109,13 @@ fn Controller.steer(edit self, signals: SignalQueue, send: fn(Str)) -> Ending {
   claim never uses Console
   claim never uses Stdout
 
+  // Nothing is started unless a look for a signal, made since the last wait, has found none.
+  claim before scheduler.schedule(_, _, _) {
+    last SignalQueue.next returned none
+      and (after records.save returned _ { SignalQueue.next called })
+      and after Controller.wait_for_event returned _ { SignalQueue.next called }
+  }
+
   // Instructions are only drawn from a line that's saved, after a look for a signal finds none.
   claim before Retries.take_due(_, line, _) { is_on_record(line, old @saved) }
   claim before Retries.take_due(_, _, _) {
