@@ -88,6 +88,7 @@ src/discards.stet.
 
 These are proved of the code around that picture:
 - When replies come, the clock is read and deadlines are checked before any is acted on.
+- Nothing is scheduled unless a look for a signal, made since the last wait, has found none.
 - Instructions are only drawn from a picture that has been saved, and only if a look for a signal,
   made after that save, has found none.
 - The batches that want a vessel are ranked by deadline, and for a freezer those that have finished

@@ -126,6 +126,7 @@ fn Controller.steer(edit self, signals: SignalQueue, send: fn(Str)) -> Ending {
   loop {
     invariant is_on_record(@saved, old @saved)
 
+    if signals.next(wait: 0s) is not none { return :stopped }
     now = @now()
     @line.expire(now)
     scheduler.schedule(edit @line, @plan, now)

@@ -4,6 +4,7 @@ import server/scenarios {
   wait, write_file,
 }
 
+import sim
 import ./samples { example, example_plan, hear, minute }
 
 fn with_plan(plan: [u8], scene: fn()) {
@@ -252,6 +253,7 @@ fn is_b1_discarded() -> Bool {
 }
 
 test "a confirmation saves its batch just before the deadline, and not at it" with scenarios {
+  sim.set_max_delay(0ms)  // The deadline is worked out from when the replies were typed.
   with_plan(example, () => {
     (process, confirmation, left) = start_emptying(each(true, false))
     early = each(1ms, 0s)
