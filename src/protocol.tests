@@ -25,6 +25,12 @@ test "each kind of reply is read" {
   expect parse_reply("P1 7 failed valve stuck")?.answer == :failed("valve stuck")
 }
 
+test "a failure is read even if its reason isn't UTF-8" {
+  latin1_degrees: List<u8> = [0xb0, 'C']
+  expect parse_reply(concat(["P1 7 failed only 40", latin1_degrees]))?.answer is some(:failed(_))
+  expect parse_reply(concat(["P1 7 done 0:80", latin1_degrees])) is none
+}
+
 test "a damaged reply isn't read at all" {
   expect parse_reply(each("", "P1 7", "P1 x done", "P1 7 don", "P/1 7 done")) is none
   expect parse_reply("P1 99999999999999999999 done") is none
