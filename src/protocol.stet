@@ -37,7 +37,8 @@ fn work_command(stage: Stage, order: Order) -> Text {
 }
 
 pub fn parse_reply(line: [u8]) -> Reply? {
-  words = (try line.utf8()).words().list()
+  text = line.utf8_lossy()  // The reason for a failure may be in any encoding.
+  words = text.words().list()
   [vessel, number, verb, ..] = words else return none
   details = words[3..]
   answer: Answer = match verb {
