@@ -189,7 +189,7 @@ const limited_jobs: List<(Int, Text)> = [
   (3, "pasteurizing"),  // heat
   (4, "pasteurizing"),  // transfer
   (5, "aging"),         // age
-  (7, "aging"),         // transfer
+  (7, "freezing"),      // transfer, in which the freezer's limit runs out first
   (8, "freezing"),      // freeze
   (9, "freezing"),      // pack
 ]
