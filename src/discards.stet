@@ -2,7 +2,7 @@
 // read only fields.
 import ./heating
 import ./lines { Line }
-import ./orders { Name }
+import ./orders { Name, Stage }
 import ./places
 import ./plans { Limits }
 import ./protocol { Reply }
@@ -60,20 +60,34 @@ pub spec fn is_stopped_by(unfit: Name?, was: Vessel, now: Vessel) -> Bool {
   reason_in(now) is some(:out_of_service(blamed)) and blamed == target
 }
 
+// The stage whose limit set the deadline of this vessel's batch. In a transfer it may be the
+// receiver's.
+spec fn limiting_stage(vessels: Map<Name, Vessel>, vessel: Vessel) -> Stage {
+  if places.receiver_of(vessel) is some(to)
+      and vessels.get(to) is some(receiver)
+      and vessel.state is :holding(sent)
+      and receiver.state is :holding(received)
+      and received.deadline <= sent.deadline {
+    receiver.stage
+  } else {
+    vessel.stage
+  }
+}
+
 // A vessel is left alone until its deadline comes. A receiver waits for its sender even then.
-spec fn expires(was: Vessel, now: Vessel, time: Moment) -> Bool {
+pub spec fn expires(vessels: Map<Name, Vessel>, was: Vessel, now: Vessel, time: Moment) -> Bool {
   match was.state {
     :cleaning(deadline) if deadline <= time => now.state is :cleaning_overdue
     :holding(batch)
       if batch.deadline <= time and batch.step is not (:receiving(_) | :dumping(_, _)) =>
-        reason_in(now) is some(:overstayed(stage)) and stage == was.stage
+        reason_in(now) is some(:overstayed(stage)) and stage == limiting_stage(vessels, was)
     else => now == was
   }
 }
 
 pub spec fn follow_deadlines(before: Line, after: Line, time: Moment) -> Bool {
   every name, was in before.vessels {
-    after.vessels.get(name) is some(now) and expires(was, now, time)
+    after.vessels.get(name) is some(now) and expires(before.vessels, was, now, time)
   }
 }
 
