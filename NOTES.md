@@ -39,8 +39,8 @@
   confirmed the dump.
 - A reply that comes at or after a deadline doesn't save the batch, even if it confirms packing. So
   anything that was packed from a discarded batch should be held back.
-- During a transfer, the earlier of the two vessels' deadlines applies. If it's missed, the log
-  names the sender's stage, whichever limit ran out.
+- During a transfer, the earlier of the two vessels' deadlines applies, and the log names that
+  vessel's stage if it's missed.
 - If a transfer is cut short, both vessels are dumped, and the receiver only after the sender has
   confirmed. Both count as having held the batch's allergens.
 - Only heating is checked against readings. The machines are trusted to time aging and freezing.

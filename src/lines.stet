@@ -199,7 +199,8 @@ pub fn Line.expire(edit self, now: Moment) {
   claim discards.follow_deadlines(old self, self, now)
   claim discards.leave_none_overdue(self, now)
 
-  for _, edit vessel in @vessels { vessel.expire(now) }
+  before = copy @vessels
+  for _, edit vessel in @vessels { vessel.expire(now, before) }
 }
 
 pub fn Line.next_deadline(self) -> Moment? {

@@ -14,7 +14,7 @@ test "each of a vessel's instructions has the next number" {
   expect instruction("P1", vessel) is none
   vessel.send("T1", minute(600))
   expect instruction("P1", vessel) == "P1 4 transfer B1 T1"
-  vessel.expire(minute(60))
+  vessel.handle_failure("P1")
   expect instruction("P1", vessel) == "P1 5 dump B1"
 }
 

@@ -151,10 +151,21 @@ pub fn Vessel.deadline(self) -> Moment? {
   }
 }
 
-pub fn Vessel.expire(edit self, now: Moment) {
+// `all` has the vessel that this one is sending its batch to, if there is one.
+pub fn Vessel.expire(edit self, now: Moment, all: Map<Name, Vessel>) {
+  claim discards.expires(all, old self, self, now)
+
   deadline = @deadline() else return
   if now < deadline { return }
-  if @state is :cleaning(_) { @state = :cleaning_overdue } else { @discard(:overstayed(@stage)) }
+  if @state is :cleaning(_) {
+    @state = :cleaning_overdue
+  } else if @batch()?.step is some(:sending(to))
+      and all[to].batch() is some(received)
+      and received.deadline <= deadline {
+    @discard(:overstayed(all[to].stage))
+  } else {
+    @discard(:overstayed(@stage))
+  }
 }
 
 // The machine has done its latest instruction. Returns the batch, if that emptied the vessel.

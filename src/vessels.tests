@@ -14,7 +14,7 @@ test "a vessel whose past isn't known takes nothing until it's cleaned, however 
   var vessel = Vessel.new(:aging, 100)
   expect not vessel.can_take(order("B1"))
   vessel.clean(minute(10))
-  vessel.expire(minute(10))
+  vessel.expire(minute(10), Map())
   expect vessel.state == :cleaning_overdue and not vessel.can_take(order("B1"))
   _ = vessel.confirm([])
   expect vessel.can_take(order("B1")) and not vessel.can_take(order("B1", liters: 101))
@@ -43,13 +43,13 @@ test "the readings decide whether a batch is ready or dumped" {
 
 test "a batch is dumped at its deadline, and the dump stays in force" {
   var vessel = heating_peanut()
-  vessel.expire(minute(60) - 1us)
+  vessel.expire(minute(60) - 1us, Map())
   expect vessel.batch()?.step == :working
-  vessel.expire(minute(60))
+  vessel.expire(minute(60), Map())
   expect vessel.batch()?.step == :dumping(:overstayed(:pasteurizing), none)
 
   dumping = copy vessel
-  vessel.expire(minute(1_000_000))
+  vessel.expire(minute(1_000_000), Map())
   vessel.handle_failure("P1")
   expect vessel == dumping
 }
