@@ -1,6 +1,20 @@
 # Notes
 
 ## Open questions
+- **Should a correction to a recipe's allergens reach the vessels that have already held it?** A
+  vessel remembers the list that its batch was started with. So if peanut was missing from a recipe
+  and is added later, the next mix may go into those vessels with no clean. We could clean every
+  vessel whenever a recipe gains an allergen. Until then, leave them out of the plan for one run.
+- **Should a machine that keeps failing be given more batches?** It is, so long as it confirms its
+  dumps, and a broken heater can cost most of a day's orders. We could take a vessel out of service
+  after some number of failures in a row.
+- **Should the batches be discarded when we can't tell how long they've stood?** If the date has
+  gone back between runs, or the computer sleeps during one, that time isn't counted, so a batch
+  can overstay and still be packed. Only the first of those is logged.
+- **Should an order's id be remembered for good?** It's forgotten once a plan leaves it out, so that
+  the record doesn't grow. Running an older plan again then makes its orders again.
+- **Is there a longest reply?** None is set, since a heating may have any number of readings. So a
+  gateway that never ends its line can use up the memory.
 - **Does a dip in temperature spoil a batch for good?** We take it that a dip starts the hold again,
   so a batch passes if its readings show one whole, unbroken hold.
 - **Should a shutdown wait for the batches on the line?** Aging takes hours, so we take it that it
@@ -46,7 +60,8 @@
 - Only heating is checked against readings. The machines are trusted to time aging and freezing.
 - Time between runs counts against the limits. Setting the date during a run doesn't, unless the run
   crashes within a minute of that.
-- The record shows what a machine is to do, which at a shutdown may not have been sent yet.
+- The record shows what a machine is to do, which at a shutdown may not have been sent yet. Its
+  limit runs all the same, so an order can be discarded whose fill was never sent.
 - An instruction that was already queued for the link when a signal comes may still be written.
 - A run won't start on a record that's damaged, as it is if it has an order in two places.
 - The line carries on if its log isn't read. Up to 100,000 lines wait, and the log says how many

@@ -34,7 +34,8 @@ See [examples/day.json](examples/day.json). Every field is required.
 - **heating:** the mix must stay at `celsius` or above for `hold_seconds`, with readings at most
   `max_gap_seconds` apart.
 - **A stage's limit** runs from the instruction that sends a batch into a vessel until the machine
-  confirms that it's out again. So allow for filling, waiting and emptying.
+  confirms that it's out again. So allow for filling, waiting and emptying. A batch that has
+  aged may have to wait while a later one is frozen and its freezer is cleaned.
 - **cleaning_seconds** is how long a batch waits for a clean before it looks for another vessel.
 - **retry_seconds** is how often an instruction is repeated until it's done.
 
@@ -88,6 +89,7 @@ src/discards.stet.
 
 These are proved of the code around that picture:
 - When replies come, the clock is read and deadlines are checked before any is acted on.
+- The code that steers the line never writes to the log or the link itself, but only queues lines.
 - Nothing is scheduled unless a look for a signal, made since the last wait, has found none.
 - Instructions are only drawn from a picture that has been saved, and only if a look for a signal,
   made after that save, has found none.
@@ -102,13 +104,15 @@ agree. Names, sizes and times are checked as a plan, a record or a reply is read
 - Reading plans and replies, the words and numbers in each instruction, and the log.
 - Keeping time, within a run and between runs, and waking for a deadline.
 - Starting each order with the plan's recipe and size, deciding when, and choosing its vessels.
-- That every order is finished in the end.
-- Repeating instructions, writing them out, and exiting on a signal.
+- That every order is finished in the end, and that a dead machine holds up only the orders that
+  need it.
+- Repeating instructions, writing out just those that were drawn, and exiting on a signal.
 - That a record reads back as it was saved, and survives a crash or a power cut.
 
 The tests run the real program against a simulated plant, with a bad link, failing machines, crashes
 and power cuts. The plant checks each instruction against the recipe and what its vessels hold. A
 referee checks, to within a second, that each dump and each repeat comes on time, and until the
 first restart, that each dump has a reason. It makes neither check on a day when the disk may fail.
+The scheduler is also run in generated plants whose machines die for good.
 
 Nothing checks that real machines keep to the rules under "The machines".
