@@ -89,7 +89,7 @@ src/discards.stet.
 
 These are proved of the code around that picture:
 - When replies come, the clock is read and deadlines are checked before any is acted on.
-- The code that steers the line never writes to the log or the link itself, but only queues lines.
+- The code that steers the line calls none of the prints or log writes that wait for their reader.
 - Nothing is scheduled unless a look for a signal, made since the last wait, has found none.
 - Instructions are only drawn from a picture that has been saved, and only if a look for a signal,
   made after that save, has found none.
