@@ -68,3 +68,90 @@ test "a vessel is cleaned for an allergen that was missing from a recipe that it
     expect run(again, "P1 5 busy\n").first_sent == "P1 5 fill B2 vanilla 500\n"
   })
 }
+
+// These are in the form that was saved before vessels kept their recipes.
+fn write_old_record(saved_at: Moment, vessels: Str) {
+  write_file(
+    "s/line.json",
+    """
+      \{
+        "saved_at": "{saved_at}", "line_time": "{saved_at}",
+        "line": \{ "vessels": \{ {vessels} }, "waiting": [], "finished": \{} }
+      }
+      """,
+  )
+}
+
+fn old_vessel(name: Str, stage: Str, state: Str, number: Int) -> Text {
+  """
+    "{name}": \{
+      "stage": "{stage}", "capacity": 600, "residue": ["milk"], "state": {state}, "number": {number}
+    }
+    """
+}
+
+// B1, a swirl.
+fn old_batch(step: Str, deadline: Moment) -> Text {
+  """
+    \{ "holding": \{
+      "order": \{
+        "id": "B1", "liters": 500, "recipe_name": "swirl",
+        "recipe": \{
+          "allergens": ["milk"],
+          "heating": \{ "celsius": 80.00, "hold_seconds": 25, "max_gap_seconds": 5 },
+          "aging_seconds": 14400, "freezing_seconds": 600
+        }
+      },
+      "step": {step}, "deadline": "{deadline}"
+    } }
+    """
+}
+
+const empty = `"empty"`
+
+fn old_vessels(pasteurizer: Str, tank: Str) -> Text {
+  [
+    old_vessel("P1", "pasteurizing", pasteurizer, 4),
+    old_vessel("T1", "aging", tank, 3),
+    old_vessel("F1", "freezing", empty, 3),
+  ].join(",")
+}
+
+test "an older record's vessels are each cleaned once" {
+  scenarios.run(main.main, autostart: false, () => {
+    write_old_record(Clock.now() - 24h * 365 * 7, old_vessels(empty, empty))
+    plan = plan_json(["milk", "peanut"], ["milk"], [("B2", "vanilla")])
+    expect run(plan, "P1 5 busy\n").first_sent == "P1 5 clean\nT1 4 clean\n"
+    _ = run(plan, "P1 5 done\nT1 4 done\n")
+    expect run(plan, "").first_sent == "P1 6 fill B2 vanilla 500\n"
+  })
+}
+
+test "an older record's fill goes on, however often it's opened" {
+  scenarios.run(main.main, autostart: false, () => {
+    write_old_record(Clock.now(), old_vessels(old_batch(`"filling"`, Clock.now() + 1h), empty))
+    plan = plan_json(["milk"], ["milk"], [("B1", "swirl")])
+    for _ in 0..2 {
+      expect run(plan, "").first_sent == "P1 4 fill B1 swirl 500\nT1 4 clean\n"
+    }
+  })
+}
+
+test "an older record's transfer goes on, and its sender is then cleaned" {
+  scenarios.run(main.main, autostart: false, () => {
+    deadline = Clock.now() + 1h
+    write_old_record(
+      Clock.now(),
+      old_vessels(
+        old_batch(`{"sending":"T1"}`, deadline),
+        old_batch(`{"receiving":"P1"}`, deadline),
+      ),
+    )
+
+    plan = plan_json(["milk"], ["milk"], [("B1", "swirl"), ("B2", "swirl")])
+    expect run(plan, "P1 4 done\n").first_sent == "P1 4 transfer B1 T1\n"
+    expect run(plan, "T1 4 done\nF1 4 done\n").first_sent == "T1 4 age B1 14400\nF1 4 clean\n"
+    expect run(plan, "T1 5 done\n").first_sent == "T1 5 transfer B1 F1\n"
+    expect run(plan, "").first_sent == "P1 5 clean\nT1 6 clean\nF1 5 freeze B1 600\n"
+  })
+}

@@ -28,6 +28,10 @@ pub type Vessel {
   pub readonly capacity: Liters?,
   // The allergens that it has held since it was last cleaned, or none if that isn't known.
   pub readonly residue: List<Name>?,
+  // The recipes of the batches that have left it since it was last cleaned, with their allergens.
+  pub readonly past_recipes: Map<Name, List<Name>> = Map(),
+  // Whether that's all of them. An older record has none, so its vessels each need a clean.
+  pub readonly is_past_known: Bool = false,
   pub readonly state: State,
   // The number of its latest instruction. A reply to any other is out of date.
   pub readonly number: Size,
@@ -44,7 +48,13 @@ pub fn Vessel.fits(self, order: Order) -> Bool {
 }
 
 pub fn Vessel.is_clean_for(self, order: Order) -> Bool {
-  @residue is some(held) and held.all(allergen => order.recipe.allergens.has(allergen))
+  @is_past_known and @residue is not none and @foreign_allergen(order) is none
+}
+
+// An allergen that it's known to have held, and that this order's mix lacks.
+fn Vessel.foreign_allergen(self, order: Order) -> Name? {
+  held = try @residue
+  copy held.first_where(allergen => not order.recipe.allergens.has(allergen))
 }
 
 pub fn Vessel.can_take(self, order: Order) -> Bool {
@@ -122,7 +132,10 @@ pub fn Vessel.stop_unsafe_pour(edit self, name: Name, all: Map<Name, Vessel>) {
     :receiving(_) | :working | :ready | :packing | :dumping(_, _) => return
   }
 
-  if not (all[target].fits(batch.order) and all[target].is_clean_for(batch.order)) {
+  into = all[target]
+  if not into.fits(batch.order)
+      or into.residue is none
+      or into.foreign_allergen(batch.order) is not none {
     @discard(:out_of_service(target))
   }
 }
@@ -173,6 +186,8 @@ pub fn Vessel.confirm(edit self, readings: [Reading]) -> Batch? {
   if @state is :cleaning(_) | :cleaning_overdue {
     @state = :empty
     @residue = []
+    @past_recipes = Map()
+    @is_past_known = true
   }
 
   batch = copy try @batch()
@@ -182,6 +197,7 @@ pub fn Vessel.confirm(edit self, readings: [Reading]) -> Batch? {
     :working => @finish_work(batch, readings)
     :sending(_) | :packing | :dumping(_, _) => {
       @state = :empty
+      @past_recipes[batch.order.recipe_name] = batch.order.recipe.allergens
       return batch
     }
   }

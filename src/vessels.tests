@@ -33,6 +33,16 @@ test "a dumped batch leaves its allergens behind" {
   expect vessel.can_take(order("B2", ["peanut", "egg", "milk"]))
 }
 
+test "a vessel remembers each recipe that has left it, until it's cleaned" {
+  var vessel = heating_peanut()
+  vessel.handle_failure("P1")
+  _ = vessel.confirm([])
+  vessel.clean(minute(70))
+  expect vessel.past_recipes.keys() == ["mix"] and vessel.past_recipes["mix"] == ["milk", "peanut"]
+  _ = vessel.confirm([])
+  expect vessel.past_recipes.is_empty()
+}
+
 test "the readings decide whether a batch is ready or dumped" {
   var hot = heating_peanut(), short = heating_peanut()
   expect hot.confirm(hot_readings()) is none
