@@ -69,6 +69,7 @@ pub fn Line.follow(edit self, plan: Plan) {
   @check_agrees_with(plan)
   @add_new_vessels(plan)
   @set_capacities(plan)
+  @correct_allergens(plan)
   @stop_unsafe_pours()
   @list_orders(plan)
 }
@@ -102,8 +103,13 @@ fn Line.set_capacities(edit self, plan: Plan) {
   for name, edit vessel in @vessels { vessel.set_capacity(plan.vessels.get(name)?.liters) }
 }
 
+fn Line.correct_allergens(edit self, plan: Plan) {
+  for _, edit vessel in @vessels { vessel.correct(plan.recipes) }
+}
+
 // A fill or a transfer may not have begun, so it can't be repeated once its vessel has been out of
-// service. But it may have begun too, so the batch is dumped.
+// service, or turns out to have held another allergen. But it may have begun too, so the batch is
+// dumped.
 fn Line.stop_unsafe_pours(edit self) {
   claim rules.pours_safely(self) and discards.follow_equipment(old self, self)
 

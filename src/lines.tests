@@ -122,3 +122,43 @@ test "a plan is refused if it makes a pasteurizer too small for its fill" {
   plan.vessels["P1"].liters = 249
   expect line.follow(plan) fails e and "{e}" == "vessel P1 is still to take 250 L of order B1"
 }
+
+// B1 has left its peanut mix in P1, and B2, a vanilla, is being filled after it with no clean.
+fn line_filling_after_peanut(plan: Plan) -> Line {
+  var line = Line.new()
+  line.follow(plan)
+  line.clean("P1", minute(10))
+  hear(edit line, ["P1 1 done"])
+  line.start(plan.orders["B1"], "P1", minute(60))
+  hear(edit line, ["P1 2 failed", "P1 3 done"])
+  line.start(plan.orders["B2"], "P1", minute(60))
+  line
+}
+
+test "a correction stops another batch's fill, unless that batch has arrived" {
+  var mislabeled = example_plan()
+  mislabeled.orders["B1"].recipe.allergens = ["milk"]
+  mislabeled.recipes["peanut"].allergens = ["milk"]
+  var filling = line_filling_after_peanut(mislabeled), arrived = copy filling
+  filling.follow(example_plan())
+  hear(edit filling, ["P1 5 done"])
+  expect filling.finished["B2"].outcome == :discarded(:lacks_allergen("P1", "peanut"))
+
+  hear(edit arrived, ["P1 4 done"])
+  arrived.follow(example_plan())
+  expect instructions(arrived) == ["P1 5 heat B2 69.00 1800"]
+  expect arrived.vessels["P1"].residue == ["milk", "peanut"]
+}
+
+test "a batch in transfer gains its recipe's new allergen, and never loses one" {
+  var line = line_in_transfer(), plan = example_plan()
+  plan.recipes["peanut"].allergens = ["egg"]
+  line.follow(plan)
+  expect instructions(line) == ["P1 4 transfer B1 T1"]
+  for name in ["P1", "T1"] {
+    expect line.vessels[name].batch()?.order.recipe.allergens == ["milk", "peanut", "egg"]
+    expect line.vessels[name].residue == ["milk", "peanut", "egg"]
+  }
+
+  expect line.vessels["T2"].residue == []
+}

@@ -45,5 +45,5 @@ pub fn Recipe.time_in(self, stage: Stage) -> Duration {
 }
 
 // Each order is made as one batch. It has its own copy of the recipe, so a batch that's on the line
-// isn't changed by an edit to the plan.
+// isn't changed by an edit to the plan, apart from an allergen that's added.
 pub data Order { id: Name, liters: Liters, recipe_name: Name, recipe: Recipe }

@@ -22,7 +22,12 @@ pub fn Limits.stay(self, stage: Stage) -> Duration {
 }
 
 // `orders` is keyed by id, and keeps the order of the file.
-pub data Plan { vessels: Map<Name, Equipment>, orders: Map<Name, Order>, limits: Limits }
+pub data Plan {
+  vessels: Map<Name, Equipment>,
+  recipes: Map<Name, Recipe>,
+  orders: Map<Name, Order>,
+  limits: Limits,
+}
 
 data PlanFile is Json {
   vessels: Map<Name, Equipment>,
@@ -41,7 +46,13 @@ pub BadPlan is Shown {
 
 pub fn parse(source: [u8]) -> Plan {
   file = json.decode_strict<PlanFile>(source) catch e { fail BadPlan { reason: "{e}" } }
-  var plan = Plan { vessels: file.vessels, orders: Map(), limits: file.limits }
+  var plan = Plan {
+    vessels: file.vessels,
+    recipes: file.recipes,
+    orders: Map(),
+    limits: file.limits,
+  }
+
   for entry in file.orders {
     id = entry.id
     if plan.orders.has(id) { fail BadPlan { reason: "order {id} is listed twice" } }

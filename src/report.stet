@@ -63,5 +63,7 @@ fn describe_reason(reason: Reason) -> Text {
     :underheated => "its temperature readings fell short"
     :machine_failed(name) => "{name} failed"
     :out_of_service(name) => "{name} was taken out of service"
+    :lacks_allergen(name, allergen) =>
+      "a corrected recipe shows that {name} has held {allergen}, an allergen that it lacks"
   }
 }

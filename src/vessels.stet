@@ -2,11 +2,17 @@
 import json { Json }
 import ./discards
 import ./heating { Reading }
-import ./orders { Liters, Name, Order, Stage }
+import ./orders { Liters, Name, Order, Recipe, Stage }
 import ./rules
 
 // Why a batch is discarded.
-pub type Reason = overstayed(Stage) | underheated | machine_failed(Name) | out_of_service(Name)
+pub type Reason =
+  | overstayed(Stage)
+  | underheated
+  | machine_failed(Name)
+  // In these two, the vessel is the one that the batch was on its way into.
+  | out_of_service(Name)
+  | lacks_allergen(vessel: Name, allergen: Name)
 
 pub type Step =
   | filling                // A pasteurizer is drawing raw mix.
@@ -72,6 +78,24 @@ pub fn Vessel.set_capacity(edit self, capacity: Liters?) {
   @capacity = capacity
 }
 
+// An allergen that a plan adds to a recipe was always in it. One that it removes stays.
+pub fn Vessel.correct(edit self, recipes: Map<Name, Recipe>) {
+  for name, edit allergens in @past_recipes {
+    recipe = recipes.get(name) else continue
+    add_missing(edit allergens, recipe.allergens)
+    if edit @residue is some(held) { add_missing(edit held, recipe.allergens) }
+  }
+
+  if edit @state is :holding(batch) and recipes.get(batch.order.recipe_name) is some(recipe) {
+    add_missing(edit batch.order.recipe.allergens, recipe.allergens)
+    if edit @residue is some(held) { add_missing(edit held, recipe.allergens) }
+  }
+}
+
+fn add_missing(edit known: List<Name>, listed: [Name]) {
+  known.append(listed.filter(allergen => not known.has(allergen)))
+}
+
 pub fn Vessel.clean(edit self, deadline: Moment) {
   proved require @state is :empty
 
@@ -133,10 +157,10 @@ pub fn Vessel.stop_unsafe_pour(edit self, name: Name, all: Map<Name, Vessel>) {
   }
 
   into = all[target]
-  if not into.fits(batch.order)
-      or into.residue is none
-      or into.foreign_allergen(batch.order) is not none {
+  if not into.fits(batch.order) or into.residue is none {
     @discard(:out_of_service(target))
+  } else if into.foreign_allergen(batch.order) is some(allergen) {
+    @discard(:lacks_allergen(target, allergen))
   }
 }
 
