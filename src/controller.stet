@@ -53,6 +53,7 @@ pub fn Controller.open(take plan: Plan, take folder: Path) -> Controller {
 
   var line = copy record.line
   line.follow(plan)
+  for note in report.corrections(record.line, line) { log(system.unquoted_line(note)) }
   var controller = Controller {
     plan,
     folder,

@@ -21,6 +21,22 @@ pub fn changes(before: Line, after: Line) -> List<Text> {
   notes
 }
 
+// What taking up a plan has added to the recipes that each vessel has held.
+pub fn corrections(before: Line, after: Line) -> List<Text> {
+  var notes = List<Text>()
+  for name, vessel in before.vessels {
+    corrected = after.vessels[name].recipes()
+    for recipe, known in vessel.recipes() {
+      added = corrected[recipe].filter(allergen => not known.has(allergen))
+      if not added.is_empty() {
+        notes.push("{name}: has held {recipe}, which is corrected to contain {added.join(" and ")}")
+      }
+    }
+  }
+
+  notes
+}
+
 fn describe_vessel(vessel: Vessel) -> Text {
   state = match vessel.state {
     :empty => "empty, {describe_residue(vessel)}"

@@ -96,6 +96,16 @@ fn add_missing(edit known: List<Name>, listed: [Name]) {
   known.append(listed.filter(allergen => not known.has(allergen)))
 }
 
+// Each recipe that it's known to have held since it was last cleaned, with its allergens.
+pub fn Vessel.recipes(self) -> Map<Name, List<Name>> {
+  var recipes = @past_recipes
+  if @batch() is some(batch) {
+    recipes[batch.order.recipe_name] = batch.order.recipe.allergens
+  }
+
+  recipes
+}
+
 pub fn Vessel.clean(edit self, deadline: Moment) {
   proved require @state is :empty
 
