@@ -99,7 +99,7 @@ fn write_instructions(next: fn() -> tasks.Next<Text>) -> io.Error? {
 
 // The record holds this line, if it held `earlier` before the saves that have been made since.
 spec fn is_on_record(line: Line, earlier: Line) -> Bool {
-  (last records.save(_, record) returned _ and record.line == line)
+  (last records.save(_, record) returned _ and line == record.line)
     or (records.save never called and line == earlier)
 }
 
@@ -125,7 +125,8 @@ fn Controller.steer(edit self, signals: SignalQueue, send: fn(Str)) -> Ending {
   }
 
   loop {
-    invariant is_on_record(@saved, old @saved)
+    invariant (last records.save(_, record) returned _ and identical(record.line, @saved))
+      or (records.save never called and identical(@saved, old @saved))
 
     if signals.next(wait: 0s) is not none { return :stopped }
     now = @now()

@@ -50,14 +50,28 @@ pub spec fn follow_replies(before: Line, after: Line, reply: Reply?) -> Bool {
 // A batch is discarded exactly when it was being poured into a vessel that's no longer fit for it.
 pub spec fn follow_equipment(before: Line, after: Line) -> Bool {
   every name, was in before.vessels {
-    after.vessels.get(name) is some(now)
-      and is_stopped_by(rules.unfit_target(after.vessels, name, was), was, now)
+    after.vessels.get(name) is some(now) and is_stopped_if_unfit(after.vessels, name, was, now)
   }
 }
 
-pub spec fn is_stopped_by(unfit: Name?, was: Vessel, now: Vessel) -> Bool {
-  target = unfit else return now.state == was.state
-  reason_in(now) is some(:out_of_service(blamed)) and blamed == target
+pub spec fn is_stopped_if_unfit(
+  vessels: Map<Name, Vessel>,
+  name: Name,
+  was: Vessel,
+  now: Vessel,
+) -> Bool {
+  target = rules.pour_target(name, was) else return rules.has_same_job(was, now)
+  :holding(batch) = now.state else return false
+  into = vessels.get(target) else return false
+  if rules.is_fit_for(into, batch.order) { return rules.has_same_job(was, now) }
+  if into.capacity is some(liters) and batch.order.liters <= liters and into.residue is some(held) {
+    reason_in(now) is some(:lacks_allergen(named, allergen))
+      and named == target
+      and held.has(allergen)
+      and not batch.order.recipe.allergens.has(allergen)
+  } else {
+    reason_in(now) is some(:out_of_service(named)) and named == target
+  }
 }
 
 // The stage whose limit set the deadline of this vessel's batch. In a transfer it may be the

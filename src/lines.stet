@@ -1,6 +1,8 @@
 // The whole production line: where every vessel and every order stands.
 import json { Json }
+import ./allergens
 import ./discards
+import ./handover
 import ./orders { Liters, Name, Order }
 import ./places
 import ./plans { BadPlan, Plan }
@@ -27,16 +29,18 @@ pub type Line {
   // Only a reply can free a vessel, clear its allergens, release a batch or finish an order.
   claim every method except [handle] { rules.keeps_batches(old self, self, none) }
   claim every method except [handle] { rules.keeps_allergens(old self, self, none) }
+  claim every method except [handle] { allergens.remember_recipes(old self, self, none) }
   claim every method except [handle] { rules.releases_only_heated(old self, self, none) }
   claim every method except [handle] { rules.keeps_steps_in_order(old self, self, none) }
   claim every method except [handle] { places.finishes_as_confirmed(old self, self, none) }
   claim every method except [handle, expire, follow, stop_unsafe_pours] {
     discards.follow_replies(old self, self, none)
   }
+  claim every method except [follow, correct_allergens] { allergens.stay_the_same(old self, self) }
   claim every method { discards.keep_deadlines(old self, self) }
   claim every method except [follow, list_orders] { places.moves_forward(old self, self) }
   claim every method except [follow, set_capacities] { rules.keeps_capacities(old self, self) }
-  claim every method except [follow, set_capacities] {
+  claim every method except [follow, set_capacities, correct_allergens] {
     if rules.pours_safely(old self) { rules.pours_safely(self) }
   }
 
@@ -62,16 +66,21 @@ pub fn Line.follow(edit self, plan: Plan) {
     rules.pours_safely(self) and discards.follow_equipment(old self, self)
   }
 
+  claim if succeeds { allergens.follow_recipes(old self, self, plan.recipes) }
   claim if succeeds { places.has_orders_of(old self, self, plan) }
   claim if fails { identical(self, old self) }
   claim rules.distrusts_returning_vessels(old self, self)
 
   @check_agrees_with(plan)
   @add_new_vessels(plan)
+  spec added = self
   @set_capacities(plan)
+  spec sized = self
   @correct_allergens(plan)
+  spec corrected = self
   @stop_unsafe_pours()
   @list_orders(plan)
+  proof handover.keeps_the_rules(old self, added, sized, corrected, self, plan)
 }
 
 fn Line.list_orders(edit self, plan: Plan) {
@@ -82,11 +91,11 @@ fn Line.list_orders(edit self, plan: Plan) {
 }
 
 fn Line.add_new_vessels(edit self, plan: Plan) {
-  claim rules.only_adds_vessels(old self, self, plan)
+  claim handover.only_adds_vessels(old self, self, plan)
   claim every name, _ in plan.vessels { @vessels.has(name) }
 
   for name, equipment in plan.vessels {
-    invariant rules.only_adds_vessels(old self, self, plan)
+    invariant handover.only_adds_vessels(old self, self, plan)
     invariant every other, _ in plan.vessels { _rest.has(other) or @vessels.has(other) }
 
     if not @vessels.has(name) {
@@ -96,14 +105,14 @@ fn Line.add_new_vessels(edit self, plan: Plan) {
 }
 
 fn Line.set_capacities(edit self, plan: Plan) {
-  claim rules.leaves_work_alone(old self, self)
-  claim rules.distrusts_returning_vessels(old self, self)
-  claim every name, vessel in @vessels { vessel.capacity == plan.vessels.get(name)?.liters }
+  claim handover.sets_capacities(old self, self, plan)
 
   for name, edit vessel in @vessels { vessel.set_capacity(plan.vessels.get(name)?.liters) }
 }
 
 fn Line.correct_allergens(edit self, plan: Plan) {
+  claim handover.corrects_allergens(old self, self, plan)
+
   for _, edit vessel in @vessels { vessel.correct(plan.recipes) }
 }
 
@@ -111,7 +120,7 @@ fn Line.correct_allergens(edit self, plan: Plan) {
 // service, or turns out to have held another allergen. But it may have begun too, so the batch is
 // dumped.
 fn Line.stop_unsafe_pours(edit self) {
-  claim rules.pours_safely(self) and discards.follow_equipment(old self, self)
+  claim rules.pours_safely(self) and handover.stops_unsafe_pours(old self, self)
 
   before = copy @vessels
   for name, edit vessel in @vessels { vessel.stop_unsafe_pour(name, before) }
@@ -226,6 +235,7 @@ pub fn Line.is_current(self, reply: Reply) -> Bool {
 pub fn Line.handle(edit self, reply: Reply) {
   claim rules.keeps_batches(old self, self, reply)
   claim rules.keeps_allergens(old self, self, reply)
+  claim allergens.remember_recipes(old self, self, reply)
   claim rules.releases_only_heated(old self, self, reply)
   claim rules.keeps_steps_in_order(old self, self, reply)
   claim places.finishes_as_confirmed(old self, self, reply)

@@ -7,11 +7,27 @@ import ./plans { Plan }
 import ./protocol { Reply }
 import ./vessels { Vessel }
 
-spec fn holds(vessel: Vessel, order: Order) -> Bool {
-  vessel.state is :holding(batch) and batch.order == order
+// It's the same order, though a plan may have corrected its allergens. allergens.stet says how.
+spec fn is_same_order(a: Order, b: Order) -> Bool {
+  (a.id, a.liters, a.recipe_name) == (b.id, b.liters, b.recipe_name)
+    and a.recipe.heating == b.recipe.heating
+    and a.recipe.aging_seconds == b.recipe.aging_seconds
+    and a.recipe.freezing_seconds == b.recipe.freezing_seconds
 }
 
-spec fn is_cleaning(vessel: Vessel) -> Bool { vessel.state is :cleaning(_) | :cleaning_overdue }
+spec fn holds(vessel: Vessel, order: Order) -> Bool {
+  vessel.state is :holding(batch) and is_same_order(batch.order, order)
+}
+
+pub spec fn has_same_job(was: Vessel, now: Vessel) -> Bool {
+  :holding(earlier) = was.state else return now.state == was.state
+  now.state is :holding(later)
+    and is_same_order(later.order, earlier.order)
+    and later.step == earlier.step
+    and later.deadline == earlier.deadline
+}
+
+pub spec fn is_cleaning(vessel: Vessel) -> Bool { vessel.state is :cleaning(_) | :cleaning_overdue }
 
 spec fn is_dumping(vessel: Vessel) -> Bool {
   vessel.state is :holding(batch) and batch.step is :dumping(_, _)
@@ -30,42 +46,45 @@ spec fn enters_safely(was: Vessel, now: Vessel) -> Bool {
   was.state is :empty
     and was.capacity is some(liters)
     and batch.order.liters <= liters
+    and was.is_past_known
     and was.residue is some(held)
     and (every allergen in held { allergens.has(allergen) })
     and now.residue == allergens
 }
 
-spec fn is_fit_for(vessel: Vessel, order: Order) -> Bool {
+pub spec fn is_fit_for(vessel: Vessel, order: Order) -> Bool {
   vessel.capacity is some(liters)
     and order.liters <= liters
     and vessel.residue is some(held)
     and every allergen in held { order.recipe.allergens.has(allergen) }
 }
 
-// The vessel that this one's instruction would pour mix into, if it isn't fit for that mix.
-pub spec fn unfit_target(vessels: Map<Name, Vessel>, name: Name, vessel: Vessel) -> Name? {
+// The vessel that this one's instruction would pour mix into.
+pub spec fn pour_target(name: Name, vessel: Vessel) -> Name? {
   :holding(batch) = vessel.state else return none
-  target = match batch.step {
+  match batch.step {
     :filling => name
     :sending(to) => to
-    else => return none
+    else => none
   }
-
-  if vessels.get(target) is some(into) and is_fit_for(into, batch.order) { none } else { target }
 }
 
 // A fill or a transfer may not begin until it's repeated, in this run or a later one. So for as
 // long as it stands, its vessel is in service, is large enough, and has held no allergen that the
 // mix lacks.
 pub spec fn pours_safely(line: Line) -> Bool {
-  every name, vessel in line.vessels { unfit_target(line.vessels, name, vessel) is none }
+  every name, vessel in line.vessels {
+    if pour_target(name, vessel) is some(target) and vessel.state is :holding(batch) {
+      line.vessels.get(target) is some(into) and is_fit_for(into, batch.order)
+    }
+  }
 }
 
 // An instruction to clean or to empty gets a number that the vessel has never had, so a reply to an
 // earlier instruction can't confirm it.
 spec fn numbers_afresh(was: Vessel, now: Vessel) -> Bool {
   is_new =
-    (is_cleaning(now) and not is_cleaning(was)) or (is_emptying(now) and now.state != was.state)
+    (is_cleaning(now) and not is_cleaning(was)) or (is_emptying(now) and not has_same_job(was, now))
   if is_new { now.number > was.number } else { now.number >= was.number }
 }
 
@@ -153,32 +172,6 @@ pub spec fn acts_on(before: Line, after: Line, reply: Reply) -> Bool {
 
   :holding(batch) = was.state else return true
   is_released(now) or not shows_heated(reply, name, was, batch.order)
-}
-
-// Vessels may have been added or taken out of service, but none has been given a different job.
-pub spec fn leaves_work_alone(before: Line, after: Line) -> Bool {
-  (every name, was in before.vessels {
-    after.vessels.get(name) is some(now)
-      and now.stage == was.stage
-      and now.state == was.state
-      and now.number >= was.number
-      and (now.residue is none or now.residue == was.residue)
-  })
-    and every name, now in after.vessels {
-      before.vessels.has(name) or (now.state is :empty and now.residue is none)
-    }
-}
-
-pub spec fn only_adds_vessels(before: Line, after: Line, plan: Plan) -> Bool {
-  identical(after.waiting, before.waiting)
-    and identical(after.finished, before.finished)
-    and (every name, was in before.vessels { after.vessels.get(name) == was })
-    and every name, now in after.vessels {
-      before.vessels.has(name)
-        or (plan.vessels.get(name)?.stage == now.stage
-          and now.state is :empty
-          and now.residue is none)
-    }
 }
 
 // A vessel's size is the one that the plan gives, and one that the plan leaves out has none.

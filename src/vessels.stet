@@ -1,9 +1,10 @@
 // One vessel: what's in it, what it has held, and what its machine has been told to do.
 import json { Json }
+import ./allergens
 import ./discards
+import ./handover
 import ./heating { Reading }
 import ./orders { Liters, Name, Order, Recipe, Stage }
-import ./rules
 
 // Why a batch is discarded.
 pub type Reason =
@@ -70,6 +71,8 @@ pub fn Vessel.can_take(self, order: Order) -> Bool {
 // Nobody knows what a vessel was used for while it was out of service. So a clean that's still
 // unconfirmed gets a new number, or the machine could answer for one that it did before then.
 pub fn Vessel.set_capacity(edit self, capacity: Liters?) {
+  claim handover.is_resized(old self, self, capacity)
+
   if @capacity is none {
     @residue = none
     if capacity is not none and @state is :cleaning(_) | :cleaning_overdue { @number += 1 }
@@ -80,20 +83,51 @@ pub fn Vessel.set_capacity(edit self, capacity: Liters?) {
 
 // An allergen that a plan adds to a recipe was always in it. One that it removes stays.
 pub fn Vessel.correct(edit self, recipes: Map<Name, Recipe>) {
-  for name, edit allergens in @past_recipes {
-    recipe = recipes.get(name) else continue
-    add_missing(edit allergens, recipe.allergens)
-    if edit @residue is some(held) { add_missing(edit held, recipe.allergens) }
+  claim handover.is_only_corrected(old self, self, recipes)
+
+  // Both ends of a transfer get the very same list.
+  claim if old @state is :holding(earlier) and @state is :holding(later) {
+    had = earlier.order.recipe.allergens
+    later.order.recipe.allergens == match recipes.get(earlier.order.recipe_name) {
+      some(recipe) => union(had, recipe.allergens)
+      none => had
+    }
+  }
+
+  if edit @residue is some(held) {
+    for name, recipe in recipes {
+      invariant every allergen: Name {
+        held.has(allergen)
+          == ((old @residue else []).has(allergen) or any other, listed in recipes {
+            not _rest.has(other)
+              and allergens.has_held(old self, other)
+              and listed.allergens.has(allergen)
+          })
+      }
+
+      if @past_recipes.has(name)
+          or (@state is :holding(batch) and batch.order.recipe_name == name) {
+        held = union(held, recipe.allergens)
+      }
+    }
+  }
+
+  for name, edit known in @past_recipes {
+    if recipes.get(name) is some(recipe) { known = union(known, recipe.allergens) }
   }
 
   if edit @state is :holding(batch) and recipes.get(batch.order.recipe_name) is some(recipe) {
-    add_missing(edit batch.order.recipe.allergens, recipe.allergens)
-    if edit @residue is some(held) { add_missing(edit held, recipe.allergens) }
+    batch.order.recipe.allergens = union(batch.order.recipe.allergens, recipe.allergens)
   }
 }
 
-fn add_missing(edit known: List<Name>, listed: [Name]) {
-  known.append(listed.filter(allergen => not known.has(allergen)))
+fn union(take known: List<Name>, listed: [Name]) -> List<Name> {
+  claim every allergen: Name {
+    result.has(allergen) == ((old known).has(allergen) or listed.has(allergen))
+  }
+
+  missing = listed.filter(allergen => not known.has(allergen))
+  known + missing
 }
 
 // Each recipe that it's known to have held since it was last cleaned, with its allergens.
@@ -157,7 +191,8 @@ pub fn Vessel.discard(edit self, reason: Reason) {
 // Discards the batch if the vessel that it's being poured into couldn't be given it now. `name` is
 // this vessel's name in `all`.
 pub fn Vessel.stop_unsafe_pour(edit self, name: Name, all: Map<Name, Vessel>) {
-  claim discards.is_stopped_by(rules.unfit_target(all, name, old self), old self, self)
+  claim discards.is_stopped_if_unfit(all, name, old self, self)
+  claim handover.is_only_instructed(old self, self)
 
   batch = copy @batch() else return
   target = match batch.step {
