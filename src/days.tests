@@ -182,6 +182,37 @@ test "when the heating falls just short, every batch is discarded" {
   })
 }
 
+fn a_dozen() -> List<Wanted> { List.filled(12, Wanted { flavor: :vanilla }) }
+
+test "a weak heater costs two batches, when there's a good one beside it" {
+  with_day(a_dozen(), (edit day) => {
+    day.plant.defects["P1"] = :underheats(:runs_cold)
+    day.play(3000)
+    expect day.finish(12) == 10
+  })
+}
+
+test "when the only freezer is broken, orders wait for the next run" {
+  with_day(a_dozen(), (edit day) => {
+    day.plant.defects["F1"] = :breaks
+    day.play(300)
+    expect day.controller.exit_code() is none and day.controller.stdout().count("freeze") == 2
+
+    // The batches that were already on the line have overstayed.
+    status = run_command("status --state state").stdout
+    expect status.contains("F1: empty, has held milk (out of service)")
+    expect status.count("F1 failed") == 2 and status.count("out of time in aging") == 3
+    expect status.count("not started") == 7
+
+    day.plant.defects.clear()
+    day.stop(is_crash: each(true, false))
+    day.restart()
+    expect day.finish(12) == 7
+    expect day.controller.stdout().lines().first_where(text => text.starts_with("F1"))
+      == "F1 6 clean"
+  })
+}
+
 // The jobs of a day with one order, in the order that they start, and the stage that the log names
 // if one stalls. The others are cleans.
 const limited_jobs: List<(Int, Text)> = [

@@ -54,6 +54,8 @@ pub type Plant {
   // These are used up from the end, and then all goes well.
   pub deliveries: List<Delivery> = [],
   pub luck: List<Luck> = [],
+  // How these machines get on whenever they heat, age or freeze.
+  pub defects: Map<Text, Luck> = Map(),
   second: Int = 0,
   in_transit: List<Message> = [],
   filled: Set<Text> = Set(),
@@ -128,7 +130,8 @@ fn Plant.obey(edit self, text: Str) {
   tries_again = @machines[name].answer == "failed" and words[0] is "clean" | "dump"
   if number > @machines[name].number or tries_again {
     @begin(name, words)
-    luck = @luck.pop() else :fine
+    var luck = @luck.pop() else :fine
+    if words[0] is "heat" | "age" | "freeze" and @defects.get(name) is some(defect) { luck = defect }
     usual = if words[0] is "age" | "freeze" { number_in(words[2]) } else { 1 }
     takes = if luck is :slow(delay) { usual + 1 + delay } else { usual }
     edit machine = @machines[name]
