@@ -132,7 +132,17 @@ fn Day.play(edit self, seconds: Int) {
 // Plays the rest of the day, checks the record against the plant, and returns how many orders it
 // shows as packed.
 fn Day.finish(edit self, order_count: Int) -> Int {
-  @play(3000)
+  for _ in 0..30 {
+    @play(100)
+    if @controller.exit_code() is not none { break }
+
+    // Orders may be waiting for a vessel that only the next run brings back.
+    if @controller.stderr().contains("out of service for the rest of this run") {
+      @stop(is_crash: false)
+      @restart()
+    }
+  }
+
   status = run_command("status --state state").stdout
   packed = status.count(": packed")
   expect @controller.exit_code() == if packed == order_count { 0 } else { 3 }
@@ -188,7 +198,10 @@ test "a weak heater costs two batches, when there's a good one beside it" {
   with_day(a_dozen(), (edit day) => {
     day.plant.defects["P1"] = :underheats(:runs_cold)
     day.play(3000)
-    expect day.finish(12) == 10
+    expect day.controller.exit_code() == 3 and day.finish(12) == 10
+    expect day.controller.stderr().count(
+      "P1: out of service for the rest of this run, because it was blamed for 2 discarded batches"
+    ) == 1
   })
 }
 

@@ -107,7 +107,7 @@ fn Line.add_new_vessels(edit self, plan: Plan) {
 fn Line.set_capacities(edit self, plan: Plan) {
   claim handover.sets_capacities(old self, self, plan)
 
-  for name, edit vessel in @vessels { vessel.set_capacity(plan.vessels.get(name)?.liters) }
+  for name, edit vessel in @vessels { vessel.begin_run(plan.vessels.get(name)?.liters) }
 }
 
 fn Line.correct_allergens(edit self, plan: Plan) {

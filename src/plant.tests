@@ -131,7 +131,10 @@ fn Plant.obey(edit self, text: Str) {
   if number > @machines[name].number or tries_again {
     @begin(name, words)
     var luck = @luck.pop() else :fine
-    if words[0] is "heat" | "age" | "freeze" and @defects.get(name) is some(defect) { luck = defect }
+    if words[0] is "heat" | "age" | "freeze" and @defects.get(name) is some(defect) {
+      luck = defect
+    }
+
     usual = if words[0] is "age" | "freeze" { number_in(words[2]) } else { 1 }
     takes = if luck is :slow(delay) { usual + 1 + delay } else { usual }
     edit machine = @machines[name]

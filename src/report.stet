@@ -11,7 +11,12 @@ pub fn summary(line: Line) -> List<Text> {
 pub fn changes(before: Line, after: Line) -> List<Text> {
   var notes = List<Text>()
   for name, vessel in after.vessels {
-    if before.vessels.get(name) != vessel { notes.push("{name}: {describe_vessel(vessel)}") }
+    earlier = before.vessels.get(name)
+    if earlier != vessel { notes.push("{name}: {describe_vessel(vessel)}") }
+    if earlier?.capacity is not none and vessel.capacity is none and vessel.blames > 0 {
+      why = "it was blamed for {vessel.blames} discarded batches in a row"
+      notes.push("{name}: out of service for the rest of this run, because {why}")
+    }
   }
 
   for id, finished in after.finished {

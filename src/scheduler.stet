@@ -142,7 +142,10 @@ fn Round.book(edit self, edit line: Line, stage: Stage, order: Order) -> Name? {
 
 // Nothing waits for a vessel whose cleaning is overdue.
 fn Round.is_open(self, name: Name, vessel: Vessel, stage: Stage) -> Bool {
-  vessel.stage == stage and vessel.state is :empty | :cleaning(_) and not @booked.has(name)
+  vessel.stage == stage
+    and vessel.capacity is not none
+    and vessel.state is :empty | :cleaning(_)
+    and not @booked.has(name)
 }
 
 fn Round.cleaning_limit(self) -> Duration { Duration.from_seconds(@plan.limits.cleaning_seconds) }

@@ -29,6 +29,9 @@ pub data Batch { order: Order, step: Step, deadline: Moment }
 
 pub type State = empty | cleaning(deadline: Moment) | cleaning_overdue | holding(Batch)
 
+// A vessel that's blamed for this many batches in a row is out of service until the next run.
+const max_blames = 2
+
 pub type Vessel {
   pub readonly stage: Stage,
   // This is none while the vessel is out of service.
@@ -42,6 +45,8 @@ pub type Vessel {
   pub readonly state: State,
   // The number of its latest instruction. A reply to any other is out of date.
   pub readonly number: Size,
+  // How many batches it's been blamed for in this run, since it last passed one on or packed one.
+  pub readonly blames: Size = 0,
 }
 
 pub Vessel is Json
@@ -70,7 +75,7 @@ pub fn Vessel.can_take(self, order: Order) -> Bool {
 
 // Nobody knows what a vessel was used for while it was out of service. So a clean that's still
 // unconfirmed gets a new number, or the machine could answer for one that it did before then.
-pub fn Vessel.set_capacity(edit self, capacity: Liters?) {
+pub fn Vessel.begin_run(edit self, capacity: Liters?) {
   claim handover.is_resized(old self, self, capacity)
 
   if @capacity is none {
@@ -79,6 +84,7 @@ pub fn Vessel.set_capacity(edit self, capacity: Liters?) {
   }
 
   @capacity = capacity
+  @blames = 0
 }
 
 // An allergen that a plan adds to a recipe was always in it. One that it removes stays.
@@ -188,6 +194,12 @@ pub fn Vessel.discard(edit self, reason: Reason) {
   @instruct(:dumping(reason, receiver))
 }
 
+fn Vessel.discard_with_blame(edit self, reason: Reason) {
+  @discard(reason)
+  @blames += 1
+  if @blames >= max_blames { @capacity = none }
+}
+
 // Discards the batch if the vessel that it's being poured into couldn't be given it now. `name` is
 // this vessel's name in `all`.
 pub fn Vessel.stop_unsafe_pour(edit self, name: Name, all: Map<Name, Vessel>) {
@@ -245,8 +257,10 @@ pub fn Vessel.expire(edit self, now: Moment, all: Map<Name, Vessel>) {
       and all[to].batch() is some(received)
       and received.deadline <= deadline {
     @discard(:overstayed(all[to].stage))
+  } else if @batch()?.step is some(:filling | :working | :packing) {
+    @discard_with_blame(:overstayed(@stage))
   } else {
-    @discard(:overstayed(@stage))
+    @discard(:overstayed(@stage))  // The delay may have been another vessel's fault.
   }
 }
 
@@ -267,6 +281,7 @@ pub fn Vessel.confirm(edit self, readings: [Reading]) -> Batch? {
     :sending(_) | :packing | :dumping(_, _) => {
       @state = :empty
       @past_recipes[batch.order.recipe_name] = batch.order.recipe.allergens
+      if batch.step is not :dumping(_, _) { @blames = 0 }
       return batch
     }
   }
@@ -276,7 +291,7 @@ pub fn Vessel.confirm(edit self, readings: [Reading]) -> Batch? {
 
 fn Vessel.finish_work(edit self, batch: Batch, readings: [Reading]) {
   if @stage is :pasteurizing and not heating.is_met(batch.order.recipe.heating, readings) {
-    @discard(:underheated)
+    @discard_with_blame(:underheated)
   } else if @stage is :freezing {
     @instruct(:packing)
   } else {
@@ -288,6 +303,6 @@ fn Vessel.finish_work(edit self, batch: Batch, readings: [Reading]) {
 // nothing else to do with the vessel.
 pub fn Vessel.handle_failure(edit self, name: Name) {
   if @batch()?.step is some(:filling | :working | :sending(_) | :packing) {
-    @discard(:machine_failed(name))
+    @discard_with_blame(:machine_failed(name))
   }
 }

@@ -19,9 +19,9 @@ test "a vessel whose past isn't known takes nothing until it's cleaned, however 
   _ = vessel.confirm([])
   expect vessel.can_take(order("B1")) and not vessel.can_take(order("B1", liters: 101))
 
-  vessel.set_capacity(none)
+  vessel.begin_run(none)
   expect not vessel.can_take(order("B1"))
-  vessel.set_capacity(100)
+  vessel.begin_run(100)
   expect not vessel.can_take(order("B1"))
 }
 
