@@ -9,7 +9,7 @@ import ./protocol { Reply }
 import ./rules { confirms }
 import ./vessels { Reason, Vessel }
 
-spec fn reason_in(vessel: Vessel) -> Reason? {
+pub spec fn reason_in(vessel: Vessel) -> Reason? {
   if vessel.state is :holding(batch) and batch.step is :dumping(reason, _) { reason } else { none }
 }
 

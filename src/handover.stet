@@ -1,5 +1,6 @@
 // What each step of `Line.follow` does, and the proof that together they keep the line's rules.
 import ./allergens
+import ./blames
 import ./discards
 import ./lines { Line }
 import ./orders { Liters, Name, Recipe }
@@ -33,7 +34,7 @@ pub spec fn is_resized(was: Vessel, now: Vessel, capacity: Liters?) -> Bool {
   is_cleaned_again = was.capacity is none and capacity is not none and rules.is_cleaning(was)
   has_same_past(was, now)
     and now.state == was.state
-    and now.capacity == capacity
+    and (now.capacity, now.blames) == (capacity, 0)
     and now.residue == (if was.capacity is none { none } else { was.residue })
     and now.number == if is_cleaned_again { was.number + 1 } else { was.number }
 }
@@ -41,7 +42,7 @@ pub spec fn is_resized(was: Vessel, now: Vessel, capacity: Liters?) -> Bool {
 pub spec fn is_only_corrected(was: Vessel, now: Vessel, recipes: Map<Name, Recipe>) -> Bool {
   has_same_past(was, now)
     and rules.has_same_job(was, now)
-    and (now.capacity, now.number) == (was.capacity, was.number)
+    and (now.capacity, now.number, now.blames) == (was.capacity, was.number, was.blames)
     and (now.residue is none) == (was.residue is none)
     and allergens.is_corrected(was, now, recipes)
 }
@@ -49,7 +50,7 @@ pub spec fn is_only_corrected(was: Vessel, now: Vessel, recipes: Map<Name, Recip
 // At most, its batch has been given a new instruction.
 pub spec fn is_only_instructed(was: Vessel, now: Vessel) -> Bool {
   has_same_past(was, now)
-    and (now.capacity, now.residue) == (was.capacity, was.residue)
+    and (now.capacity, now.residue, now.blames) == (was.capacity, was.residue, was.blames)
     and if now.state == was.state {
       now.number == was.number
     } else {
@@ -110,6 +111,7 @@ pub proof fn keeps_the_rules(
   claim rules.keeps_steps_in_order(before, after, none)
   claim allergens.remember_recipes(before, after, none)
   claim allergens.follow_recipes(before, after, plan.recipes)
+  claim blames.are_cleared(after)
   claim discards.follow_equipment(before, after)
   claim discards.keep_deadlines(before, after)
 }

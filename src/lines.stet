@@ -1,6 +1,7 @@
 // The whole production line: where every vessel and every order stands.
 import json { Json }
 import ./allergens
+import ./blames
 import ./discards
 import ./handover
 import ./orders { Liters, Name, Order }
@@ -39,7 +40,7 @@ pub type Line {
   claim every method except [follow, correct_allergens] { allergens.stay_the_same(old self, self) }
   claim every method { discards.keep_deadlines(old self, self) }
   claim every method except [follow, list_orders] { places.moves_forward(old self, self) }
-  claim every method except [follow, set_capacities] { rules.keeps_capacities(old self, self) }
+  claim every method except [follow, set_capacities] { blames.follow_discards(old self, self) }
   claim every method except [follow, set_capacities, correct_allergens] {
     if rules.pours_safely(old self) { rules.pours_safely(self) }
   }
@@ -67,6 +68,7 @@ pub fn Line.follow(edit self, plan: Plan) {
   }
 
   claim if succeeds { allergens.follow_recipes(old self, self, plan.recipes) }
+  claim if succeeds { blames.are_cleared(self) }
   claim if succeeds { places.has_orders_of(old self, self, plan) }
   claim if fails { identical(self, old self) }
   claim rules.distrusts_returning_vessels(old self, self)

@@ -183,12 +183,6 @@ pub spec fn has_equipment_of(line: Line, plan: Plan) -> Bool {
   }) and every name, vessel in line.vessels { plan.vessels.has(name) or vessel.capacity is none }
 }
 
-pub spec fn keeps_capacities(before: Line, after: Line) -> Bool {
-  every name, was in before.vessels {
-    after.vessels.get(name) is some(now) and now.capacity == was.capacity
-  }
-}
-
 // A vessel that's back in service isn't known to be clean, and no earlier instruction can show it.
 pub spec fn distrusts_returning_vessels(before: Line, after: Line) -> Bool {
   every name, was in before.vessels {

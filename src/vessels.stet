@@ -1,6 +1,7 @@
 // One vessel: what's in it, what it has held, and what its machine has been told to do.
 import json { Json }
 import ./allergens
+import ./blames
 import ./discards
 import ./handover
 import ./heating { Reading }
@@ -247,7 +248,7 @@ pub fn Vessel.deadline(self) -> Moment? {
 
 // `all` has the vessel that this one is sending its batch to, if there is one.
 pub fn Vessel.expire(edit self, now: Moment, all: Map<Name, Vessel>) {
-  claim discards.expires(all, old self, self, now)
+  claim discards.expires(all, old self, self, now) and blames.is_judged(old self, self)
 
   deadline = @deadline() else return
   if now < deadline { return }
