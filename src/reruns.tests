@@ -191,3 +191,18 @@ test "an older record's transfer goes on, and its sender is then cleaned" {
     expect run(plan, "").first_sent == "P1 5 clean\nT1 6 clean\nF1 5 freeze B1 600\n"
   })
 }
+
+test "a batch is discarded if the date is far earlier than the record's" {
+  scenarios.run(main.main, autostart: false, () => {
+    saved_at = Clock.now() + 24h * 365 * 72
+    write_old_record(saved_at, old_vessels(old_batch(`"filling"`, saved_at + 90m), empty))
+    plan = plan_json(["milk"], ["milk"], [("B1", "swirl")])
+    first = run(plan, "P1 5 busy\n")
+    expect first.first_sent == "P1 5 dump B1\n" and first.exit_code == 1
+    expect first.log.contains("P1: dumping B1, because the date went back")
+
+    second = run(plan, "P1 5 done\n")
+    expect second.first_sent == "P1 5 dump B1\n" and second.exit_code == 3
+    expect second.log.contains("B1: discarded, because the date went back")
+  })
+}
