@@ -1,6 +1,8 @@
 // Whole days, in which the real main steers the plant of plant.tests.
 import json
-import server/scenarios { HostProcess, read_file, run_command, start_command, wait, write_file }
+import server/scenarios {
+  HostProcess, move_clock, read_file, run_command, start_command, wait, write_file,
+}
 import ./main
 import ./plant { Delivery, Luck, Mix, Plant, Shortfall }
 import ./records { Record }
@@ -47,6 +49,7 @@ const vessels: List<(Text, Int)> = [
 
 // With these, a few lost lines are enough to time a batch out.
 const tight = Limits { pasteurizing: 20, aging: 60, freezing: 15, retry: 3 }
+const roomy = Limits { pasteurizing: 60, aging: 180, freezing: 60, retry: 3 }
 
 fn plan_json(orders: [Wanted], limits: Limits) -> Text {
   equipment = vessels.map(((name, liters)) => {
@@ -175,14 +178,10 @@ test "when all goes well, every order is packed" (orders: SomeOrders) {
 }
 
 test "retries get every order through a link that loses one line in five" {
-  with_day(
-    busy_day,
-    limits: Limits { pasteurizing: 60, aging: 180, freezing: 60, retry: 3 },
-    (edit day) => {
-      day.plant.deliveries = List.filled_by(1000, i => if i % 5 == 0 { :lost } else { :prompt })
-      expect day.finish(5) == 5
-    },
-  )
+  with_day(busy_day, limits: roomy, (edit day) => {
+    day.plant.deliveries = List.filled_by(1000, i => if i % 5 == 0 { :lost } else { :prompt })
+    expect day.finish(5) == 5
+  })
 }
 
 test "when the heating falls just short, every batch is discarded" {
@@ -275,10 +274,14 @@ fn Day.restart(edit self) {
   @referee.excuses_dumps = true
 }
 
+fn saved_record() -> Record {
+  json.decode<Record>(read_file("state/line.json") else panic("a run begins by saving"))
+}
+
 // A line that's being written as the signal comes may still get out, but nothing that's decided
 // after it does.
 fn Day.stop(self, is_crash: Bool) {
-  record = json.decode<Record>(read_file("state/line.json") else panic("a run begins by saving"))
+  record = saved_record()
   seen = @controller.stdout().size
   @controller.signal(if is_crash { :kill } else { :term })
   expect @controller.wait_for_exit(1s) is not none
@@ -306,6 +309,32 @@ test "no harm comes of stops and crashes" (
     }
 
     _ = day.finish(5)
+  })
+}
+
+type SetBack = Int where 0 <= it <= 120
+
+test "whatever is on the line is discarded just when the date goes back by over a minute" (
+  after: plant.Delay,
+  is_crash: Bool,
+  seconds: SetBack,
+) {
+  with_day(busy_day, limits: roomy, (edit day) => {
+    day.play(after)
+    if day.controller.exit_code() is none { day.stop(is_crash) }
+    record = saved_record()
+    on_line = Set.of(record.line.vessels.filter_map((_, vessel) => vessel.batch()?.order.id))
+
+    // The restart takes a second. records.tests has the exact limit.
+    set_back = 1s * seconds + 500ms
+    move_clock(record.saved_at - set_back - 1s - Clock.now())
+    day.restart()
+
+    lost = if set_back > 1m { on_line } else { Set() }
+    expect day.finish(5) == 5 - lost.size
+    log = day.controller.stderr()
+    expect lost.all(id => log.contains("{id}: discarded, because the date went back"))
+    expect not log.contains("out of service")
   })
 }
 
