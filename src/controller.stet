@@ -51,7 +51,7 @@ pub fn Controller.open(take plan: Plan, take folder: Path) -> Controller {
     log("the date has gone back, so the time since the last run isn't counted")
   }
 
-  var line = copy record.line
+  var line = record.line_at(date)
   line.follow(plan)
   for note in report.corrections(record.line, line) { log(system.unquoted_line(note)) }
   var controller = Controller {

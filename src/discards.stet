@@ -116,6 +116,19 @@ pub spec fn leave_none_overdue(line: Line, time: Moment) -> Bool {
   }
 }
 
+// Every batch is dumped, and one that already was keeps its reason. A receiver waits for its
+// sender.
+pub spec fn follow_lost_date(before: Line, after: Line) -> Bool {
+  every name, was in before.vessels {
+    after.vessels.get(name) is some(now)
+      and if was.state is :holding(_) and reason_in(was) is none and places.sender_of(was) is none {
+        reason_in(now) is some(:date_went_back)
+      } else {
+        now.state == was.state
+      }
+  }
+}
+
 // A batch's deadline is never put back. It's only brought forward as a transfer begins, to the
 // receiver's deadline.
 pub spec fn keep_deadlines(before: Line, after: Line) -> Bool {

@@ -34,7 +34,7 @@ pub type Line {
   claim every method except [handle] { rules.releases_only_heated(old self, self, none) }
   claim every method except [handle] { rules.keeps_steps_in_order(old self, self, none) }
   claim every method except [handle] { places.finishes_as_confirmed(old self, self, none) }
-  claim every method except [handle, expire, follow, stop_unsafe_pours] {
+  claim every method except [handle, expire, discard_for_date, follow, stop_unsafe_pours] {
     discards.follow_replies(old self, self, none)
   }
   claim every method except [follow, correct_allergens] { allergens.stay_the_same(old self, self) }
@@ -218,6 +218,17 @@ pub fn Line.expire(edit self, now: Moment) {
 
   before = copy @vessels
   for _, edit vessel in @vessels { vessel.expire(now, before) }
+}
+
+// Discards every batch. As ever, a receiver is dumped once its sender has been.
+pub fn Line.discard_for_date(edit self) {
+  claim discards.follow_lost_date(old self, self)
+
+  for _, edit vessel in @vessels {
+    if vessel.batch() is some(batch) and batch.step is not (:receiving(_) | :dumping(_, _)) {
+      vessel.discard(:date_went_back)
+    }
+  }
 }
 
 pub fn Line.next_deadline(self) -> Moment? {

@@ -1,6 +1,7 @@
 // The record on disk of where everything stands.
 import io
 import json { Json }
+import ./discards
 import ./lines { Line }
 
 // Deadlines are kept by the line's own clock, which runs steadily even if someone sets the date.
@@ -12,6 +13,22 @@ pub Record is Json { is_saved = true }
 // The time since the save counts against every limit. If the date has been set back, there's no
 // telling how long that was.
 pub fn Record.line_time_at(self, date: Moment) -> Moment { @line_time + max(date - @saved_at, 0s) }
+
+const max_date_setback = 60s
+
+// The line for a run that starts at `date`. If that's well before the save, the batches may have
+// stood for any length of time.
+pub fn Record.line_at(self, date: Moment) -> Line {
+  claim if @saved_at - date > 60s {
+    discards.follow_lost_date(@line, result)
+  } else {
+    identical(result, @line)
+  }
+
+  var line = @line
+  if @saved_at - date > max_date_setback { line.discard_for_date() }
+  line
+}
 
 // Returns none only if there's no record. A damaged one is a failure.
 pub fn load(folder: Path) -> Record? {

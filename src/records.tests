@@ -1,5 +1,5 @@
 import system { FakeDisk }
-import ./samples { example_plan, line_in_transfer, minute }
+import ./samples { example_plan, hear, instructions, line_in_transfer, minute }
 import ./scheduler
 
 with Fs, Disk, FileInfo, FileControl = FakeDisk.new()
@@ -44,4 +44,14 @@ test "the line's clock counts the time that it was stopped, and never runs backw
   record = Record { saved_at: minute(100), line_time: minute(10), line: Line.new() }
   expect record.line_time_at(minute(130)) == minute(40)
   expect record.line_time_at(minute(70)) == minute(10)
+}
+
+test "a batch carries on if the date has gone back by 60 seconds, and no more" {
+  record = Record { saved_at: minute(100), line_time: minute(10), line: line_in_transfer() }
+  expect record.line_at(minute(each(99, 100, 100_000))) == record.line
+
+  var line = record.line_at(minute(99) - 1us)
+  expect instructions(line) == ["P1 5 dump B1"]
+  hear(edit line, ["P1 5 done", "T1 2 done"])
+  expect line.finished["B1"].outcome == :discarded(:date_went_back)
 }

@@ -83,6 +83,7 @@ fn describe_reason(reason: Reason) -> Text {
     :overstayed(stage) => "it ran out of time in {stage.name}"
     :underheated => "its temperature readings fell short"
     :machine_failed(name) => "{name} failed"
+    :date_went_back => "the date went back, so there's no telling how long it had stood"
     :out_of_service(name) => "{name} was taken out of service"
     :lacks_allergen(name, allergen) =>
       "a corrected recipe shows that {name} has held {allergen}, an allergen that it lacks"

@@ -12,6 +12,7 @@ pub type Reason =
   | overstayed(Stage)
   | underheated
   | machine_failed(Name)
+  | date_went_back
   // In these two, the vessel is the one that the batch was on its way into.
   | out_of_service(Name)
   | lacks_allergen(vessel: Name, allergen: Name)
