@@ -289,6 +289,20 @@ test "a long reply counts once all of it has come" with scenarios {
   })
 }
 
+const too_long = "ignored an unreadable reply: it's longer than 1,000,000 bytes"
+
+test "an endless reply is logged once, and the line after it is read" with scenarios {
+  with_plan(example, () => {
+    process = start_heating()
+    process.type_text("P1 3 failed ")
+    for _ in 0..3 { process.type_text("x".repeat(1_000_000)) }
+    wait(1s)
+    expect process.stderr().count(too_long) == 1
+    expect reply(process, [" P1 3 failed", heated]) == "P1 4 transfer B1 T2\n"
+    expect process.stderr().count("ignored") == 1
+  })
+}
+
 test "the log has each change once" with scenarios {
   with_plan(example, () => {
     process = start_heating()
