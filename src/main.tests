@@ -303,6 +303,25 @@ test "an endless reply is logged once, and the line after it is read" with scena
   })
 }
 
+test "a reply counts just if it has at most 1,000,000 bytes, however it's cut up" with scenarios {
+  size = each(999_999, 1_000_000, 1_000_001, 2_100_000)
+  text = if each(true, false) { heated.pad_start(size) } else { heated.pad_end(size) }
+  input = "T1 9 busy\n{text}\nT2 9 busy\n"
+  cut = each(1, 1_000_010, input.size - 11, input.size - 10)
+  with_plan(example, () => {
+    process = start_heating()
+    for piece in [input[..cut], input[cut..]] {
+      process.type_text(piece)
+      wait(1s)
+    }
+
+    is_too_long = size > 1_000_000
+    expect process.stdout().contains("transfer") != is_too_long
+    expect process.stderr().count("unreadable") == if is_too_long { 1 } else { 0 }
+    expect process.stderr().count("ignored a reply to 9") == 2
+  })
+}
+
 test "the log has each change once" with scenarios {
   with_plan(example, () => {
     process = start_heating()
