@@ -3,10 +3,10 @@
 import io
 import queue
 import sockets { SignalQueue }
-import streams
 import system
 import tasks
 import ./discards
+import ./inbox { Inbox }
 import ./lines { Line }
 import ./logbook { log }
 import ./plans { Plan }
@@ -30,7 +30,7 @@ pub type Controller {
   // The line as it was last saved and logged.
   saved: Line,
   retries: Retries,
-  replies: streams.LineReader,
+  replies: Inbox,
   // The line's clock read `start_time` at `started`.
   start_time: Moment,
   started: MonotonicTime,
@@ -60,7 +60,7 @@ pub fn Controller.open(take plan: Plan, take folder: Path) -> Controller {
     line,
     saved: Line.new(),
     retries: Retries.new(Duration.from_seconds(plan.limits.retry_seconds)),
-    replies: streams.LineReader.new(system.no_limit),
+    replies: Inbox.new(),
     start_time: record.line_time_at(date),
     started,
   }
@@ -177,14 +177,17 @@ fn Controller.wait_for_event(edit self, signals: SignalQueue) -> Ending? {
   }
 }
 
-// A line counts only once its newline has come, so a reply that's cut off is never acted on.
-fn Controller.read_replies(edit self, take bytes: List<u8>) {
-  while (@replies.next_from_buffer(edit bytes, false) catch _ { panic("lines have no limit") }) {
-    text = @replies.line()
+fn Controller.read_replies(edit self, bytes: [u8]) {
+  for heard in @replies.add(bytes) {
+    :line(text) = heard else {
+      log("ignored an unreadable reply: it's longer than {inbox.max_line_bytes} bytes")
+      continue
+    }
+
     if protocol.parse_reply(text) is some(reply) {
       @handle(reply)
     } else if not text.trim().is_empty() {
-      log("ignored an unreadable reply: {text.utf8_lossy()}")
+      log("ignored an unreadable reply: {(text.strip_suffix("\r") else text).utf8_lossy()}")
     }
   }
 }

@@ -289,7 +289,7 @@ test "a long reply counts once all of it has come" with scenarios {
   })
 }
 
-const too_long = "ignored an unreadable reply: it's longer than 1,000,000 bytes"
+const too_long = "ignored an unreadable reply: it's longer than 1000000 bytes"
 
 test "an endless reply is logged once, and the line after it is read" with scenarios {
   with_plan(example, () => {
@@ -319,6 +319,15 @@ test "a reply counts just if it has at most 1,000,000 bytes, however it's cut up
     expect process.stdout().contains("transfer") != is_too_long
     expect process.stderr().count("unreadable") == if is_too_long { 1 } else { 0 }
     expect process.stderr().count("ignored a reply to 9") == 2
+  })
+}
+
+test "a reply may end with CR LF" with scenarios {
+  with_plan(example, () => {
+    process = start_heating()
+    expect reply(process, ["oops\r", "\r", "{heated}\r"]) == "P1 4 transfer B1 T2\n"
+    expect process.stderr().count("unreadable") == 1
+    expect process.stderr().contains("ignored an unreadable reply: oops\n")
   })
 }
 

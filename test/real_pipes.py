@@ -103,7 +103,23 @@ def stalled_log_holds_up_no_deadline():
     assert controller.wait() == 0
 
 
+def endless_reply_is_skipped():
+    controller = start("endless", 1)
+    replies = open(controller.stdin.fileno(), "wb", closefd=False)
+    replies.write(b"P0 1 done")
+    for _ in range(200):
+        replies.write(b" " * 1_000_000)
+    replies.write(b"\nT0 1 done\n")
+    replies.flush()
+    wait_for_status("endless", "T0: empty")
+    controller.terminate()
+    assert controller.wait() == 0
+    assert "P0: cleaning" in status("endless")
+    assert open("endless.log").read().count("unreadable") == 1
+
+
 signal.alarm(300)  # A hang fails the script.
 large_day_with_a_restart()
 full_pipe_holds_up_no_deadline_or_signal()
 stalled_log_holds_up_no_deadline()
+endless_reply_is_skipped()
