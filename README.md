@@ -15,6 +15,10 @@ Build it with `stet build`, which writes tmp/main.
 logs to standard error. Connect the first two to the plant's gateway. Ctrl-C, SIGTERM or SIGHUP
 stops it. Use the same state folder every day, since it remembers what each vessel has held.
 
+**The computer mustn't sleep during a run,** since that time wouldn't count against any limit. If a
+run starts at a date more than 60 seconds before that of the last save, there's no telling how long
+the batches on the line have stood, and they're all discarded.
+
 To play the machines yourself, type these lines. The last one gets batch B1 dumped.
 
     P1 1 done
@@ -39,6 +43,21 @@ See [examples/day.json](examples/day.json). Every field is required.
 - **cleaning_seconds** is how long a batch waits for a clean before it looks for another vessel.
 - **retry_seconds** is how often an instruction is repeated until it's done.
 
+**Running an older plan again makes its orders again.** A finished order's id is forgotten as soon
+as a plan leaves it out.
+
+### Correcting a recipe's allergens
+An allergen that a plan adds to a recipe is taken to have always been in it. So **a mix that really
+changes needs a new recipe name.**
+- Each vessel that has held the recipe since its last confirmed clean counts as having held the
+  allergen, even if plans in between left the recipe out. The log names the vessel, the recipe and
+  the allergen.
+- The recipe's batches on the line gain the allergen, and go on.
+- A batch that lacks the allergen is discarded if its fill or transfer into such a vessel is
+  unconfirmed. One that has arrived goes on.
+
+Removing an allergen changes no vessel, and no batch on the line.
+
 ## The machines
 An instruction is a line, `VESSEL NUMBER COMMAND`. Each vessel's numbers rise, from run to run.
 
@@ -57,13 +76,26 @@ may be lost, delayed, repeated or reordered, as long as each machine keeps to th
 - The same number is answered again, and not carried out again. The exception is a `clean` or a
   `dump` that failed, which is tried again.
 
+A line of more than 1,000,000 bytes before its newline is logged once, and skipped.
+
+A vessel is blamed when a batch is discarded because its machine reported a failure, its readings
+fell short, or time ran out during its fill, heat, age, freeze or pack. If it's blamed for two
+batches in one run, and hasn't passed on or packed one between them, it's out of service for the
+rest of that run. Orders and batches with no other vessel wait, under their usual limits. The next
+run whose plan lists it brings it back, and cleans it first.
+
 ## What's proved
 These hold for every change that the controller makes to its picture of the line, through the
-methods of `Line`. The rules are written out in src/rules.stet, src/places.stet and
-src/discards.stet.
+methods of `Line`. The rules are written out in src/rules.stet, src/allergens.stet,
+src/places.stet, src/discards.stet and src/blames.stet.
 - **Allergens.** Mix only enters a vessel that's empty, and is known to have held no allergen that
   the mix lacks. Only a confirmed clean clears a vessel's allergens. For a vessel that's back in
-  service, it has to be a clean that was ordered since.
+  service, it has to be a clean that was ordered since. A vessel from an older record takes no new
+  batch until a clean is confirmed.
+- **Corrections.** A vessel remembers just the recipes that it has held since its last confirmed
+  clean. A plan adds what it lists for those to the vessel's allergens, and what it lists for a
+  batch's own recipe to the batch's. It adds nothing else, and takes none from a batch. It takes
+  none from a vessel either, unless the vessel has been out of service and so needs a clean anyway.
 - **Sizes.** Mix only enters a vessel that the plan says is large enough. A new plan can't make it
   too small while the batch is on its way in.
 - **Repeats.** A fill or a transfer only stands, in this run or a later one, while its vessel is in
@@ -84,10 +116,15 @@ src/discards.stet.
   deadlines are checked, every overdue batch is marked to be dumped, apart from the receiving end of
   a transfer, which is marked when its sender confirms its own dump.
 - **Discards.** A batch is marked to be dumped for just these reasons: it's overdue, its machine
-  says that its latest instruction failed, its readings fall short, or the vessel that it's on its
-  way into has been taken out of service. Each of them does mark it, and it never goes back to work.
+  says that its latest instruction failed, its readings fall short, the date has gone back by more
+  than 60 seconds, or the vessel that it's on its way into has been taken out of service or turns
+  out to have held an allergen that it lacks. Each of them does mark it, and it never goes back to
+  work.
+- **Blame.** A vessel is blamed just as "The machines" says, and its second blame in a row takes it
+  out of service. Only taking up a plan brings it back, and that clears every vessel's blames.
 
 These are proved of the code around that picture:
+- No more than 1,000,000 bytes of a line are kept, and no longer line is handed on to be read.
 - When replies come, the clock is read and deadlines are checked before any is acted on.
 - The code that steers the line calls none of the prints or log writes that wait for their reader.
 - Nothing is scheduled unless a look for a signal, made since the last wait, has found none.
@@ -101,8 +138,10 @@ A record is refused when it's read if it has an order in two places, or a transf
 agree. Names, sizes and times are checked as a plan, a record or a reply is read.
 
 ## What's only tested
-- Reading plans and replies, the words and numbers in each instruction, and the log.
-- Keeping time, within a run and between runs, and waking for a deadline.
+- Reading plans and replies, skipping the whole of a line that's too long, the words and numbers in
+  each instruction, and the log.
+- Keeping time, within a run and between runs, comparing the right dates at startup, and waking for
+  a deadline.
 - Starting each order with the plan's recipe and size, deciding when, and choosing its vessels.
 - That every order is finished in the end, and that a dead machine holds up only the orders that
   need it.
@@ -113,6 +152,7 @@ The tests run the real program against a simulated plant, with a bad link, faili
 and power cuts. The plant checks each instruction against the recipe and what its vessels hold. A
 referee checks, to within a second, that each dump and each repeat comes on time, and until the
 first restart, that each dump has a reason. It makes neither check on a day when the disk may fail.
-The scheduler is also run in generated plants whose machines die for good.
+The scheduler is also run in generated plants whose machines die for good. Generated runs that
+change recipes, and generated days whose machines fail, are each compared with a model.
 
 Nothing checks that real machines keep to the rules under "The machines".
