@@ -1,15 +1,15 @@
 # Notes
 
 ## Open questions
-- **Should a batch that a correction shows to be contaminated pass the allergen on?** Say that
-  vanilla has arrived in a vessel that had held swirl, and swirl then gains peanut. The vanilla goes
-  on and is packed, and the vessels that it goes on to aren't cleaned for peanut. The log names the
-  first vessel, but not that batch, or any that were packed earlier. We could have such a batch gain
-  the allergen too.
+- **Should every batch that an older record has on the line be held?** Such a record doesn't say
+  what a batch started with, or which vessels it came through. We trace what it does show (see the
+  last rules below). That misses a correction to the batch's own recipe that the older program took
+  up, a vessel that has been cleaned since, and swirl that went between two vanillas in an earlier
+  vessel. Holding them all would be safe, but the ticket's example holds none for that.
 
 ## Rules that must always hold
 1. No mix enters a vessel that has held an allergen which the mix doesn't contain, counting
-   corrections, unless the vessel has been cleaned since.
+   corrections and what earlier lots carried in, unless the vessel has been cleaned since.
 2. A batch keeps its vessel until the machine confirms that it's empty, and nothing else enters
    before then, however late that reply comes.
 3. Mix whose readings fall short of its recipe's heating never moves on to aging.
@@ -19,6 +19,12 @@
 7. A stop, a crash or a power cut loses track of no batch and no allergen, and makes no order twice.
 8. A vessel that's out of service takes no new batch, and still keeps its own until it's confirmed
    empty.
+9. Any lot that may have been packed with an allergen that it didn't start with is listed until it's
+   released for that.
+10. No stop, crash or power cut loses or doubles a lot, or leaves the history disagreeing with the
+    line.
+11. No lot is sent on to aging before its passing readings are kept, unless an older record had
+    passed it.
 
 ## Other rules
 - A vessel that's new to the record, or back in service, is cleaned before its first use. A clean
@@ -41,8 +47,8 @@
 - A dip in temperature starts the hold again, so a batch passes if its readings show one whole,
   unbroken hold.
 - A discarded order isn't made again, unless the operator gives it a new id.
-- A reply that comes at or after a deadline doesn't save the batch, even if it confirms packing. So
-  anything that was packed from a discarded batch should be held back.
+- A reply that comes at or after a deadline doesn't save the batch, even if it confirms packing. Such a
+  lot is held as soon as its dump is ordered, since the dump may never be confirmed.
 - During a transfer, the earlier of the two vessels' deadlines applies, and the log names that
   vessel's stage if it's missed.
 - If a transfer is cut short, both vessels are dumped, and the receiver only after the sender has
@@ -56,7 +62,9 @@
 - The record shows what a machine is to do, which at a shutdown may not have been sent yet. Its
   limit runs all the same, so an order can be discarded whose fill was never sent.
 - An instruction that was already queued for the link when a signal comes may still be written.
-- A run won't start on a record that's damaged, as it is if it has an order in two places.
+- A run won't start on a record that's damaged, as it is if it has an order in two places, if its
+  history is cut short or has other lots on the line, or if only its history is left. `status`
+  doesn't read the history.
 - The line carries on if its log isn't read. Up to 100,000 lines wait, and the log says how many
   more were dropped. A crash loses those that are waiting.
 - A run stops if the link closes or the record can't be saved.
@@ -70,3 +78,17 @@
   arrival was confirmed, a dump or a clean.
 - An order's id stands for one batch. A finished one is skipped for as long as each run's plan lists
   it, and is then forgotten. A plan that gives that id another recipe or size is refused.
+- Fills that are ordered together get their lot numbers in the plan's order.
+- A lot's times are the computer's dates, in UTC. An instruction is ordered when it's recorded. One
+  that failed, or was replaced before its reply came, shows as not confirmed, and readings that came
+  too late to be judged aren't kept.
+- A correction reaches the lots that have started by then. One that starts after a later plan has
+  removed the allergen doesn't carry it, until a plan lists it again.
+- A lot that's on the line can be held and released, even while it's being dumped.
+- An older record has no lots until its next run. Ids are then ordered as text, so B10 is before B2.
+- An older record's batch is taken to have started with the allergens that the record gives it. So
+  is a recipe that a vessel remembers, apart from any that a later mix there lacks, which can only
+  have been corrections.
+- An older record's batch, or a recipe that one of its vessels remembers, is taken to have come
+  through each vessel of an earlier stage that remembers that recipe, after the recipes that the
+  vessel first held before it.
