@@ -5,8 +5,10 @@ import queue
 import sockets { SignalQueue }
 import system
 import tasks
+import ./clerk
 import ./discards
 import ./inbox { Inbox }
+import ./journals { Journal }
 import ./lines { Line }
 import ./logbook { log }
 import ./plans { Plan }
@@ -29,6 +31,7 @@ pub type Controller {
   pub readonly line: Line,
   // The line as it was last saved and logged.
   saved: Line,
+  journal: Journal,
   retries: Retries,
   replies: Inbox,
   // The line's clock read `start_time` at `started`.
@@ -46,7 +49,13 @@ pub fn Controller.open(take plan: Plan, take folder: Path) -> Controller {
   }
 
   (date, started) = (Clock.now(), Clock.monotonic())
-  record = records.load(folder) else Record { saved_at: date, line_time: date, line: Line.new() }
+  record = records.load(folder) else {
+    journals.check_has_none(folder)
+    Record { saved_at: date, line_time: date, line: Line.new() }
+  }
+
+  var journal = journals.load(folder, record)
+  if record.history_bytes is none { clerk.adopt(edit journal, record.line) }
   if date < record.saved_at {
     log("the date has gone back, so the time since the last run isn't counted")
   }
@@ -59,6 +68,7 @@ pub fn Controller.open(take plan: Plan, take folder: Path) -> Controller {
     folder,
     line,
     saved: Line.new(),
+    journal,
     retries: Retries.new(Duration.from_seconds(plan.limits.retry_seconds)),
     replies: Inbox.new(),
     start_time: record.line_time_at(date),
@@ -201,13 +211,18 @@ fn Controller.handle(edit self, reply: protocol.Reply) {
     log_about(name, "ignored a reply to {reply.number}, which isn't its latest instruction")
   }
 
+  // The reply may be to an instruction that's newer than the last save.
+  clerk.note_orders(edit @journal, @line, @plan)
+  clerk.note_reply(edit @journal, @line, reply)
   @line.handle(reply)
 }
 
-// Saves the line, and logs what has changed.
+// Saves the line and its history, and logs what has changed.
 fn Controller.save(edit self) {
   (saved_at, line_time) = (Clock.now(), @now())
-  records.save(@folder, Record { saved_at, line_time, line: @line })
+  clerk.note_orders(edit @journal, @line, @plan)
+  history_bytes = @journal.write(@folder)
+  records.save(@folder, Record { saved_at, line_time, line: @line, history_bytes })
   @date_lead = saved_at - line_time
   for change in report.changes(@saved, @line) { log(system.unquoted_line(change)) }
   @saved = @line

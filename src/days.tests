@@ -156,7 +156,19 @@ fn Day.finish(edit self, order_count: Int) -> Int {
     expect is_packed != @referee.dumped.has("B{i}")
   }
 
+  expect_one_lot_each(status, order_count)
   packed
+}
+
+// Each order has one lot, which ended as `status` says.
+fn expect_one_lot_each(status: Str, order_count: Int) {
+  history = run_command("history --state state").stdout
+  expect history.lines().size == order_count
+  for i in 0..order_count {
+    text = history.lines().first_where(each => each.contains(": B{i}, ")) else panic("it has a lot")
+    outcome = text.split_text(", ").list()[2..].join(", ")
+    expect status.contains("B{i}: {outcome}\n")
+  }
 }
 
 const busy_day: List<Wanted> = [

@@ -1,16 +1,19 @@
 // freezer-line run PLAN --state FOLDER
 // freezer-line status --state FOLDER
 // freezer-line check PLAN
+// freezer-line history --state FOLDER
 import cli
 import io
 import json
 import sockets
 import system
 import ./controller { Controller }
+import ./inspection
+import ./journals
 import ./lines
 import ./logbook { log_now }
 import ./plans { BadPlan, Plan }
-import ./records
+import ./records { Record }
 import ./report
 
 // Steers batches of ice cream mix through pasteurizing, aging and freezing.
@@ -18,6 +21,7 @@ type Command =
   | run(plan: cli.File, StateOption)  // instruct the machines on stdout, and hear them on stdin
   | status(StateOption)               // print where everything stands
   | check(plan: cli.File)             // check a plan, and start nothing
+  | history(StateOption)              // print a line for each lot
 
 data StateOption {
   state: cli.File,  // where the line's record is kept, from run to run
@@ -25,6 +29,8 @@ data StateOption {
 
 Command is cli.Cli
 StateOption is cli.Cli { state as "--state FOLDER" }
+
+data Refused { reason: LogLine }
 
 const exit_failed: u8 = 1
 const exit_bad_plan: u8 = 2
@@ -63,9 +69,12 @@ fn log_ending(ending: controller.Ending, line: lines.Line) {
   for entry in report.summary(line) { log_now("  {system.unquoted_line(entry)}") }
 }
 
+fn read_record(folder: Path) -> Record {
+  records.load(folder) else fail Refused { reason: "there's no record in {folder.display()}" }
+}
+
 fn status(folder: Path) -> u8 {
-  record = records.load(folder)
-    else return io.report(exit_failed, "freezer-line: there's no record in {folder.display()}")
+  record = read_record(folder)
   Console.print("As of {record.saved_at.round_down(1ms)}")
   for entry in report.summary(record.line) { Console.print(entry) }
   0
@@ -77,11 +86,18 @@ fn check(plan: Plan) -> u8 {
   0
 }
 
+fn print_history(folder: Path) -> u8 {
+  journal = journals.load(folder, read_record(folder))
+  for at, lot in journal.history.lots { Console.print(inspection.headline(at + 1, lot)) }
+  0
+}
+
 fn perform(command: Command) -> u8 {
   match command {
     :run(plan, options) => run(read_plan(plan), options.state.path())
     :status(options) => status(options.state.path())
     :check(plan) => check(read_plan(plan))
+    :history(options) => print_history(options.state.path())
   }
 }
 
@@ -92,6 +108,9 @@ fn main() -> u8 {
       BadPlan(e) => io.report(exit_bad_plan, "freezer-line: {e}")
       io.Error(e) => io.report(exit_failed, "freezer-line: {e}")
       json.Error(e) => io.report(exit_failed, "freezer-line: the record is damaged: {e}")
+      journals.Damaged(e) =>
+        io.report(exit_failed, "freezer-line: the record is damaged: {e.reason}")
+      Refused(e) => io.report(exit_failed, "freezer-line: {e.reason}")
     }
   }
 }

@@ -6,7 +6,13 @@ import ./lines { Line }
 
 // Deadlines are kept by the line's own clock, which runs steadily even if someone sets the date.
 // `line_time` is what that clock read at the date `saved_at`.
-pub data Record { saved_at: Moment, line_time: Moment, line: Line }
+pub data Record {
+  saved_at: Moment,
+  line_time: Moment,
+  line: Line,
+  // How much of the history's file goes with this line. An older record has no history.
+  history_bytes: Size? = none,
+}
 
 pub Record is Json { is_saved = true }
 

@@ -71,7 +71,7 @@ fn describe_batch(stage: Stage, batch: Batch) -> Text {
   }
 }
 
-fn describe_outcome(outcome: Outcome) -> Text {
+pub fn describe_outcome(outcome: Outcome) -> Text {
   match outcome {
     :packed => "packed"
     :discarded(reason) => "discarded, because {describe_reason(reason)}"

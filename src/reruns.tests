@@ -7,7 +7,7 @@ import ./main
 with scenarios
 
 // One vessel of each stage, and 500 L for each order. An order is an id and a recipe.
-fn plan_json(swirl: [Str], vanilla: [Str], orders: [(Str, Str)]) -> Text {
+pub fn plan_json(swirl: [Str], vanilla: [Str], orders: [(Str, Str)]) -> Text {
   recipes = [("swirl", swirl), ("vanilla", vanilla)].map(((name, allergens)) => """
     "{name}": \{
       "allergens": {json.encode(allergens)},
@@ -38,7 +38,7 @@ fn plan_json(swirl: [Str], vanilla: [Str], orders: [(Str, Str)]) -> Text {
 }
 
 // `first_sent` has the instructions that came before any reply.
-data Run { first_sent: Text, log: Text, exit_code: Int? }
+pub data Run { first_sent: Text, log: Text, exit_code: Int? }
 
 fn Run.corrections(self) -> List<Text> {
   @log.lines().filter_map(text => {
@@ -46,7 +46,7 @@ fn Run.corrections(self) -> List<Text> {
   })
 }
 
-fn run(plan: Str, replies: Str) -> Run {
+pub fn run(plan: Str, replies: Str) -> Run {
   write_file("plan.json", plan)
   process = start_command("run plan.json --state s")
   wait(1s)
@@ -106,7 +106,7 @@ test "a correction stops a transfer into a tank that has held the recipe, and sa
 }
 
 // These are in the form that was saved before vessels kept their recipes.
-fn write_old_record(saved_at: Moment, vessels: Str) {
+pub fn write_old_record(saved_at: Moment, vessels: Str) {
   write_file(
     "s/line.json",
     """
@@ -127,7 +127,7 @@ fn old_vessel(name: Str, stage: Str, state: Str, number: Int) -> Text {
 }
 
 // B1, a swirl.
-fn old_batch(step: Str, deadline: Moment) -> Text {
+pub fn old_batch(step: Str, deadline: Moment) -> Text {
   """
     \{ "holding": \{
       "order": \{
@@ -143,9 +143,9 @@ fn old_batch(step: Str, deadline: Moment) -> Text {
     """
 }
 
-const empty = `"empty"`
+pub const empty = `"empty"`
 
-fn old_vessels(pasteurizer: Str, tank: Str) -> Text {
+pub fn old_vessels(pasteurizer: Str, tank: Str) -> Text {
   [
     old_vessel("P1", "pasteurizing", pasteurizer, 4),
     old_vessel("T1", "aging", tank, 3),
