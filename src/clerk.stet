@@ -1,7 +1,9 @@
 // Watches the line, and enters what happens to each batch in the history.
+import ./heating { Reading }
 import ./journals { Journal }
 import ./lines { Line }
-import ./lots { Event, Found, Start }
+import ./lots { Event, Found, Instruction, Start, Verdict }
+import ./orders { Heating }
 import ./plans { Plan }
 import ./protocol { Reply }
 import ./vessels { Batch }
@@ -13,25 +15,56 @@ pub fn adopt(edit journal: Journal, line: Line) {
     batch = vessel.batch() else panic("that's where the batch was found")
     begin(edit journal, Start { ..start, found: Found { stage: vessel.stage, step: batch.step } })
   }
+
+  note_instructions(edit journal, line, none)
 }
 
 // Enters what has been ordered since the last call.
-pub fn note_orders(edit journal: Journal, line: Line, plan: Plan) {
+pub fn note_orders(edit journal: Journal, line: Line, plan: Plan, date: Moment) {
   starts = unnumbered(journal, line).sorted_by(start => {
     plan.orders.position(start.order.id) else panic("only the plan's orders are started")
   })
 
   for start in starts { begin(edit journal, start) }
+  note_instructions(edit journal, line, date)
 }
 
 // Enters what a reply confirms. `line` has yet to handle it, and its orders have been noted.
-pub fn note_reply(edit journal: Journal, line: Line, reply: Reply) {
-  if not line.is_current(reply) or reply.answer is not :done(_) { return }
-  batch = line.vessels[reply.vessel].batch() else return
+pub fn note_reply(edit journal: Journal, line: Line, reply: Reply, date: Moment) {
+  if not line.is_current(reply) { return }
+  :done(readings) = reply.answer else return
+  vessel = line.vessels[reply.vessel]
+  batch = vessel.batch() else return
+  if batch.step is :receiving(_) | :ready { return }  // This is a repeated reply.
+
+  note(edit journal, batch, :confirmed(date))
   match batch.step {
+    :working if vessel.stage is :pasteurizing =>
+      note(edit journal, batch, :judged(judge(batch.order.recipe.heating, readings)))
     :packing => note(edit journal, batch, :finished(:packed))
     :dumping(reason, none) => note(edit journal, batch, :finished(:discarded(reason)))
     else => {}
+  }
+}
+
+fn judge(required: Heating, readings: [Reading]) -> Verdict {
+  Verdict {
+    readings: readings.map(reading => "{reading.second}:{reading.celsius}").join(" "),
+    has_passed: heating.is_met(required, readings),
+    longest_hold: heating.longest_hold(required, readings),
+  }
+}
+
+fn note_instructions(edit journal: Journal, line: Line, ordered_at: Moment?) {
+  for name, vessel in line.vessels {
+    batch = vessel.batch() else continue
+    number = vessel.number
+    latest = journal.history.lot(journal.history.on_line[batch.order.id]).latest
+    if latest is some(noted) and noted.vessel == name and noted.number == number { continue }
+
+    command = protocol.command(vessel) else continue
+    instruction = Instruction { vessel: name, number, command, step: batch.step, ordered_at }
+    note(edit journal, batch, :ordered(instruction))
   }
 }
 

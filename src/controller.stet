@@ -212,15 +212,16 @@ fn Controller.handle(edit self, reply: protocol.Reply) {
   }
 
   // The reply may be to an instruction that's newer than the last save.
-  clerk.note_orders(edit @journal, @line, @plan)
-  clerk.note_reply(edit @journal, @line, reply)
+  date = Clock.now()
+  clerk.note_orders(edit @journal, @line, @plan, date)
+  clerk.note_reply(edit @journal, @line, reply, date)
   @line.handle(reply)
 }
 
 // Saves the line and its history, and logs what has changed.
 fn Controller.save(edit self) {
   (saved_at, line_time) = (Clock.now(), @now())
-  clerk.note_orders(edit @journal, @line, @plan)
+  clerk.note_orders(edit @journal, @line, @plan, saved_at)
   history_bytes = @journal.write(@folder)
   records.save(@folder, Record { saved_at, line_time, line: @line, history_bytes })
   @date_lead = saved_at - line_time

@@ -156,18 +156,26 @@ fn Day.finish(edit self, order_count: Int) -> Int {
     expect is_packed != @referee.dumped.has("B{i}")
   }
 
-  expect_one_lot_each(status, order_count)
+  @expect_one_lot_each(status, order_count)
   packed
 }
 
-// Each order has one lot, which ended as `status` says.
-fn expect_one_lot_each(status: Str, order_count: Int) {
+// Each order has one lot, which ended as `status` says, and has the readings that let it go on.
+fn Day.expect_one_lot_each(self, status: Str, order_count: Int) {
   history = run_command("history --state state").stdout
   expect history.lines().size == order_count
   for i in 0..order_count {
     text = history.lines().first_where(each => each.contains(": B{i}, ")) else panic("it has a lot")
     outcome = text.split_text(", ").list()[2..].join(", ")
     expect status.contains("B{i}: {outcome}\n")
+
+    details = run_command("{text.cut(':').0} --state state").stdout
+    expect details.count(" fill B{i} ") == 1
+    if details.contains(" transfer ") { expect details.contains("heating: passed") }
+    if details.contains("heating: passed") { expect @plant.pasteurized.has("B{i}") }
+    if outcome == "packed" {
+      expect details.count(": ordered ") == 7 and details.count(", confirmed ") == 7
+    }
   }
 }
 

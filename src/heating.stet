@@ -56,3 +56,23 @@ pub fn is_met(heating: Heating, readings: [Reading]) -> Bool {
 
   false
 }
+
+// The seconds of the longest unbroken hold, or none if the readings are out of order.
+pub fn longest_hold(heating: Heating, readings: [Reading]) -> Elapsed? {
+  for i in 1..readings.size {
+    if readings[i].second < readings[i - 1].second { return none }
+  }
+
+  var longest: Elapsed = 0, start = 0
+  for at, reading in readings {
+    if reading.celsius < heating.celsius {
+      start = at + 1
+    } else if start < at and reading.second - readings[at - 1].second > heating.max_gap_seconds {
+      start = at
+    } else {
+      longest = max(longest, reading.second - readings[start].second)
+    }
+  }
+
+  longest
+}

@@ -29,3 +29,19 @@ test "missing, repeated and unsorted readings show no hold" {
   expect not passes([(0, 70), (Int.max_value(), 70)])
   expect not passes([(0, 70), (10, 70), (20, 70), (15, 40)])
 }
+
+type Gap = Int where -1 <= it <= 4
+
+test "readings pass just when their longest hold is long enough" (steps: List<(Gap, Bool)>) {
+  var readings = List<Reading>(), second = steps.size
+  for (gap, is_cold) in steps {
+    second += gap
+    readings.push(Reading { second, celsius: if is_cold { 79 } else { 80 } })
+  }
+
+  for hold_seconds in 1..12 {
+    required = Heating { celsius: 80, hold_seconds, max_gap_seconds: 3 }
+    expect is_met(required, readings)
+      == (longest_hold(required, readings) is some(seconds) and seconds >= hold_seconds)
+  }
+}

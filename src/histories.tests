@@ -1,4 +1,5 @@
 // The commands that show lots, after runs of the real main.
+import time
 import server/scenarios { CommandResult, read_file, run_command, write_file }
 import ./main
 import ./reruns { empty, old_batch, old_vessels, plan_json, run, write_old_record }
@@ -41,7 +42,7 @@ test "lots are kept whatever later plans list, and an id that's used again gets 
   })
 }
 
-const commands: List<Text> = ["history"]
+const commands: List<Text> = ["history", "lot 1"]
 
 test "a missing or damaged record fails as it does for status" {
   scenarios.run(main.main, autostart: false, () => {
@@ -104,5 +105,96 @@ test "an older record's batches get lots at the next run, in order of id" {
       expect ask("history").stdout.lines()
         == ["lot 1: B1, 500 L of swirl, on the line", "lot 2: B2, 500 L of swirl, on the line"]
     }
+  })
+}
+
+// What `lot` prints, with each date replaced by its seconds since the first.
+fn inspect(number: Int) -> List<Text> {
+  var text = ask("lot {number}").stdout
+  dates = text.words().filter_map(word => time.parse(word.trim_chars(",")))
+  for date in dates {
+    text = text.replace("{date}", "+{(date - dates[0] + 500ms).seconds()}")
+  }
+
+  text.lines().map(each => copy each)
+}
+
+const heated = "done 0:80 5:80 10:80.5 15:80 20:80 25:80 28:81 30:20"
+
+// Takes B2 from its heating as far as its pack, which is F1's instruction 3.
+fn start_packing(plan: Str) {
+  for replies in [
+    "P1 5 {heated}\nP1 5 done 0:1\n",
+    "P1 6 done\nT1 2 done\n",
+    "F1 1 done\n",
+    "T1 3 done\nF1 2 done\n",
+  ] {
+    _ = run(plan, replies)
+  }
+}
+
+test "a lot shows each instruction once, however often it was sent, and all its readings" {
+  with_vanilla_after_swirl(() => {
+    expect inspect(2).last() == "readings: none judged"
+    start_packing(two_orders())
+    expect run(two_orders(), "F1 3 done\n").exit_code == 3
+    expect inspect(2) == [
+      "lot 2: B2, 500 L of vanilla, packed",
+      "allergens at its start: milk",
+      "heating required: 80.00 C for 25 s, with readings at most 5 s apart",
+      "instructions:",
+      "  P1 4 fill B2 vanilla 500: ordered +0, confirmed +2",
+      "  P1 5 heat B2 80.00 25: ordered +2, confirmed +4",
+      "  P1 6 transfer B2 T1: ordered +4, confirmed +6",
+      "  T1 2 age B2 14400: ordered +6, confirmed +6",
+      "  T1 3 transfer B2 F1: ordered +8, confirmed +10",
+      "  F1 2 freeze B2 600: ordered +10, confirmed +10",
+      "  F1 3 pack B2: ordered +10, confirmed +12",
+      "readings (second:celsius): 0:80.00 5:80.00 10:80.50 15:80.00 20:80.00 25:80.00 28:81.00 "
+        + "30:20.00",
+      "heating: passed, with a longest unbroken hold of 28 s",
+    ]
+
+    expect inspect(1)[4..6] == [
+      "  P1 2 fill B1 swirl 500: ordered +0, not confirmed",
+      "  P1 3 dump B1: ordered +2, confirmed +2",
+    ]
+  })
+}
+
+test "a lot shows why its readings fell short" {
+  (readings, shown, why) = each(
+    ("0:80 4:80 5:79.99", "0:80.00 4:80.00 5:79.99", "with a longest unbroken hold of 4 s"),
+    ("5:80 0:80", "5:80.00 0:80.00", "since the readings were out of order"),
+    ("", "none", "with a longest unbroken hold of 0 s"),
+  )
+
+  with_vanilla_after_swirl(() => {
+    _ = run(two_orders(), "P1 5 done {readings}\n")
+    expect inspect(2)[7..9] == ["readings (second:celsius): {shown}", "heating: fell short, {why}"]
+  })
+}
+
+test "an unknown lot exits 1" {
+  with_vanilla_after_swirl(
+    () => for number in [-1, 0, 3] {
+      expect ask("lot {number}")
+        == CommandResult { exit_code: 1, stderr: "freezer-line: there's no lot {number}\n" }
+    }
+  )
+}
+
+test "what an older record didn't keep is shown as unknown" {
+  scenarios.run(main.main, autostart: false, () => {
+    write_old_record(Clock.now(), old_vessels(empty, old_batch(`"working"`, Clock.now() + 1h)))
+    _ = run(plan_json([], [], []), "T1 3 done\n")
+    expect inspect(1)[1..7] == [
+      "allergens at its start: unknown, but the older record had milk",
+      "heating required: 80.00 C for 25 s, with readings at most 5 s apart",
+      "instructions:",
+      "  earlier ones: unknown",
+      "  T1 3 age B1 14400: ordered at an unknown time, confirmed +0",
+      "readings: unknown, but the older record had passed them",
+    ]
   })
 }

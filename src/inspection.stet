@@ -1,5 +1,5 @@
 // What the operator and an inspector read about lots.
-import ./lots { Lot }
+import ./lots { Event, Found, Instruction, Lot, Verdict }
 import ./report
 
 pub fn headline(number: Int, lot: Lot) -> Text {
@@ -7,3 +7,71 @@ pub fn headline(number: Int, lot: Lot) -> Text {
   state = lot.outcome.map(outcome => report.describe_outcome(outcome)) else "on the line"
   "lot {number}: {order.id}, {order.liters} L of {order.recipe_name}, {state}"
 }
+
+// All that's known of a lot, whose events these are.
+pub fn details(number: Int, lot: Lot, events: [Event]) -> List<Text> {
+  [headline(number, lot)]
+    + describe_recipe(lot)
+    + describe_instructions(lot, events)
+    + describe_heating(lot, events)
+}
+
+fn describe_recipe(lot: Lot) -> List<Text> {
+  recipe = lot.start.order.recipe
+  heating = recipe.heating
+  listed = if recipe.allergens.is_empty() { "none" } else { recipe.allergens.join(", ") }
+  caveat = if lot.start.found is none { "" } else { "unknown, but the older record had " }
+  [
+    "allergens at its start: {caveat}{listed}",
+    "heating required: {heating.celsius} C for {heating.hold_seconds} s, "
+      + "with readings at most {heating.max_gap_seconds} s apart",
+  ]
+}
+
+fn describe_instructions(lot: Lot, events: [Event]) -> List<Text> {
+  var notes: List<Text> = ["instructions:"]
+  if lot.start.found is some(found) and found.step is not :filling {
+    notes.push("  earlier ones: unknown")
+  }
+
+  var instructions = List<(Instruction, Moment?)>()
+  for event in events {
+    if event is :ordered(instruction) { instructions.push((instruction, none)) }
+    if event is :confirmed(date) and edit instructions.last() is some(latest) { latest.1 = date }
+  }
+
+  notes + instructions.map(((sent, confirmed_at)) => {
+    ordered = sent.ordered_at.map(date => describe_date(date)) else "at an unknown time"
+    confirmed = confirmed_at.map(date => "confirmed {describe_date(date)}") else "not confirmed"
+    "  {sent.vessel} {sent.number} {sent.command}: ordered {ordered}, {confirmed}"
+  })
+}
+
+fn describe_heating(lot: Lot, events: [Event]) -> List<Text> {
+  for event in events {
+    if event is :judged(verdict) { return describe_verdict(verdict) }
+  }
+
+  ["readings: {explain_no_readings(lot.start.found)}"]
+}
+
+fn describe_verdict(verdict: Verdict) -> List<Text> {
+  readings = if verdict.readings.is_empty() { "none" } else { verdict.readings }
+  outcome = if verdict.has_passed { "passed" } else { "fell short" }
+  hold = match verdict.longest_hold {
+    some(seconds) => "with a longest unbroken hold of {seconds} s"
+    none => "since the readings were out of order"
+  }
+
+  ["readings (second:celsius): {readings}", "heating: {outcome}, {hold}"]
+}
+
+fn explain_no_readings(found: Found?) -> Str {
+  match (found?.stage, found?.step) {
+    (none, _) | (some(:pasteurizing), some(:filling | :working)) => "none judged"
+    (some(:pasteurizing), some(:dumping(_, none))) => "unknown"
+    else => "unknown, but the older record had passed them"
+  }
+}
+
+fn describe_date(date: Moment) -> Text { "{date.round_down(1ms)}" }

@@ -27,6 +27,11 @@ pub fn check_has_none(folder: Path) {
 
 // Reads the history as it was when `record` was saved.
 pub fn load(folder: Path, record: Record) -> Journal {
+  replay(folder, record, _ => {})
+}
+
+// Like `load`, and shows each entry to `see`.
+pub fn replay(folder: Path, record: Record, see: fn(Entry)) -> Journal {
   var history = History.new()
   written_bytes = record.history_bytes else return Journal { history }
   if written_bytes > 0 {
@@ -42,6 +47,7 @@ pub fn load(folder: Path, record: Record) -> Journal {
       entry = json.decode_saved<Entry>(text)
       if not history.allows(entry) { fail Damaged { reason: "its history is out of order" } }
       history.add(entry)
+      see(entry)
     })
   }
 

@@ -1,6 +1,7 @@
 // The history of every lot. It's built from entries, in the same way as they happen and as they're
 // read back.
 import json { Json }
+import ./heating { Elapsed }
 import ./lines { Line, Outcome }
 import ./orders { Name, Order, Stage }
 import ./vessels { Step }
@@ -9,15 +10,28 @@ import ./vessels { Step }
 pub data Start { order: Order, vessel: Name, found: Found? = none }
 pub data Found { stage: Stage, step: Step }
 
-pub type Event = finished(Outcome)
+// `ordered_at` is none if it was ordered before lots were kept.
+pub data Instruction { vessel: Name, number: Size, command: Text, step: Step, ordered_at: Moment? }
+
+// The readings are one text, since there may be thousands and every start has to read past them.
+// `longest_hold` is none if they were out of order.
+pub data Verdict { readings: Text, has_passed: Bool, longest_hold: Elapsed? }
+
+// A lot has one instruction at a time, so a confirmation is of its latest.
+pub type Event = ordered(Instruction) | confirmed(Moment) | judged(Verdict) | finished(Outcome)
 
 // Lots are numbered from 1, in the order that they start.
 pub type Entry = started(number: Int, start: Start) | lot(number: Int, event: Event)
 
 pub Entry is Json { is_saved = true }
 
-// `outcome` is none while it's on the line.
-pub data Lot { start: Start, outcome: Outcome? = none }
+// Its other instructions and its readings are only kept on disk.
+pub data Lot {
+  start: Start,
+  latest: Instruction? = none,
+  // This is none while it's on the line.
+  outcome: Outcome? = none,
+}
 
 pub type History {
   pub readonly lots: List<Lot> = [],
@@ -58,6 +72,8 @@ pub fn History.add(edit self, entry: Entry) {
 fn History.add_event(edit self, number: Int, event: Event) {
   edit lot = @lots[number - 1]
   match event {
+    :ordered(instruction) => lot.latest = instruction
+    :confirmed(_) | :judged(_) => {}
     :finished(outcome) => {
       lot.outcome = outcome
       @on_line.swap_remove(lot.start.order.id)

@@ -2,6 +2,7 @@
 // freezer-line status --state FOLDER
 // freezer-line check PLAN
 // freezer-line history --state FOLDER
+// freezer-line lot NUMBER --state FOLDER
 import cli
 import io
 import json
@@ -12,6 +13,7 @@ import ./inspection
 import ./journals
 import ./lines
 import ./logbook { log_now }
+import ./lots { Event, History }
 import ./plans { BadPlan, Plan }
 import ./records { Record }
 import ./report
@@ -22,6 +24,7 @@ type Command =
   | status(StateOption)               // print where everything stands
   | check(plan: cli.File)             // check a plan, and start nothing
   | history(StateOption)              // print a line for each lot
+  | lot(number: Int, StateOption)     // print all that's known of a lot
 
 data StateOption {
   state: cli.File,  // where the line's record is kept, from run to run
@@ -92,12 +95,31 @@ fn print_history(folder: Path) -> u8 {
   0
 }
 
+fn check_has_lot(history: History, number: Int) {
+  if not history.has(number) { fail Refused { reason: "there's no lot {number}" } }
+}
+
+fn print_lot(folder: Path, number: Int) -> u8 {
+  var events = List<Event>()
+  journal = journals.replay(folder, read_record(folder), entry => {
+    if entry is :lot(its_number, event) and its_number == number { events.push(event) }
+  })
+
+  check_has_lot(journal.history, number)
+  for text in inspection.details(number, journal.history.lot(number), events) {
+    Console.print(text)
+  }
+
+  0
+}
+
 fn perform(command: Command) -> u8 {
   match command {
     :run(plan, options) => run(read_plan(plan), options.state.path())
     :status(options) => status(options.state.path())
     :check(plan) => check(read_plan(plan))
     :history(options) => print_history(options.state.path())
+    :lot(number, options) => print_lot(options.state.path(), number)
   }
 }
 

@@ -12,7 +12,7 @@ pub fn instruction(name: Name, vessel: Vessel) -> Text? {
   "{name} {vessel.number} {try command(vessel)}"
 }
 
-fn command(vessel: Vessel) -> Text? {
+pub fn command(vessel: Vessel) -> Text? {
   match vessel.state {
     :empty => none
     :cleaning(_) | :cleaning_overdue => "clean"
