@@ -6,6 +6,7 @@ import ./lots { Event, Found, Instruction, Start, Verdict }
 import ./orders { Heating }
 import ./plans { Plan }
 import ./protocol { Reply }
+import ./trails { Trace }
 import ./vessels { Batch }
 
 // Gives lots to the batches of a record that was saved before lots were kept.
@@ -17,6 +18,21 @@ pub fn adopt(edit journal: Journal, line: Line) {
   }
 
   note_instructions(edit journal, line, none)
+}
+
+// Enters each allergen that the plan lists for a recipe, if it's news about some mix of that
+// recipe.
+pub fn note_corrections(edit journal: Journal, plan: Plan) {
+  var corrections = Set<Trace>()
+  for visit in journal.history.trail.visits {
+    recipe = plan.recipes.get(visit.mix.recipe) else continue
+    for allergen in recipe.allergens {
+      found = Trace { allergen, recipe: visit.mix.recipe }
+      if visit.mix.is_corrected_by(found) and not visit.traces.has(found) { corrections.add(found) }
+    }
+  }
+
+  for found in corrections { journal.add(:corrected(found)) }
 }
 
 // Enters what has been ordered since the last call.
@@ -34,6 +50,7 @@ pub fn note_reply(edit journal: Journal, line: Line, reply: Reply, date: Moment)
   if not line.is_current(reply) { return }
   :done(readings) = reply.answer else return
   vessel = line.vessels[reply.vessel]
+  if vessel.state is :cleaning(_) | :cleaning_overdue { journal.add(:cleaned(reply.vessel)) }
   batch = vessel.batch() else return
   if batch.step is :receiving(_) | :ready { return }  // This is a repeated reply.
 
@@ -58,9 +75,14 @@ fn judge(required: Heating, readings: [Reading]) -> Verdict {
 fn note_instructions(edit journal: Journal, line: Line, ordered_at: Moment?) {
   for name, vessel in line.vessels {
     batch = vessel.batch() else continue
+    lot = journal.history.lot(journal.history.on_line[batch.order.id])
+    if batch.step is :receiving(_) {
+      if lot.vessel != name { note(edit journal, batch, :entered(name)) }
+      continue
+    }
+
     number = vessel.number
-    latest = journal.history.lot(journal.history.on_line[batch.order.id]).latest
-    if latest is some(noted) and noted.vessel == name and noted.number == number { continue }
+    if lot.latest is some(noted) and noted.vessel == name and noted.number == number { continue }
 
     command = protocol.command(vessel) else continue
     instruction = Instruction { vessel: name, number, command, step: batch.step, ordered_at }

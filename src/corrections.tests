@@ -1,11 +1,14 @@
 // Generated runs whose plans add and remove allergens, or leave recipes out. A model follows the
-// instructions, and knows which batches each vessel has really held.
+// instructions, and knows which batches each vessel has really held, and what they carried.
 import json { Json }
+import ./clerk
+import ./journals { Journal }
 import ./lines { Line }
 import ./orders { Name, Recipe }
 import ./plans { Equipment, Limits, Plan }
 import ./plant { split_line }
-import ./samples { example_plan, hear, instructions, minute, order }
+import ./protocol
+import ./samples { example_plan, instructions, minute, order }
 import ./scheduler
 
 type Flavor = swirl | vanilla | sorbet
@@ -20,8 +23,9 @@ fn Label.allergens(self) -> List<Name> {
 
 type Rounds = Int where 0 <= it <= 12
 
-// A flavor with no label is left out of the plan. In each round, every machine does its job.
-data Run { labels: [Label?; 3], orders: [Flavor; 2], rounds: Rounds }
+// A flavor with no label is left out of the plan. In each round, every machine does its job, but
+// in `bad_round` the last of them fails.
+data Run { labels: [Label?; 3], orders: [Flavor; 2], rounds: Rounds, bad_round: Rounds? }
 
 data PlanFile is Json {
   vessels: Map<Name, Equipment>,
@@ -49,21 +53,54 @@ fn Run.plan(self, number: Int) -> Plan {
   plans.parse(json.encode(file)) catch e { panic("that plan is valid: {e}") }
 }
 
-// What's really in a batch, as far as any plan has told.
-data Mix { flavor: Text, allergens: Set<Name> }
+// A batch's allergens at its start, and as far as any plan has told since.
+data Mix { flavor: Text, started_with: Set<Name>, allergens: Set<Name> }
 
-// `held` has the batches that each vessel has held since it was cleaned, once it has been.
-type Model { mixes: Map<Text, Mix> = Map(), held: Map<Text, List<Text>> = Map() }
+// `after` has the batches that the vessel had held since it was cleaned.
+data Pour { id: Text, vessel: Text, after: List<Text> }
+
+// An allergen, and the corrected flavor that it came from.
+type Source = (Name, Text)
+
+type Model {
+  mixes: Map<Text, Mix> = Map(),
+  // The batches that each vessel has held since it was cleaned, once it has been.
+  held: Map<Text, List<Text>> = Map(),
+  pours: List<Pour> = [],
+  // What each batch carried in each of its vessels.
+  carried: Map<(Text, Text), Set<Source>> = Map(),
+}
 
 fn Model.correct(edit self, run: Run) {
   for _, edit mix in @mixes {
     flavor = Flavor.from_name(mix.flavor) else panic("it's one of ours")
     if run.labels[Int(flavor)] is some(label) { mix.allergens.extend(label.allergens()) }
   }
+
+  @retrace()
 }
 
-fn Model.is_safe(self, vessel: Str, allergens: Set<Name>) -> Bool {
-  @held.get(vessel) is some(batches) and batches.all(id => allergens.has_all(@mixes[id].allergens))
+// Goes through every pour again, with all that's now known.
+fn Model.retrace(edit self) {
+  var so_far = Map<Text, Set<Source>>()
+  for pour in @pours {
+    mix = @mixes[pour.id]
+    edit sources = so_far.get_or_insert(pour.id, Set())
+    for allergen in mix.allergens.difference(mix.started_with) {
+      sources.add((allergen, mix.flavor))
+    }
+
+    for earlier in pour.after { sources.add_all(@carried[(earlier, pour.vessel)]) }
+    @carried[(pour.id, pour.vessel)] = sources
+  }
+}
+
+// What the batch `own` carries doesn't count against it.
+fn Model.is_safe(self, vessel: Text, allergens: Set<Name>, own: Str = "") -> Bool {
+  @held.get(vessel) is some(batches) and batches.all(id => {
+    allergens.has_all(@mixes[id].allergens)
+      and (id == own or @carried[(id, vessel)].all(source => allergens.has(source.0)))
+  })
 }
 
 // The batch that this instruction pours, and the vessel that it goes into.
@@ -81,11 +118,15 @@ fn Model.see(edit self, standing: [Text], plan: Plan) {
   for (id, vessel) in standing.filter_map(text => pour_of(text)) {
     if not @mixes.has(id) {
       made = plan.orders[id]
-      @mixes[id] = Mix { flavor: made.recipe_name, allergens: Set.of(made.recipe.allergens) }
+      allergens = Set.of(made.recipe.allergens)
+      @mixes[id] = Mix { flavor: made.recipe_name, started_with: allergens, allergens }
     }
 
-    expect @is_safe(vessel, @mixes[id].allergens)
-    @held[vessel].push_unique(id)
+    expect @is_safe(vessel, @mixes[id].allergens, id)
+    if @held[vessel].has(id) { continue }
+    @pours.push(Pour { id, vessel, after: @held[vessel] })
+    @held[vessel].push(id)
+    @retrace()
   }
 }
 
@@ -104,31 +145,53 @@ fn Model.expect_same_as(self, line: Line) {
   }
 }
 
-test "mix only goes where it's safe, by all that any plan has said of a recipe" (runs: [Run; 6]) {
-  var line = Line.new(), model = Model {}
+fn play(runs: [Run]) {
+  var line = Line.new(), journal = Journal.new(), model = Model {}
   for number, run in runs {
     plan = run.plan(number)
     before = instructions(line)
     line.follow(plan)
+    clerk.note_corrections(edit journal, plan)
+    line.follow_traces(journal.history.traced_to(line))
     model.correct(run)
 
     // Only a pour that has become unsafe is given up.
     for text in before {
-      is_unsafe =
-        pour_of(text) is some((id, vessel)) and not model.is_safe(vessel, model.mixes[id].allergens)
+      is_unsafe = pour_of(text) is some((id, vessel))
+        and not model.is_safe(vessel, model.mixes[id].allergens, id)
       expect instructions(line).has(text) != is_unsafe
     }
 
     for round in 0..=run.rounds {
       scheduler.schedule(edit line, plan, minute(0))
-      model.see(instructions(line), plan)
+      clerk.note_orders(edit journal, line, plan, minute(0))
+      standing = instructions(line)
+      model.see(standing, plan)
       model.expect_same_as(line)
+      expect journal.history.agrees_with(line)
       if round == run.rounds { break }
-      for text in instructions(line) {
+      for text in standing {
         (name, instruction, words) = split_line(text)
-        if words[0] == "clean" { model.held[name] = [] }
-        hear(edit line, ["{name} {instruction} done 0:80 25:80"])
+        is_done = round != run.bad_round or text != standing.last()
+        if is_done and words[0] == "clean" { model.held[name] = [] }
+        answer = if is_done { "done 0:80 25:80" } else { "failed" }
+        reply = protocol.parse_reply("{name} {instruction} {answer}") else panic("that's a reply")
+        clerk.note_reply(edit journal, line, reply, minute(0))
+        line.handle(reply)
       }
     }
   }
+}
+
+test "mix only goes where it's safe, by all that any plan has said of a recipe" (runs: [Run; 6]) {
+  play(runs)
+}
+
+// With no cleans at first, a correction has a long way to go.
+test "mix only goes where it's safe, when the first plans list no allergens" (
+  early: [Run; 4],
+  late: [Run; 3],
+) {
+  bare: Label? = Label { has_egg: false, has_peanut: false }
+  play(early.map(run => Run { ..run, labels: [bare; 3] }) + late)
 }

@@ -198,3 +198,29 @@ test "what an older record didn't keep is shown as unknown" {
     ]
   })
 }
+
+fn corrected() -> Text { two_orders(swirl: ["milk", "peanut"]) }
+
+test "what a batch picked up doesn't stop its transfer, and is left in its later vessels" {
+  with_vanilla_after_swirl(() => {
+    _ = run(each(two_orders(), corrected()), "P1 5 {heated}\n")
+    for _ in 0..2 {
+      expect run(corrected(), "").first_sent == "P1 6 transfer B2 T1\n"
+    }
+
+    _ = run(corrected(), "P1 6 done\nT1 2 failed\nT1 3 done\n")
+    expect ask("status").stdout.contains("T1: empty, has held milk and peanut\n")
+  })
+}
+
+test "a correction reaches the vessels of a lot that's long finished, and can't be undone" {
+  with_vanilla_after_swirl(() => {
+    start_packing(two_orders())
+    _ = run(two_orders(), "F1 3 done\n")
+    _ = run(plan_json(["milk"], ["milk"], []), "")
+    _ = run(plan_json(["milk", "peanut"], ["milk"], []), "")
+    expect ask("status").stdout.count("has held milk and peanut") == 3
+    expect run(plan_json(["milk"], ["milk"], [("B3", "vanilla")]), "").first_sent
+      == "P1 7 clean\nT1 4 clean\n"
+  })
+}

@@ -16,6 +16,8 @@ pub type Journal {
   pub readonly unwritten: List<Entry> = [],
 }
 
+pub fn Journal.new() -> Journal { Journal { history: History.new() } }
+
 fn path_in(folder: Path) -> Path { "{folder}/history.jsonl" }
 
 // A new record would write over the lots of one that has been lost, and use their numbers again.
@@ -32,8 +34,8 @@ pub fn load(folder: Path, record: Record) -> Journal {
 
 // Like `load`, and shows each entry to `see`.
 pub fn replay(folder: Path, record: Record, see: fn(Entry)) -> Journal {
+  written_bytes = record.history_bytes else return Journal.new()
   var history = History.new()
-  written_bytes = record.history_bytes else return Journal { history }
   if written_bytes > 0 {
     file = io.open(path_in(folder)) catch io.Error { reason: :missing, .. } {
       fail Damaged { reason: "its history is missing" }

@@ -9,7 +9,7 @@ import ./places
 import ./plans { BadPlan, Plan }
 import ./protocol { Reply }
 import ./rules
-import ./vessels { Batch, Reason, Vessel }
+import ./vessels { Batch, Reason, Traced, Vessel }
 
 pub type Outcome = packed | discarded(Reason)
 pub data Finished { recipe_name: Name, liters: Liters, outcome: Outcome }
@@ -118,6 +118,18 @@ fn Line.correct_allergens(edit self, plan: Plan) {
   for _, edit vessel in @vessels { vessel.correct(plan.recipes) }
 }
 
+// Takes in what the lots' history has traced to each vessel.
+pub fn Line.follow_traces(edit self, traced: Map<Name, Traced>) {
+  @add_traced(traced)
+  @stop_unsafe_pours()
+}
+
+fn Line.add_traced(edit self, traced: Map<Name, Traced>) {
+  for name, edit vessel in @vessels {
+    if traced.get(name) is some(found) { vessel.add_traced(found) }
+  }
+}
+
 // A fill or a transfer may not have begun, so it can't be repeated once its vessel has been out of
 // service, or turns out to have held another allergen. But it may have begun too, so the batch is
 // dumped.
@@ -200,7 +212,8 @@ pub fn Line.transfer(edit self, from: Name, to: Name, deadline: Moment) {
   claim discards.deadline_in(self, to) == deadline
 
   order = copy @vessels[from].batch()?.order else panic("the sender holds a batch")
-  @vessels[to].receive(order, from, deadline)
+  carried = @vessels[from].carried()
+  @vessels[to].receive(order, carried, from, deadline)
   @vessels[from].send(to, deadline)
 }
 

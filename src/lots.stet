@@ -4,11 +4,16 @@ import json { Json }
 import ./heating { Elapsed }
 import ./lines { Line, Outcome }
 import ./orders { Name, Order, Stage }
-import ./vessels { Step }
+import ./trails { Mix, Trace, Trail }
+import ./vessels { Step, Traced }
 
 // `found` is where an older record had the batch, if it began before lots were kept.
 pub data Start { order: Order, vessel: Name, found: Found? = none }
 pub data Found { stage: Stage, step: Step }
+
+fn Start.mix(self) -> Mix {
+  Mix { recipe: @order.recipe_name, allergens: @order.recipe.allergens }
+}
 
 // `ordered_at` is none if it was ordered before lots were kept.
 pub data Instruction { vessel: Name, number: Size, command: Text, step: Step, ordered_at: Moment? }
@@ -18,16 +23,28 @@ pub data Instruction { vessel: Name, number: Size, command: Text, step: Step, or
 pub data Verdict { readings: Text, has_passed: Bool, longest_hold: Elapsed? }
 
 // A lot has one instruction at a time, so a confirmation is of its latest.
-pub type Event = ordered(Instruction) | confirmed(Moment) | judged(Verdict) | finished(Outcome)
+pub type Event =
+  | ordered(Instruction)
+  | confirmed(Moment)
+  | entered(vessel: Name)  // It has been ordered into its next vessel.
+  | judged(Verdict)
+  | finished(Outcome)
 
 // Lots are numbered from 1, in the order that they start.
-pub type Entry = started(number: Int, start: Start) | lot(number: Int, event: Event)
+pub type Entry =
+  | started(number: Int, start: Start)
+  | lot(number: Int, event: Event)
+  | cleaned(vessel: Name)
+  | corrected(Trace)
 
 pub Entry is Json { is_saved = true }
 
 // Its other instructions and its readings are only kept on disk.
 pub data Lot {
   start: Start,
+  // Its latest vessel, and its visit there.
+  vessel: Name,
+  visit: Size,
   latest: Instruction? = none,
   // This is none while it's on the line.
   outcome: Outcome? = none,
@@ -37,9 +54,10 @@ pub type History {
   pub readonly lots: List<Lot> = [],
   // The number of each lot that's on the line, by its order's id.
   pub readonly on_line: Map<Name, Int> = Map(),
+  pub readonly trail: Trail,
 }
 
-pub fn History.new() -> History { History {} }
+pub fn History.new() -> History { History { trail: Trail.new() } }
 
 pub fn History.has(self, number: Int) -> Bool { 1 <= number <= @lots.size }
 
@@ -54,6 +72,7 @@ pub fn History.allows(self, entry: Entry) -> Bool {
   match entry {
     :started(number, start) => number == @lots.size + 1 and not @on_line.has(start.order.id)
     :lot(number, _) => @has(number) and @lot(number).outcome is none
+    :cleaned(_) | :corrected(_) => true
   }
 }
 
@@ -62,10 +81,13 @@ pub fn History.add(edit self, entry: Entry) {
 
   match entry {
     :started(number, start) => {
-      @lots.push(Lot { start })
+      visit = @trail.enter(start.vessel, start.mix(), [])
+      @lots.push(Lot { start, vessel: start.vessel, visit })
       @on_line[start.order.id] = number
     }
     :lot(number, event) => @add_event(number, event)
+    :cleaned(vessel) => @trail.clean(vessel)
+    :corrected(found) => @trail.correct(found)
   }
 }
 
@@ -74,6 +96,10 @@ fn History.add_event(edit self, number: Int, event: Event) {
   match event {
     :ordered(instruction) => lot.latest = instruction
     :confirmed(_) | :judged(_) => {}
+    :entered(vessel) => {
+      lot.visit = @trail.enter(vessel, lot.start.mix(), [lot.visit])
+      lot.vessel = vessel
+    }
     :finished(outcome) => {
       lot.outcome = outcome
       @on_line.swap_remove(lot.start.order.id)
@@ -84,4 +110,23 @@ fn History.add_event(edit self, number: Int, event: Event) {
 pub fn History.agrees_with(self, line: Line) -> Bool {
   ids = line.vessels.filter_map((_, vessel) => vessel.batch()?.order.id)
   Set.of(ids) == Set.of(@on_line.keys())
+}
+
+// What the lots have carried into each vessel since its last confirmed clean.
+pub fn History.traced_to(self, line: Line) -> Map<Name, Traced> {
+  var traced = Map<Name, Traced>()
+  for name, vessel in line.vessels {
+    latest = @trail.latest.get(name) else continue
+    traced[name] = if vessel.batch() is none {
+      Traced { left: @allergens_at(latest), carried: [] }
+    } else {
+      Traced { left: @allergens_at(@trail.visits[latest].follows), carried: @allergens_at(latest) }
+    }
+  }
+
+  traced
+}
+
+fn History.allergens_at(self, visit: Size?) -> List<Name> {
+  Set.of(@trail.traces_at(visit).map(found => found.allergen)).keys()
 }

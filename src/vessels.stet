@@ -31,6 +31,10 @@ pub data Batch { order: Order, step: Step, deadline: Moment }
 
 pub type State = empty | cleaning(deadline: Moment) | cleaning_overdue | holding(Batch)
 
+// The allergens that have been traced to a vessel: those that earlier batches left in it, and those
+// that its present batch carries.
+pub data Traced { left: List<Name>, carried: List<Name> }
+
 // A vessel that's blamed for this many batches in a row is out of service until the next run.
 const max_blames = 2
 
@@ -40,6 +44,9 @@ pub type Vessel {
   pub readonly capacity: Liters?,
   // The allergens that it has held since it was last cleaned, or none if that isn't known.
   pub readonly residue: List<Name>?,
+  // What its batch has carried here from other vessels. These join `residue` as the batch leaves,
+  // so that they can't stop its own transfer.
+  pub readonly brought_in: List<Name> = [],
   // The recipes of the batches that have left it since it was last cleaned, with their allergens.
   pub readonly past_recipes: Map<Name, List<Name>> = Map(),
   // Whether that's all of them. An older record has none, so its vessels each need a clean.
@@ -129,6 +136,14 @@ pub fn Vessel.correct(edit self, recipes: Map<Name, Recipe>) {
   }
 }
 
+pub fn Vessel.add_traced(edit self, traced: Traced) {
+  if edit @residue is some(held) { held = union(held, traced.left) }
+  @brought_in = union(@brought_in, traced.carried)
+}
+
+// All that its batch would carry into another vessel.
+pub fn Vessel.carried(self) -> List<Name> { union(@brought_in, @residue else []) }
+
 fn union(take known: List<Name>, listed: [Name]) -> List<Name> {
   claim every allergen: Name {
     result.has(allergen) == ((old known).has(allergen) or listed.has(allergen))
@@ -163,10 +178,17 @@ pub fn Vessel.fill(edit self, order: Order, deadline: Moment) {
 }
 
 // A transfer is the sender's instruction, so the receiver's machine isn't told anything.
-pub fn Vessel.receive(edit self, order: Order, from: Name, deadline: Moment) {
+pub fn Vessel.receive(
+  edit self,
+  order: Order,
+  take carried: List<Name>,
+  from: Name,
+  deadline: Moment,
+) {
   proved require @can_take(order)
 
   @admit(Batch { order, step: :receiving(from), deadline })
+  @brought_in = carried
 }
 
 fn Vessel.admit(edit self, take batch: Batch) {
@@ -282,6 +304,8 @@ pub fn Vessel.confirm(edit self, readings: [Reading]) -> Batch? {
     :working => @finish_work(batch, readings)
     :sending(_) | :packing | :dumping(_, _) => {
       @state = :empty
+      if edit @residue is some(held) { held = union(held, @brought_in) }
+      @brought_in = []
       @past_recipes[batch.order.recipe_name] = batch.order.recipe.allergens
       if batch.step is not :dumping(_, _) { @blames = 0 }
       return batch
