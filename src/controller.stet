@@ -8,6 +8,7 @@ import tasks
 import ./clerk
 import ./discards
 import ./inbox { Inbox }
+import ./inspection
 import ./journals { Journal }
 import ./lines { Line }
 import ./logbook { log }
@@ -228,6 +229,10 @@ fn Controller.save(edit self) {
   records.save(@folder, Record { saved_at, line_time, line: @line, history_bytes })
   @date_lead = saved_at - line_time
   for change in report.changes(@saved, @line) { log(system.unquoted_line(change)) }
+  for (number, hold) in @journal.take_new_holds() {
+    log(system.unquoted_line(inspection.describe_hold(@journal.history, number, hold)))
+  }
+
   @saved = @line
 }
 

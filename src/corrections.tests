@@ -2,8 +2,11 @@
 // instructions, and knows which batches each vessel has really held, and what they carried.
 import json { Json }
 import ./clerk
+import ./holds
+import ./inspection
 import ./journals { Journal }
 import ./lines { Line }
+import ./lots { History }
 import ./orders { Name, Recipe }
 import ./plans { Equipment, Limits, Plan }
 import ./plant { split_line }
@@ -69,6 +72,8 @@ type Model {
   pours: List<Pour> = [],
   // What each batch carried in each of its vessels.
   carried: Map<(Text, Text), Set<Source>> = Map(),
+  // Each command that has been sent, such as "pack B1".
+  commands: Set<Text> = Set(),
 }
 
 fn Model.correct(edit self, run: Run) {
@@ -115,6 +120,7 @@ fn pour_of(instruction: Str) -> (Text, Text)? {
 
 // A pour may begin as soon as it's been ordered.
 fn Model.see(edit self, standing: [Text], plan: Plan) {
+  for text in standing { @commands.add(split_line(text).2.join(" ")) }
   for (id, vessel) in standing.filter_map(text => pour_of(text)) {
     if not @mixes.has(id) {
       made = plan.orders[id]
@@ -145,8 +151,34 @@ fn Model.expect_same_as(self, line: Line) {
   }
 }
 
+fn Model.holds(self, line: Line) -> List<Text> {
+  var reasons = List<Text>()
+  for at, id in @mixes.keys() {
+    is_on_line = line.vessels.any((_, vessel) => vessel.batch()?.order.id == id)
+    if not is_on_line and not @commands.has("pack {id}") { continue }
+    pour = @pours.last_where(each => each.id == id) else panic("it was filled")
+    for (allergen, flavor) in @carried[(id, pour.vessel)].keys().sorted() {
+      if not @mixes[id].started_with.has(allergen) {
+        reasons.push("lot {at + 1}: {id} may contain {allergen}, from {flavor}")
+      }
+    }
+
+    if @commands.has("pack {id}") and @commands.has("dump {id}") {
+      reasons.push("lot {at + 1}: {id} was discarded after its pack was ordered")
+    }
+  }
+
+  reasons
+}
+
+fn listed(history: History) -> List<Text> {
+  List.filled_by(history.lots.size, at => at + 1).flat_map(number => {
+    holds.of_lot(history, number).map(hold => inspection.describe_hold(history, number, hold))
+  })
+}
+
 fn play(runs: [Run]) {
-  var line = Line.new(), journal = Journal.new(), model = Model {}
+  var line = Line.new(), journal = Journal.new(), model = Model {}, held = List<Text>()
   for number, run in runs {
     plan = run.plan(number)
     before = instructions(line)
@@ -169,6 +201,13 @@ fn play(runs: [Run]) {
       model.see(standing, plan)
       model.expect_same_as(line)
       expect journal.history.agrees_with(line)
+
+      held_before = replace(edit held, model.holds(line))
+      expect listed(journal.history) == held
+      arisen = journal.take_new_holds()
+      logged = arisen.map(((lot, hold)) => inspection.describe_hold(journal.history, lot, hold))
+      expect logged.sorted() == held.filter(text => not held_before.has(text)).sorted()
+
       if round == run.rounds { break }
       for text in standing {
         (name, instruction, words) = split_line(text)

@@ -2,7 +2,7 @@
 import time
 import server/scenarios { CommandResult, read_file, run_command, write_file }
 import ./main
-import ./reruns { empty, old_batch, old_vessels, plan_json, run, write_old_record }
+import ./reruns { empty, old_batch, old_vessel, old_vessels, plan_json, run, write_old_record }
 
 with scenarios
 
@@ -42,7 +42,7 @@ test "lots are kept whatever later plans list, and an id that's used again gets 
   })
 }
 
-const commands: List<Text> = ["history", "lot 1"]
+const commands: List<Text> = ["history", "lot 1", "holds"]
 
 test "a missing or damaged record fails as it does for status" {
   scenarios.run(main.main, autostart: false, () => {
@@ -135,7 +135,7 @@ fn start_packing(plan: Str) {
 
 test "a lot shows each instruction once, however often it was sent, and all its readings" {
   with_vanilla_after_swirl(() => {
-    expect inspect(2).last() == "readings: none judged"
+    expect inspect(2)[6] == "readings: none judged"
     start_packing(two_orders())
     expect run(two_orders(), "F1 3 done\n").exit_code == 3
     expect inspect(2) == [
@@ -153,6 +153,7 @@ test "a lot shows each instruction once, however often it was sent, and all its 
       "readings (second:celsius): 0:80.00 5:80.00 10:80.50 15:80.00 20:80.00 25:80.00 28:81.00 "
         + "30:20.00",
       "heating: passed, with a longest unbroken hold of 28 s",
+      "held: no",
     ]
 
     expect inspect(1)[4..6] == [
@@ -222,5 +223,62 @@ test "a correction reaches the vessels of a lot that's long finished, and can't 
     expect ask("status").stdout.count("has held milk and peanut") == 3
     expect run(plan_json(["milk"], ["milk"], [("B3", "vanilla")]), "").first_sent
       == "P1 7 clean\nT1 4 clean\n"
+  })
+}
+
+fn held(reasons: [Str]) -> CommandResult {
+  if reasons.is_empty() { return CommandResult { stdout: "Nothing is held.\n" } }
+  CommandResult { exit_code: 3, stdout: reasons.map(text => "{text}\n").join("") }
+}
+
+const peanut_hold = "lot 2: B2 may contain peanut, from swirl"
+
+test "a lot that followed a corrected recipe is held, and the run logs that once" {
+  with_vanilla_after_swirl(() => {
+    expect ask("holds") == held([])
+    fourth = run(corrected(), "P1 5 busy\n")
+    expect fourth.first_sent == "P1 5 heat B2 80.00 25\n" and fourth.exit_code == 1
+    expect fourth.log.contains(" {peanut_hold}\n") and fourth.log.count("may contain") == 1
+    expect ask("history").stdout == two_lots and ask("holds") == held([peanut_hold])
+    expect inspect(2).last() == "held: B2 may contain peanut, from swirl"
+
+    expect not run(each(corrected(), two_orders()), "P1 5 {heated}\n").log.contains("may contain")
+    expect ask("holds") == held([peanut_hold])
+  })
+}
+
+test "a lot isn't held once it has been dumped with no pack ordered" {
+  with_vanilla_after_swirl(() => {
+    _ = run(corrected(), "P1 5 failed\n")
+    expect ask("holds") == held([peanut_hold])
+    _ = run(corrected(), "P1 6 done\n")
+    expect ask("holds") == held([])
+  })
+}
+
+test "holds are sorted by allergen and recipe, and a discarded pack comes last" {
+  with_vanilla_after_swirl(() => {
+    start_packing(two_orders())
+    discarded = "lot 2: B2 was discarded after its pack was ordered"
+    expect run(two_orders(), "F1 3 failed\n").log.count(discarded) == 1
+    _ = run(plan_json(["milk"], ["peanut", "milk", "egg"], []), "")
+    _ = run(corrected(), "F1 4 done\n")
+    expect ask("holds") == held([
+      "lot 2: B2 may contain egg, from vanilla",
+      peanut_hold,
+      "lot 2: B2 may contain peanut, from vanilla",
+      discarded,
+    ])
+  })
+}
+
+test "an older record's pack is held if it's confirmed too late" {
+  scenarios.run(main.main, autostart: false, () => {
+    saved_at = Clock.now() - 24h * 365 * 7
+    packing = old_batch(`"packing"`, saved_at + 15m)
+    write_old_record(saved_at, old_vessel("F1", "freezing", packing, 3))
+    late = run(plan_json(["milk"], ["milk"], [("B1", "swirl")]), "F1 3 done\nF1 4 done\n")
+    expect late.first_sent == "F1 4 dump B1\n" and late.exit_code == 3
+    expect ask("holds") == held(["lot 1: B1 was discarded after its pack was ordered"])
   })
 }

@@ -1,5 +1,6 @@
 // What the operator and an inspector read about lots.
-import ./lots { Event, Found, Instruction, Lot, Verdict }
+import ./holds { Hold }
+import ./lots { Event, Found, History, Instruction, Lot, Verdict }
 import ./report
 
 pub fn headline(number: Int, lot: Lot) -> Text {
@@ -8,12 +9,26 @@ pub fn headline(number: Int, lot: Lot) -> Text {
   "lot {number}: {order.id}, {order.liters} L of {order.recipe_name}, {state}"
 }
 
+pub fn describe_hold(history: History, number: Int, hold: Hold) -> Text {
+  "lot {number}: {describe_reason(history.lot(number), hold)}"
+}
+
+fn describe_reason(lot: Lot, hold: Hold) -> Text {
+  id = lot.start.order.id
+  match hold {
+    :may_contain(found) => "{id} may contain {found.allergen}, from {found.recipe}"
+    :discarded_after_pack => "{id} was discarded after its pack was ordered"
+  }
+}
+
 // All that's known of a lot, whose events these are.
-pub fn details(number: Int, lot: Lot, events: [Event]) -> List<Text> {
+pub fn details(history: History, number: Int, events: [Event]) -> List<Text> {
+  lot = history.lot(number)
   [headline(number, lot)]
     + describe_recipe(lot)
     + describe_instructions(lot, events)
     + describe_heating(lot, events)
+    + describe_holds(lot, holds.of_lot(history, number))
 }
 
 fn describe_recipe(lot: Lot) -> List<Text> {
@@ -72,6 +87,11 @@ fn explain_no_readings(found: Found?) -> Str {
     (some(:pasteurizing), some(:dumping(_, none))) => "unknown"
     else => "unknown, but the older record had passed them"
   }
+}
+
+fn describe_holds(lot: Lot, present: [Hold]) -> List<Text> {
+  if present.is_empty() { return ["held: no"] }
+  present.map(hold => "held: {describe_reason(lot, hold)}")
 }
 
 fn describe_date(date: Moment) -> Text { "{date.round_down(1ms)}" }

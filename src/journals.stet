@@ -5,6 +5,7 @@
 // history and the line change together, and a reader needs no lock.
 import io
 import json
+import ./holds { Hold }
 import ./lots { Entry, History }
 import ./records { Record }
 
@@ -14,6 +15,8 @@ pub type Journal {
   pub readonly history: History,
   written_bytes: Size = 0,
   pub readonly unwritten: List<Entry> = [],
+  // The lots that may have changed since `take_new_holds`, with the holds that they had then.
+  held_before: Map<Int, Set<Hold>> = Map(),
 }
 
 pub fn Journal.new() -> Journal { Journal { history: History.new() } }
@@ -61,8 +64,33 @@ pub fn replay(folder: Path, record: Record, see: fn(Entry)) -> Journal {
 }
 
 pub fn Journal.add(edit self, take entry: Entry) {
+  match entry {
+    :started(number, _) => @held_before[number] = Set()
+    :lot(number, _) => @watch(number)
+    :corrected(_) => for number in 1..=@history.lots.size { @watch(number) }
+    :cleaned(_) => {}
+  }
+
   @history.add(entry)
   @unwritten.push(entry)
+}
+
+fn Journal.watch(edit self, number: Int) {
+  if not @held_before.has(number) {
+    @held_before[number] = Set.of(holds.of_lot(@history, number))
+  }
+}
+
+// The holds that have arisen since the last call, with their lots' numbers.
+pub fn Journal.take_new_holds(edit self) -> List<(Int, Hold)> {
+  var arisen = List<(Int, Hold)>()
+  for number, before in replace(edit @held_before, Map()) {
+    for hold in holds.of_lot(@history, number) {
+      if not before.has(hold) { arisen.push((number, hold)) }
+    }
+  }
+
+  arisen
 }
 
 // Makes the new entries durable, and returns the `history_bytes` that would make them count.

@@ -46,6 +46,8 @@ pub data Lot {
   vessel: Name,
   visit: Size,
   latest: Instruction? = none,
+  is_pack_ordered: Bool = false,
+  is_dump_ordered: Bool = false,
   // This is none while it's on the line.
   outcome: Outcome? = none,
 }
@@ -94,7 +96,11 @@ pub fn History.add(edit self, entry: Entry) {
 fn History.add_event(edit self, number: Int, event: Event) {
   edit lot = @lots[number - 1]
   match event {
-    :ordered(instruction) => lot.latest = instruction
+    :ordered(instruction) => {
+      lot.latest = instruction
+      if instruction.step is :packing { lot.is_pack_ordered = true }
+      if instruction.step is :dumping(_, _) { lot.is_dump_ordered = true }
+    }
     :confirmed(_) | :judged(_) => {}
     :entered(vessel) => {
       lot.visit = @trail.enter(vessel, lot.start.mix(), [lot.visit])

@@ -3,12 +3,14 @@
 // freezer-line check PLAN
 // freezer-line history --state FOLDER
 // freezer-line lot NUMBER --state FOLDER
+// freezer-line holds --state FOLDER
 import cli
 import io
 import json
 import sockets
 import system
 import ./controller { Controller }
+import ./holds
 import ./inspection
 import ./journals
 import ./lines
@@ -25,6 +27,7 @@ type Command =
   | check(plan: cli.File)             // check a plan, and start nothing
   | history(StateOption)              // print a line for each lot
   | lot(number: Int, StateOption)     // print all that's known of a lot
+  | holds(StateOption)                // print each reason to hold product
 
 data StateOption {
   state: cli.File,  // where the line's record is kept, from run to run
@@ -38,6 +41,7 @@ data Refused { reason: LogLine }
 const exit_failed: u8 = 1
 const exit_bad_plan: u8 = 2
 const exit_some_discarded: u8 = 3
+const exit_some_held: u8 = 3
 
 fn read_plan(file: cli.File) -> Plan {
   source = io.read(file.path()) catch e { fail BadPlan { reason: "{e}" } }
@@ -106,10 +110,23 @@ fn print_lot(folder: Path, number: Int) -> u8 {
   })
 
   check_has_lot(journal.history, number)
-  for text in inspection.details(number, journal.history.lot(number), events) {
-    Console.print(text)
+  for text in inspection.details(journal.history, number, events) { Console.print(text) }
+
+  0
+}
+
+fn print_holds(folder: Path) -> u8 {
+  journal = journals.load(folder, read_record(folder))
+  var is_any_held = false
+  for number in 1..=journal.history.lots.size {
+    for hold in holds.of_lot(journal.history, number) {
+      Console.print(inspection.describe_hold(journal.history, number, hold))
+      is_any_held = true
+    }
   }
 
+  if is_any_held { return exit_some_held }
+  Console.print("Nothing is held.")
   0
 }
 
@@ -120,6 +137,7 @@ fn perform(command: Command) -> u8 {
     :check(plan) => check(read_plan(plan))
     :history(options) => print_history(options.state.path())
     :lot(number, options) => print_lot(options.state.path(), number)
+    :holds(options) => print_holds(options.state.path())
   }
 }
 

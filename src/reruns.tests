@@ -118,7 +118,7 @@ pub fn write_old_record(saved_at: Moment, vessels: Str) {
   )
 }
 
-fn old_vessel(name: Str, stage: Str, state: Str, number: Int) -> Text {
+pub fn old_vessel(name: Str, stage: Str, state: Str, number: Int) -> Text {
   """
     "{name}": \{
       "stage": "{stage}", "capacity": 600, "residue": ["milk"], "state": {state}, "number": {number}
