@@ -1,6 +1,9 @@
 // The commands that show lots, after runs of the real main.
 import time
-import server/scenarios { CommandResult, read_file, run_command, write_file }
+import server/scenarios {
+  CommandResult, check_all_or_nothing, check_concurrent, read_file, run_command, start_command,
+  wait, write_file,
+}
 import ./main
 import ./reruns { empty, old_batch, old_vessel, old_vessels, plan_json, run, write_old_record }
 
@@ -42,7 +45,7 @@ test "lots are kept whatever later plans list, and an id that's used again gets 
   })
 }
 
-const commands: List<Text> = ["history", "lot 1", "holds"]
+const commands: List<Text> = ["history", "lot 1", "holds", "release 1 fine"]
 
 test "a missing or damaged record fails as it does for status" {
   scenarios.run(main.main, autostart: false, () => {
@@ -111,7 +114,7 @@ test "an older record's batches get lots at the next run, in order of id" {
 // What `lot` prints, with each date replaced by its seconds since the first.
 fn inspect(number: Int) -> List<Text> {
   var text = ask("lot {number}").stdout
-  dates = text.words().filter_map(word => time.parse(word.trim_chars(",")))
+  dates = text.words().filter_map(word => time.parse(word.trim_chars(ascii_set(",:"))))
   for date in dates {
     text = text.replace("{date}", "+{(date - dates[0] + 500ms).seconds()}")
   }
@@ -280,5 +283,76 @@ test "an older record's pack is held if it's confirmed too late" {
     late = run(plan_json(["milk"], ["milk"], [("B1", "swirl")]), "F1 3 done\nF1 4 done\n")
     expect late.first_sent == "F1 4 dump B1\n" and late.exit_code == 3
     expect ask("holds") == held(["lot 1: B1 was discarded after its pack was ordered"])
+  })
+}
+
+test "a release clears a lot's present holds, and a different reason holds it again" {
+  with_vanilla_after_swirl(() => {
+    _ = run(corrected(), "")
+    status = ask("status")
+    expect ask(`release 2 "lab found none"`) == CommandResult { stdout: "Released lot 2.\n" }
+    expect ask("holds") == held([]) and ask("status") == status
+    expect ask("release 2 again")
+      == CommandResult { exit_code: 1, stderr: "freezer-line: lot 2 isn't held\n" }
+
+    expect not run(corrected(), "").log.contains("may contain")
+    _ = run(plan_json(["milk", "peanut"], ["milk", "peanut"], []), "")
+    expect ask("holds") == held(["lot 2: B2 may contain peanut, from vanilla"])
+    expect inspect(2)[7..] == [
+      "released +5: lab found none",
+      "  was held: B2 may contain peanut, from swirl",
+      "held: B2 may contain peanut, from vanilla",
+    ]
+  })
+}
+
+test "a release needs a known lot and a note, which can't forge a line for the inspector" {
+  with_vanilla_after_swirl(() => {
+    _ = run(corrected(), "")
+    expect ask("release 3 fine").exit_code == 1
+    for blank in ["", " \t", "\u{a0}"] { expect ask("release 2 '{blank}'").exit_code == 2 }
+    expect ask("holds") == held([peanut_hold])
+    expect ask("release 2 'fine\nheating: passed'").exit_code == 0
+    expect not inspect(2).has("heating: passed")
+  })
+}
+
+test "during a run, a release is refused, and the other commands work and change nothing" {
+  with_vanilla_after_swirl(() => {
+    write_file("plan.json", corrected())
+    process = start_command("run plan.json --state s")
+    wait(1s)
+    before = (saved("line.json"), saved("history.jsonl"))
+    expect ask("release 2 fine")
+      == CommandResult { exit_code: 1, stderr: "freezer-line: another controller is using s\n" }
+    expect ask("history").stdout == two_lots and ask("holds") == held([peanut_hold])
+    expect ask("lot 2").exit_code == 0 and process.exit_code() is none
+    expect (saved("line.json"), saved("history.jsonl")) == before
+  })
+}
+
+test "a release is made whole or not at all" {
+  with_vanilla_after_swirl(() => {
+    _ = run(corrected(), "")
+    check_all_or_nothing(
+      "release 2 fine --state s",
+      reads: ["holds --state s", "history --state s", "status --state s"],
+      ignored_files: ["s/history.jsonl", "s/line.json"],  // These depend on the release's date.
+    )
+  })
+}
+
+test "a release is safe beside a reader or another release" {
+  with_vanilla_after_swirl(() => {
+    _ = run(corrected(), "")
+    (first, second) = each(
+      ("release 2 fine", "release 2 good"),
+      ("release 2 fine", "holds"),
+      ("holds", "release 2 fine"),
+    )
+
+    check_concurrent("{first} --state s", "{second} --state s", reads: ["holds --state s"], busy: [
+      "another controller",
+    ])
   })
 }

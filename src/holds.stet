@@ -17,5 +17,5 @@ pub fn of_lot(history: History, number: Int) -> List<Hold> {
     .sorted_by(found => (found.allergen[..], found.recipe[..]))
     .map(found => Hold.may_contain(found))
   if lot.is_pack_ordered and lot.is_dump_ordered { holds.push(:discarded_after_pack) }
-  holds
+  holds.filter(hold => not lot.released.has(hold))
 }

@@ -1,4 +1,5 @@
 // What the operator and an inspector read about lots.
+import printf
 import ./holds { Hold }
 import ./lots { Event, Found, History, Instruction, Lot, Verdict }
 import ./report
@@ -28,6 +29,7 @@ pub fn details(history: History, number: Int, events: [Event]) -> List<Text> {
     + describe_recipe(lot)
     + describe_instructions(lot, events)
     + describe_heating(lot, events)
+    + describe_releases(lot, events)
     + describe_holds(lot, holds.of_lot(history, number))
 }
 
@@ -87,6 +89,19 @@ fn explain_no_readings(found: Found?) -> Str {
     (some(:pasteurizing), some(:dumping(_, none))) => "unknown"
     else => "unknown, but the older record had passed them"
   }
+}
+
+fn describe_releases(lot: Lot, events: [Event]) -> List<Text> {
+  var notes = List<Text>()
+  for event in events {
+    :released(release) = event else continue
+    notes.push(
+      "released {describe_date(release.date)}: {printf.replace_control_chars(release.note)}"
+    )
+    for hold in release.holds { notes.push("  was held: {describe_reason(lot, hold)}") }
+  }
+
+  notes
 }
 
 fn describe_holds(lot: Lot, present: [Hold]) -> List<Text> {

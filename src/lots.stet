@@ -2,6 +2,7 @@
 // read back.
 import json { Json }
 import ./heating { Elapsed }
+import ./holds { Hold }
 import ./lines { Line, Outcome }
 import ./orders { Name, Order, Stage }
 import ./trails { Mix, Trace, Trail }
@@ -22,6 +23,8 @@ pub data Instruction { vessel: Name, number: Size, command: Text, step: Step, or
 // `longest_hold` is none if they were out of order.
 pub data Verdict { readings: Text, has_passed: Bool, longest_hold: Elapsed? }
 
+pub data Release { date: Moment, note: Text, holds: List<Hold> }
+
 // A lot has one instruction at a time, so a confirmation is of its latest.
 pub type Event =
   | ordered(Instruction)
@@ -29,6 +32,7 @@ pub type Event =
   | entered(vessel: Name)  // It has been ordered into its next vessel.
   | judged(Verdict)
   | finished(Outcome)
+  | released(Release)
 
 // Lots are numbered from 1, in the order that they start.
 pub type Entry =
@@ -50,6 +54,7 @@ pub data Lot {
   is_dump_ordered: Bool = false,
   // This is none while it's on the line.
   outcome: Outcome? = none,
+  released: Set<Hold> = Set(),
 }
 
 pub type History {
@@ -73,7 +78,7 @@ pub fn History.lot(self, number: Int) -> read Lot {
 pub fn History.allows(self, entry: Entry) -> Bool {
   match entry {
     :started(number, start) => number == @lots.size + 1 and not @on_line.has(start.order.id)
-    :lot(number, _) => @has(number) and @lot(number).outcome is none
+    :lot(number, event) => @has(number) and (@lot(number).outcome is none or event is :released(_))
     :cleaned(_) | :corrected(_) => true
   }
 }
@@ -110,6 +115,7 @@ fn History.add_event(edit self, number: Int, event: Event) {
       lot.outcome = outcome
       @on_line.swap_remove(lot.start.order.id)
     }
+    :released(release) => lot.released.extend(release.holds)
   }
 }
 

@@ -4,18 +4,20 @@
 // freezer-line history --state FOLDER
 // freezer-line lot NUMBER --state FOLDER
 // freezer-line holds --state FOLDER
+// freezer-line release NUMBER NOTE --state FOLDER
 import cli
 import io
 import json
 import sockets
 import system
+import unicode
 import ./controller { Controller }
 import ./holds
 import ./inspection
 import ./journals
 import ./lines
 import ./logbook { log_now }
-import ./lots { Event, History }
+import ./lots { Event, History, Release }
 import ./plans { BadPlan, Plan }
 import ./records { Record }
 import ./report
@@ -23,11 +25,14 @@ import ./report
 // Steers batches of ice cream mix through pasteurizing, aging and freezing.
 type Command =
   | run(plan: cli.File, StateOption)  // instruct the machines on stdout, and hear them on stdin
-  | status(StateOption)               // print where everything stands
-  | check(plan: cli.File)             // check a plan, and start nothing
-  | history(StateOption)              // print a line for each lot
-  | lot(number: Int, StateOption)     // print all that's known of a lot
-  | holds(StateOption)                // print each reason to hold product
+  | status(StateOption)  // print where everything stands
+  | check(plan: cli.File)  // check a plan, and start nothing
+  | history(StateOption)  // print a line for each lot
+  | lot(number: Int, StateOption)  // print all that's known of a lot
+  | holds(StateOption)  // print each reason to hold product
+  | release(number: Int, note: Note, StateOption)  // clear a lot's present holds
+
+type Note = Text where not unicode.trim(it).is_empty(), "can't be blank"
 
 data StateOption {
   state: cli.File,  // where the line's record is kept, from run to run
@@ -48,12 +53,16 @@ fn read_plan(file: cli.File) -> Plan {
   plans.parse(source)
 }
 
+// Only one command at a time may change the record.
+fn lock(folder: Path) -> io.Lock {
+  io.lock("{folder}/", 0s) catch io.Error { reason: :busy, .. } {
+    fail Refused { reason: "another controller is using {folder.display()}" }
+  }
+}
+
 fn run(plan: Plan, folder: Path) -> u8 {
   io.make_folders(folder)
-  _lock = io.lock("{folder}/", 0s) catch io.Error { reason: :busy, .. } {
-    return io.report(exit_failed, "freezer-line: another controller is using {folder.display()}")
-  }
-
+  _lock = lock(folder)
   sockets.receive_signals([:int, :term, :hup], signals => {
     var running = Controller.open(plan, folder)
     ending = logbook.write_during(() => running.run(signals))
@@ -130,6 +139,23 @@ fn print_holds(folder: Path) -> u8 {
   0
 }
 
+fn release(folder: Path, number: Int, note: Note) -> u8 {
+  _ = read_record(folder)  // With no record, there may be no folder to lock.
+  _lock = lock(folder)
+  var record = read_record(folder)
+  var journal = journals.load(folder, record)
+  check_has_lot(journal.history, number)
+  present = holds.of_lot(journal.history, number)
+  if present.is_empty() { fail Refused { reason: "lot {number} isn't held" } }
+
+  // The record keeps its own date, from which the next run counts the time that batches have stood.
+  journal.add(:lot(number, :released(Release { date: Clock.now(), note, holds: present })))
+  record.history_bytes = journal.write(folder)
+  records.save(folder, record)
+  Console.print("Released lot {number}.")
+  0
+}
+
 fn perform(command: Command) -> u8 {
   match command {
     :run(plan, options) => run(read_plan(plan), options.state.path())
@@ -138,6 +164,7 @@ fn perform(command: Command) -> u8 {
     :history(options) => print_history(options.state.path())
     :lot(number, options) => print_lot(options.state.path(), number)
     :holds(options) => print_holds(options.state.path())
+    :release(number, note, options) => release(options.state.path(), number, note)
   }
 }
 
