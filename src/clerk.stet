@@ -2,15 +2,24 @@
 import ./heating { Reading }
 import ./journals { Journal }
 import ./lines { Line }
-import ./lots { Event, Found, Instruction, Start, Verdict }
-import ./orders { Heating }
+import ./lots { Event, Found, Instruction, Remembered, Start, Verdict }
+import ./orders { Heating, Name, Stage }
 import ./plans { Plan }
 import ./protocol { Reply }
-import ./trails { Trace }
-import ./vessels { Batch }
+import ./trails { Mix, Trace }
+import ./vessels { Batch, Vessel }
 
 // Gives lots to the batches of a record that was saved before lots were kept.
 pub fn adopt(edit journal: Journal, line: Line) {
+  var corrections = Set<Trace>()
+  for stage in Stage.all {
+    for name, vessel in line.vessels {
+      if vessel.stage == stage {
+        adopt_past_recipes(edit journal, edit corrections, name, vessel)
+      }
+    }
+  }
+
   for start in unnumbered(journal, line).sorted_by(each => each.order.id) {
     vessel = line.vessels[start.vessel]
     batch = vessel.batch() else panic("that's where the batch was found")
@@ -18,6 +27,32 @@ pub fn adopt(edit journal: Journal, line: Line) {
   }
 
   note_instructions(edit journal, line, none)
+  for found in corrections { journal.add(:corrected(found)) }
+}
+
+// The record doesn't say which allergens were corrections. But one that a later mix in the vessel
+// lacks must have been, or the vessel would have been cleaned first.
+fn adopt_past_recipes(
+  edit journal: Journal,
+  edit corrections: Set<Trace>,
+  name: Name,
+  vessel: Vessel,
+) {
+  var mixes = vessel.past_recipes.map((recipe, allergens) => Mix { recipe, allergens })
+  if vessel.batch() is some(batch) { mixes.push(Mix.of_order(batch.order)) }
+
+  for at, known in mixes[..vessel.past_recipes.size] {
+    var mix = Mix { recipe: known.recipe, allergens: [] }
+    for allergen in known.allergens {
+      if mixes[at + 1..].all(later => later.allergens.has(allergen)) {
+        mix.allergens.push(allergen)
+      } else {
+        corrections.add(Trace { allergen, recipe: known.recipe })
+      }
+    }
+
+    journal.add(:remembered(Remembered { vessel: name, stage: vessel.stage, mix }))
+  }
 }
 
 // Enters each allergen that the plan lists for a recipe, if it's news about some mix of that

@@ -356,3 +356,57 @@ test "a release is safe beside a reader or another release" {
     ])
   })
 }
+
+// A vessel as it was saved once vessels kept their recipes, and before lots were kept.
+fn remembering(name: Str, stage: Str, state: Str, recipes: Str) -> Text {
+  old_vessel(name, stage, state, 4)
+    .replace(`"state"`, `"is_past_known": true, "past_recipes": {` + recipes + `}, "state"`)
+}
+
+fn old_vanilla(step: Str) -> Text {
+  old_batch(step, Clock.now() + 1h).replace("swirl", "vanilla")
+}
+
+const old_hold = "lot 1: B1 may contain peanut, from swirl"
+
+test "an older record's recipes are traced, whether they're corrected before or after it's opened" {
+  (recorded, plans) = each(
+    (`"swirl": ["milk"]`, ["milk peanut", "milk"]),
+    (`"swirl": ["milk"]`, ["milk", "milk peanut"]),
+    (`"swirl": ["milk", "peanut"]`, ["milk", "milk"]),
+  )
+
+  scenarios.run(main.main, autostart: false, () => {
+    sender = remembering("P1", "pasteurizing", old_vanilla(`{"sending":"T1"}`), recorded)
+    receiver = remembering("T1", "aging", old_vanilla(`{"receiving":"P1"}`), "")
+    write_old_record(Clock.now(), "{receiver},{sender}")
+    for listed in plans {
+      expect run(plan_json(listed.words().list(), ["milk"], []), "").first_sent
+        == "P1 4 transfer B1 T1\n"
+    }
+
+    expect ask("holds") == held([old_hold])
+    _ = run(plan_json([], [], []), "P1 4 done\nT1 5 failed\nT1 6 done\n")
+    expect ask("status").stdout.contains("T1: empty, has held milk and peanut\n")
+  })
+}
+
+test "an older record's batch carries what it followed in an earlier vessel, and not what followed it" {
+  (recorded, is_held) = each(
+    (`"swirl": ["milk"], "vanilla": ["milk"]`, true),
+    (`"vanilla": ["milk"], "swirl": ["milk"]`, false),
+    (`"swirl": ["milk"]`, false),
+  )
+
+  scenarios.run(main.main, autostart: false, () => {
+    vessels = [
+      remembering("F1", "freezing", empty, `"swirl": ["milk"], "vanilla": ["milk"]`),
+      remembering("T1", "aging", old_vanilla(`"working"`), ""),
+      remembering("P1", "pasteurizing", empty, recorded),
+    ]
+
+    write_old_record(Clock.now(), vessels.join(","))
+    _ = run(plan_json(["milk", "peanut"], ["milk"], []), "")
+    expect ask("holds") == if is_held { held([old_hold]) } else { held([]) }
+  })
+}

@@ -68,7 +68,7 @@ pub fn Journal.add(edit self, take entry: Entry) {
     :started(number, _) => @held_before[number] = Set()
     :lot(number, _) => @watch(number)
     :corrected(_) => for number in 1..=@history.lots.size { @watch(number) }
-    :cleaned(_) => {}
+    :cleaned(_) | :remembered(_) => {}
   }
 
   @history.add(entry)

@@ -12,9 +12,8 @@ import ./vessels { Step, Traced }
 pub data Start { order: Order, vessel: Name, found: Found? = none }
 pub data Found { stage: Stage, step: Step }
 
-fn Start.mix(self) -> Mix {
-  Mix { recipe: @order.recipe_name, allergens: @order.recipe.allergens }
-}
+// A recipe that one of an older record's vessels had held. It's traced as a lot there would be.
+pub data Remembered { vessel: Name, stage: Stage, mix: Mix }
 
 // `ordered_at` is none if it was ordered before lots were kept.
 pub data Instruction { vessel: Name, number: Size, command: Text, step: Step, ordered_at: Moment? }
@@ -40,6 +39,7 @@ pub type Entry =
   | lot(number: Int, event: Event)
   | cleaned(vessel: Name)
   | corrected(Trace)
+  | remembered(Remembered)
 
 pub Entry is Json { is_saved = true }
 
@@ -62,6 +62,8 @@ pub type History {
   // The number of each lot that's on the line, by its order's id.
   pub readonly on_line: Map<Name, Int> = Map(),
   pub readonly trail: Trail,
+  // The stage and the visit of each recipe that an older record remembered.
+  remembered: List<(Stage, Size)> = [],
 }
 
 pub fn History.new() -> History { History { trail: Trail.new() } }
@@ -79,7 +81,7 @@ pub fn History.allows(self, entry: Entry) -> Bool {
   match entry {
     :started(number, start) => number == @lots.size + 1 and not @on_line.has(start.order.id)
     :lot(number, event) => @has(number) and (@lot(number).outcome is none or event is :released(_))
-    :cleaned(_) | :corrected(_) => true
+    :cleaned(_) | :corrected(_) | :remembered(_) => true
   }
 }
 
@@ -88,14 +90,29 @@ pub fn History.add(edit self, entry: Entry) {
 
   match entry {
     :started(number, start) => {
-      visit = @trail.enter(start.vessel, start.mix(), [])
+      came_from = @possible_origins(start.order.recipe_name, start.found?.stage else :pasteurizing)
+      visit = @trail.enter(start.vessel, Mix.of_order(start.order), came_from)
       @lots.push(Lot { start, vessel: start.vessel, visit })
       @on_line[start.order.id] = number
     }
     :lot(number, event) => @add_event(number, event)
     :cleaned(vessel) => @trail.clean(vessel)
     :corrected(found) => @trail.correct(found)
+    :remembered(past) => {
+      came_from = @possible_origins(past.mix.recipe, past.stage)
+      @remembered.push((past.stage, @trail.enter(past.vessel, past.mix, came_from)))
+    }
   }
+}
+
+// An older record doesn't say how a mix reached a stage. It may have come through any vessel of an
+// earlier one that remembers its recipe.
+fn History.possible_origins(self, recipe: Name, stage: Stage) -> List<Size> {
+  @remembered
+    .filter(
+      ((earlier, visit)) => Int(earlier) < Int(stage) and @trail.visits[visit].mix.recipe == recipe
+    )
+    .map(((_, visit)) => visit)
 }
 
 fn History.add_event(edit self, number: Int, event: Event) {
@@ -108,7 +125,7 @@ fn History.add_event(edit self, number: Int, event: Event) {
     }
     :confirmed(_) | :judged(_) => {}
     :entered(vessel) => {
-      lot.visit = @trail.enter(vessel, lot.start.mix(), [lot.visit])
+      lot.visit = @trail.enter(vessel, Mix.of_order(lot.start.order), [lot.visit])
       lot.vessel = vessel
     }
     :finished(outcome) => {

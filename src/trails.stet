@@ -1,11 +1,15 @@
 // Follows corrected allergens from mix to mix, through the vessels that they've shared.
-import ./orders { Name }
+import ./orders { Name, Order }
 
 // An allergen, and the corrected recipe that it came from.
 pub data Trace { allergen: Name, recipe: Name }
 
 // `allergens` are those that it started with.
 pub data Mix { recipe: Name, allergens: List<Name> }
+
+pub fn Mix.of_order(order: Order) -> Mix {
+  Mix { recipe: order.recipe_name, allergens: order.recipe.allergens }
+}
 
 // One mix's stay in one vessel. Visits are known by their positions in the trail.
 pub data Visit {
