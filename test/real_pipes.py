@@ -4,14 +4,16 @@
 import fcntl
 import json
 import os
+import re
 import signal
+import statistics
 import subprocess
 import time
 
 PROGRAM = os.environ["PROGRAM"]
 
 
-def start(state, orders, limit=600, stdout=subprocess.PIPE, stderr=None):
+def start(state, orders, limit=600, stdout=subprocess.PIPE, stderr=None, added=()):
     vessels = {
         f"{letter}{i}": {"stage": stage, "liters": 500}
         for letter, stage, count in [("P", "pasteurizing", 10), ("T", "aging", 40), ("F", "freezing", 10)]
@@ -19,7 +21,7 @@ def start(state, orders, limit=600, stdout=subprocess.PIPE, stderr=None):
     }
     heating = {"celsius": 80, "hold_seconds": 1, "max_gap_seconds": 1}
     recipes = {
-        f"mix{i}": {"allergens": allergens, "heating": heating, "aging_seconds": 1, "freezing_seconds": 1}
+        f"mix{i}": {"allergens": [*allergens, *added], "heating": heating, "aging_seconds": 1, "freezing_seconds": 1}
         for i, allergens in enumerate([[], ["milk"], ["milk", "peanut"]])
     }
     limits = {f"{stage}_seconds": limit for stage in ["pasteurizing", "aging", "freezing"]}
@@ -35,8 +37,12 @@ def start(state, orders, limit=600, stdout=subprocess.PIPE, stderr=None):
         return subprocess.Popen(command, stdin=subprocess.PIPE, stdout=stdout, stderr=stderr or log, bufsize=0)
 
 
+def ask(state, *command):
+    return subprocess.run([PROGRAM, *command, "--state", state], capture_output=True, text=True).stdout
+
+
 def status(state):
-    return subprocess.run([PROGRAM, "status", "--state", state], capture_output=True, text=True).stdout
+    return ask(state, "status")
 
 
 def wait_for_status(state, text):
@@ -69,6 +75,51 @@ def large_day_with_a_restart():
     assert "not started" in status("large")
     assert play(start("large", orders), fills) == 0
     assert status("large").count(": packed") == orders == len(fills)
+
+
+# Repeats the history of a finished day of `lots` lots, which is much quicker than making them all.
+def repeat_history(state, lots, days):
+    day = open(f"{state}/history.jsonl").readlines()
+    with open(f"{state}/history.jsonl", "w") as history:
+        parts = [re.fullmatch(r'(\{"(?:started|lot)":\[)(\d+)(.*\n)', entry) for entry in day]
+        for earlier in range(0, lots * days, lots):
+            for entry, part in zip(day, parts):
+                history.write(f"{part[1]}{int(part[2]) + earlier}{part[3]}" if part else entry)
+    record = json.load(open(f"{state}/line.json"))
+    with open(f"{state}/line.json", "w") as file:
+        json.dump({**record, "history_bytes": os.path.getsize(f"{state}/history.jsonl")}, file)
+
+
+# The median time from a reply to the instruction that it leads to, with one batch on the line.
+def reply_time(state):
+    times = []
+    for _ in range(3):
+        assert play(start(state, 0), set()) == 0  # This forgets the ids of finished orders.
+        controller = start(state, 1, added=["sesame"])
+        replied_at = None
+        for line in open(controller.stdout.fileno(), closefd=False):
+            if replied_at:
+                times.append(time.monotonic() - replied_at)
+            vessel, number = line.split()[:2]
+            replied_at = time.monotonic()
+            controller.stdin.write(f"{vessel} {number} done 0:80 1:80\n".encode())
+        assert controller.wait() == 0
+    return statistics.median(times)
+
+
+def many_held_lots_slow_no_reply():
+    with_none = reply_time("few")
+    assert play(start("many", 100), set()) == 0
+    repeat_history("many", lots=100, days=200)
+    with_many = reply_time("many")
+    print(f"a reply takes {with_none * 1000:.2f} ms, and {with_many * 1000:.2f} ms with 20,000 lots")
+    assert with_many < with_none * 3 + 0.01
+
+    assert ask("many", "history").count(", packed\n") == 20_003
+    assert len({line.split(":")[0] for line in ask("many", "holds").splitlines()}) == 20_000
+    assert open("many.log").read().count("may contain") == ask("many", "holds").count("may contain")
+    assert ask("many", "release", "20000", "tested") == "Released lot 20000.\n"
+    assert ask("many", "lot", "20000").endswith("held: no\n")
 
 
 def full_pipe():
@@ -120,6 +171,7 @@ def endless_reply_is_skipped():
 
 signal.alarm(300)  # A hang fails the script.
 large_day_with_a_restart()
+many_held_lots_slow_no_reply()
 full_pipe_holds_up_no_deadline_or_signal()
 stalled_log_holds_up_no_deadline()
 endless_reply_is_skipped()
