@@ -2,9 +2,10 @@
 // Like those in rules.stet, they read only fields.
 import ./lines { Line }
 import ./orders { Name, Recipe }
+import ./places
 import ./protocol { Reply }
 import ./rules
-import ./vessels { Vessel }
+import ./vessels { Traced, Vessel }
 
 pub spec fn has_held(vessel: Vessel, recipe: Name) -> Bool {
   vessel.past_recipes.has(recipe)
@@ -71,5 +72,51 @@ pub spec fn is_corrected(was: Vessel, now: Vessel, recipes: Map<Name, Recipe>) -
 pub spec fn follow_recipes(before: Line, after: Line, recipes: Map<Name, Recipe>) -> Bool {
   every name, was in before.vessels {
     after.vessels.get(name) is some(now) and is_corrected(was, now, recipes)
+  }
+}
+
+// A vessel gains what earlier lots left in it, its batch gains what it carries, and nothing else
+// changes either.
+pub spec fn is_traced(was: Vessel, now: Vessel, traced: Traced?) -> Bool {
+  (now.residue is none) == (was.residue is none)
+    and (every allergen: Name {
+      if now.residue is some(known) and was.residue is some(held) {
+        known.has(allergen)
+          == (held.has(allergen) or (traced is some(found) and found.left.has(allergen)))
+      }
+    })
+    and every allergen: Name {
+      now.brought_in.has(allergen)
+        == (was.brought_in.has(allergen) or (traced is some(found) and found.carried.has(allergen)))
+    }
+}
+
+pub spec fn follow_traces(before: Line, after: Line, traced: Map<Name, Traced>) -> Bool {
+  every name, was in before.vessels {
+    after.vessels.get(name) is some(now) and is_traced(was, now, traced.get(name))
+  }
+}
+
+// A batch takes along all that it brought to its last vessel or found there. It keeps that, and
+// leaves it in the vessel when it goes.
+spec fn carries_on(before: Line, was: Vessel, now: Vessel) -> Bool {
+  if was.state is not :holding(_) {
+    from = places.sender_of(now) else return true
+    sender = before.vessels.get(from) else return false
+    (every allergen in sender.brought_in { now.brought_in.has(allergen) })
+      and if sender.residue is some(held) {
+        every allergen in held { now.brought_in.has(allergen) }
+      }
+  } else if now.state is :holding(_) {
+    every allergen in was.brought_in { now.brought_in.has(allergen) }
+  } else {
+    known = now.residue else return true
+    every allergen in was.brought_in { known.has(allergen) }
+  }
+}
+
+pub spec fn are_carried_on(before: Line, after: Line) -> Bool {
+  every name, was in before.vessels {
+    after.vessels.get(name) is some(now) and carries_on(before, was, now)
   }
 }

@@ -1,4 +1,5 @@
-// What each step of `Line.follow` does, and the proof that together they keep the line's rules.
+// What each step of `Line.follow` and `Line.follow_traces` does, and the proofs that together they
+// keep the line's rules.
 import ./allergens
 import ./blames
 import ./discards
@@ -6,7 +7,7 @@ import ./lines { Line }
 import ./orders { Liters, Name, Recipe }
 import ./plans { Plan }
 import ./rules
-import ./vessels { Vessel }
+import ./vessels { Traced, Vessel }
 
 pub spec fn only_adds_vessels(before: Line, after: Line, plan: Plan) -> Bool {
   identical(after.waiting, before.waiting)
@@ -34,6 +35,7 @@ pub spec fn is_resized(was: Vessel, now: Vessel, capacity: Liters?) -> Bool {
   is_cleaned_again = was.capacity is none and capacity is not none and rules.is_cleaning(was)
   has_same_past(was, now)
     and now.state == was.state
+    and now.brought_in == was.brought_in
     and (now.capacity, now.blames) == (capacity, 0)
     and now.residue == (if was.capacity is none { none } else { was.residue })
     and now.number == if is_cleaned_again { was.number + 1 } else { was.number }
@@ -42,15 +44,24 @@ pub spec fn is_resized(was: Vessel, now: Vessel, capacity: Liters?) -> Bool {
 pub spec fn is_only_corrected(was: Vessel, now: Vessel, recipes: Map<Name, Recipe>) -> Bool {
   has_same_past(was, now)
     and rules.has_same_job(was, now)
+    and now.brought_in == was.brought_in
     and (now.capacity, now.number, now.blames) == (was.capacity, was.number, was.blames)
     and (now.residue is none) == (was.residue is none)
     and allergens.is_corrected(was, now, recipes)
+}
+
+pub spec fn is_only_traced(was: Vessel, now: Vessel, traced: Traced?) -> Bool {
+  has_same_past(was, now)
+    and now.state == was.state
+    and (now.capacity, now.number, now.blames) == (was.capacity, was.number, was.blames)
+    and allergens.is_traced(was, now, traced)
 }
 
 // At most, its batch has been given a new instruction.
 pub spec fn is_only_instructed(was: Vessel, now: Vessel) -> Bool {
   has_same_past(was, now)
     and (now.capacity, now.residue, now.blames) == (was.capacity, was.residue, was.blames)
+    and now.brought_in == was.brought_in
     and if now.state == was.state {
       now.number == was.number
     } else {
@@ -74,6 +85,12 @@ pub spec fn sets_capacities(before: Line, after: Line, plan: Plan) -> Bool {
 pub spec fn corrects_allergens(before: Line, after: Line, plan: Plan) -> Bool {
   adds_no_vessel(before, after) and every name, was in before.vessels {
     after.vessels.get(name) is some(now) and is_only_corrected(was, now, plan.recipes)
+  }
+}
+
+pub spec fn adds_traced(before: Line, after: Line, traced: Map<Name, Traced>) -> Bool {
+  adds_no_vessel(before, after) and every name, was in before.vessels {
+    after.vessels.get(name) is some(now) and is_only_traced(was, now, traced.get(name))
   }
 }
 
@@ -111,7 +128,30 @@ pub proof fn keeps_the_rules(
   claim rules.keeps_steps_in_order(before, after, none)
   claim allergens.remember_recipes(before, after, none)
   claim allergens.follow_recipes(before, after, plan.recipes)
+  claim allergens.are_carried_on(before, after)
   claim blames.are_cleared(after)
+  claim discards.follow_equipment(before, after)
+  claim discards.keep_deadlines(before, after)
+}
+
+pub proof fn tracing_keeps_the_rules(
+  before: Line,
+  added: Line,
+  after: Line,
+  traced: Map<Name, Traced>,
+) {
+  require adds_traced(before, added, traced), stops_unsafe_pours(added, after)
+
+  claim rules.changes_safely(before, after)
+  claim rules.keeps_batches(before, after, none)
+  claim rules.keeps_allergens(before, after, none)
+  claim rules.releases_only_heated(before, after, none)
+  claim rules.keeps_steps_in_order(before, after, none)
+  claim allergens.remember_recipes(before, after, none)
+  claim allergens.follow_traces(before, after, traced)
+  claim allergens.are_carried_on(before, after)
+  claim allergens.stay_the_same(before, after)
+  claim blames.follow_discards(before, after)
   claim discards.follow_equipment(before, after)
   claim discards.keep_deadlines(before, after)
 }

@@ -34,14 +34,20 @@ pub type Line {
   claim every method except [handle] { rules.releases_only_heated(old self, self, none) }
   claim every method except [handle] { rules.keeps_steps_in_order(old self, self, none) }
   claim every method except [handle] { places.finishes_as_confirmed(old self, self, none) }
-  claim every method except [handle, expire, discard_for_date, follow, stop_unsafe_pours] {
-    discards.follow_replies(old self, self, none)
-  }
+  claim every method except [
+    handle,
+    expire,
+    discard_for_date,
+    follow,
+    follow_traces,
+    stop_unsafe_pours,
+  ] { discards.follow_replies(old self, self, none) }
   claim every method except [follow, correct_allergens] { allergens.stay_the_same(old self, self) }
+  claim every method { allergens.are_carried_on(old self, self) }
   claim every method { discards.keep_deadlines(old self, self) }
   claim every method except [follow, list_orders] { places.moves_forward(old self, self) }
   claim every method except [follow, set_capacities] { blames.follow_discards(old self, self) }
-  claim every method except [follow, set_capacities, correct_allergens] {
+  claim every method except [follow, set_capacities, correct_allergens, add_traced] {
     if rules.pours_safely(old self) { rules.pours_safely(self) }
   }
 
@@ -120,14 +126,19 @@ fn Line.correct_allergens(edit self, plan: Plan) {
 
 // Takes in what the lots' history has traced to each vessel.
 pub fn Line.follow_traces(edit self, traced: Map<Name, Traced>) {
+  claim allergens.follow_traces(old self, self, traced)
+  claim rules.pours_safely(self) and discards.follow_equipment(old self, self)
+
   @add_traced(traced)
+  spec added = self
   @stop_unsafe_pours()
+  proof handover.tracing_keeps_the_rules(old self, added, self, traced)
 }
 
 fn Line.add_traced(edit self, traced: Map<Name, Traced>) {
-  for name, edit vessel in @vessels {
-    if traced.get(name) is some(found) { vessel.add_traced(found) }
-  }
+  claim handover.adds_traced(old self, self, traced)
+
+  for name, edit vessel in @vessels { vessel.add_traced(traced.get(name)) }
 }
 
 // A fill or a transfer may not have begun, so it can't be repeated once its vessel has been out of

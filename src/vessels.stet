@@ -136,9 +136,12 @@ pub fn Vessel.correct(edit self, recipes: Map<Name, Recipe>) {
   }
 }
 
-pub fn Vessel.add_traced(edit self, traced: Traced) {
-  if edit @residue is some(held) { held = union(held, traced.left) }
-  @brought_in = union(@brought_in, traced.carried)
+pub fn Vessel.add_traced(edit self, traced: Traced?) {
+  claim handover.is_only_traced(old self, self, traced)
+
+  found = traced else return
+  if edit @residue is some(held) { held = union(held, found.left) }
+  @brought_in = union(@brought_in, found.carried)
 }
 
 // All that its batch would carry into another vessel.
