@@ -1,5 +1,5 @@
 // The reasons to hold a lot's product back.
-import ./lots { History }
+import ./lots { Entry, History }
 import ./trails { Trace }
 
 pub type Hold = may_contain(Trace) | discarded_after_pack
@@ -7,6 +7,7 @@ pub type Hold = may_contain(Trace) | discarded_after_pack
 // A lot's present holds, in the order that they're listed.
 pub fn of_lot(history: History, number: Int) -> List<Hold> {
   require history.has(number)
+  tested claim every hold: Hold { result.has(hold) == is_held(history, number - 1, hold) }
 
   lot = history.lot(number)
   if lot.outcome is some(:discarded(_)) and not lot.is_pack_ordered { return [] }
@@ -18,4 +19,51 @@ pub fn of_lot(history: History, number: Int) -> List<Hold> {
     .map(found => Hold.may_contain(found))
   if lot.is_pack_ordered and lot.is_dump_ordered { holds.push(:discarded_after_pack) }
   holds.filter(hold => not lot.released.has(hold))
+}
+
+// In these rules, `at` is a lot's position, which is one less than its number.
+spec fn carries(history: History, at: Int, found: Trace) -> Bool {
+  history.trail.visits[history.lots[at].visit].traces.has(found)
+}
+
+spec fn is_held(history: History, at: Int, hold: Hold) -> Bool {
+  lot = history.lots[at]
+  not lot.released.has(hold) and match hold {
+    :may_contain(found) => carries(history, at, found)
+      and not lot.start.order.recipe.allergens.has(found.allergen)
+      and (lot.is_pack_ordered or lot.outcome is none or lot.outcome is some(:packed))
+    :discarded_after_pack => lot.is_pack_ordered and lot.is_dump_ordered
+  }
+}
+
+spec fn releases(entry: Entry, at: Int, hold: Hold) -> Bool {
+  entry is :lot(number, :released(release)) and number == at + 1 and release.holds.has(hold)
+}
+
+// No lot is lost, or loses what it carries. Product that may have been packed never drops off the
+// list, unless `entry` releases that lot for that reason.
+pub spec fn are_kept(before: History, after: History, entry: Entry) -> Bool {
+  before.lots.size <= after.lots.size and every at in 0..before.lots.size {
+    after.lots[at].start == before.lots[at].start
+      and (every found: Trace {
+        if carries(before, at, found) { carries(after, at, found) }
+      })
+      and (every hold: Hold {
+        after.lots[at].released.has(hold)
+          == (before.lots[at].released.has(hold) or releases(entry, at, hold))
+      })
+      and every hold: Hold {
+        if before.lots[at].is_pack_ordered and is_held(before, at, hold) {
+          after.lots[at].is_pack_ordered and is_held(after, at, hold) != releases(entry, at, hold)
+        }
+      }
+  }
+}
+
+pub spec fn reaches_its_lots(history: History, found: Trace) -> Bool {
+  every at, lot in history.lots {
+    if lot.start.order.recipe_name == found.recipe {
+      lot.start.order.recipe.allergens.has(found.allergen) or carries(history, at, found)
+    }
+  }
 }

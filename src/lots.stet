@@ -65,6 +65,12 @@ pub type History {
   // The stage and the visit of each recipe that an older record remembered.
   remembered: List<(Stage, Size)> = [],
 }
+  claim every lot in @lots {
+    lot.visit < @trail.visits.size
+      and @trail.visits[lot.visit].mix.recipe == lot.start.order.recipe_name
+      and @trail.visits[lot.visit].mix.allergens == lot.start.order.recipe.allergens
+  }
+  claim every past in @remembered { past.1 < @trail.visits.size }
 
 pub fn History.new() -> History { History { trail: Trail.new() } }
 
@@ -87,6 +93,9 @@ pub fn History.allows(self, entry: Entry) -> Bool {
 
 pub fn History.add(edit self, entry: Entry) {
   require @allows(entry)
+  claim @lots.size == (old @lots).size + if entry is :started(_, _) { 1 } else { 0 }
+  claim holds.are_kept(old self, self, entry)
+  claim if entry is :corrected(found) { holds.reaches_its_lots(self, found) }
 
   match entry {
     :started(number, start) => {
@@ -108,6 +117,8 @@ pub fn History.add(edit self, entry: Entry) {
 // An older record doesn't say how a mix reached a stage. It may have come through any vessel of an
 // earlier one that remembers its recipe.
 fn History.possible_origins(self, recipe: Name, stage: Stage) -> List<Size> {
+  claim every visit in result { visit < @trail.visits.size }
+
   @remembered
     .filter(
       ((earlier, visit)) => Int(earlier) < Int(stage) and @trail.visits[visit].mix.recipe == recipe
@@ -116,6 +127,9 @@ fn History.possible_origins(self, recipe: Name, stage: Stage) -> List<Size> {
 }
 
 fn History.add_event(edit self, number: Int, event: Event) {
+  require @has(number)
+  claim @lots.size == (old @lots).size and holds.are_kept(old self, self, :lot(number, event))
+
   edit lot = @lots[number - 1]
   match event {
     :ordered(instruction) => {

@@ -28,11 +28,54 @@ pub type Trail {
   // Each vessel's latest visit, unless it has been cleaned since.
   pub readonly latest: Map<Name, Size> = Map(),
 }
+  claim every _, at in @latest { at < @visits.size }
+  claim every at in 0..@visits.size { has_picked_up_all(@visits, at) }
+
+spec fn draws_on(visit: Visit, earlier: Size) -> Bool {
+  visit.follows == earlier or visit.came_from.has(earlier)
+}
+
+// This holds of every visit, so a trace passes along a chain of any length.
+spec fn has_picked_up_all(visits: [Visit], at: Int) -> Bool {
+  every earlier: Size {
+    if draws_on(visits[at], earlier) {
+      earlier < at and every found in visits[earlier].traces { visits[at].traces.has(found) }
+    }
+  }
+}
+
+spec fn is_exposed(visits: [Visit], visit: Visit, found: Trace) -> Bool {
+  (visit.follows is some(earlier) and earlier < visits.size and visits[earlier].traces.has(found))
+    or any own in visit.came_from { own < visits.size and visits[own].traces.has(found) }
+}
+
+// It gains the trace just if that's its own correction or it was exposed to it, and gains no other.
+spec fn is_corrected(visits: [Visit], was: Visit, now: Visit, found: Trace) -> Bool {
+  is_own = was.mix.recipe == found.recipe and not was.mix.allergens.has(found.allergen)
+  (now.mix, now.came_from, now.follows) == (was.mix, was.came_from, was.follows)
+    and now.traces.has(found) == (was.traces.has(found) or is_own or is_exposed(visits, was, found))
+    and every other: Trace {
+      other == found or now.traces.has(other) == was.traces.has(other)
+    }
+}
 
 pub fn Trail.new() -> Trail { Trail {} }
 
 // Begins a visit, and returns its position.
 pub fn Trail.enter(edit self, vessel: Name, take mix: Mix, take came_from: List<Size>) -> Size {
+  proved require every own in came_from { own < @visits.size }
+  claim result == (old @visits).size and @visits.size == result + 1
+  claim every at in 0..result { identical(@visits[at], (old @visits)[at]) }
+  claim @visits[result].mix == old mix and @visits[result].came_from == old came_from
+  claim @visits[result].follows == (old @latest).get(vessel) and @latest.get(vessel) == result
+  claim every other: Name {
+    other == vessel or @latest.get(other) == (old @latest).get(other)
+  }
+
+  claim every found: Trace {
+    @visits[result].traces.has(found) == is_exposed(old @visits, @visits[result], found)
+  }
+
   follows = copy @latest.get(vessel)
   var traces = @traces_at(follows)
   for earlier in came_from { traces.add_all(@visits[earlier].traces) }
@@ -43,12 +86,26 @@ pub fn Trail.enter(edit self, vessel: Name, take mix: Mix, take came_from: List<
   position
 }
 
-pub fn Trail.clean(edit self, vessel: Name) { @latest.swap_remove(vessel) }
+pub fn Trail.clean(edit self, vessel: Name) {
+  claim not @latest.has(vessel) and identical(@visits, old @visits)
+  claim every other: Name {
+    other == vessel or @latest.get(other) == (old @latest).get(other)
+  }
+
+  @latest.swap_remove(vessel)
+}
 
 // Every mix so far of the trace's recipe has carried its allergen, if it started without it. One
 // pass is enough, since a visit only draws on earlier ones.
 pub fn Trail.correct(edit self, found: Trace) {
+  claim @visits.size == (old @visits).size and identical(@latest, old @latest)
+  claim every at in 0..@visits.size { is_corrected(@visits, (old @visits)[at], @visits[at], found) }
+
   for at in 0..@visits.size {
+    invariant @visits.size == (old @visits).size
+    invariant every i in 0..at { is_corrected(@visits, (old @visits)[i], @visits[i], found) }
+    invariant every i in at..@visits.size { identical(@visits[i], (old @visits)[i]) }
+
     visit = @visits[at]
     if visit.mix.is_corrected_by(found)
         or (visit.follows is some(earlier) and @visits[earlier].traces.has(found))
