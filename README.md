@@ -2,7 +2,8 @@
 Steers many batches of ice cream mix at once through pasteurizing, aging and freezing in shared
 vessels. It cleans between allergens, repeats unanswered instructions, and discards batches that
 are underheated or overstay. Each change is saved before it's acted on, so after a shutdown or a
-crash, the same command carries on from where things stood.
+crash, the same command carries on from where things stood. It keeps every lot's history, and lists
+the product that should be held.
 
 ## Running it
 Build it with `stet build`, which writes tmp/main.
@@ -33,6 +34,25 @@ To play the machines yourself, type these lines. The last one gets batch B1 dump
 | 2 | The plan or the command line is wrong |
 | 3 | Every order is finished, but some were discarded |
 
+## Lots and holds
+A batch gets a lot number when its fill is ordered. Numbers are never reused, and lots are kept
+whatever later plans list.
+
+    tmp/main history --state data                      # a line for each lot
+    tmp/main lot 2 --state data                        # its instructions, readings and holds
+    tmp/main holds --state data                        # each reason to hold product
+    tmp/main release 2 "lab found none" --state data   # clear its present holds
+
+A lot is held for each allergen that it carries and didn't start with, and if it was discarded after
+its pack was ordered. One that has been dumped with no pack ordered isn't listed. A run logs each
+new hold. After a release, a different reason holds the lot again.
+
+`holds` exits 3 if anything is held. All four exit 1 for a missing or damaged record, or an unknown
+lot. `release` also exits 1 during a run or if the lot isn't held, and 2 for a blank note.
+
+The state folder has line.json and history.jsonl. **Back them up and restore them together,** since
+any history that's newer than line.json is taken for an unfinished save, and written over.
+
 ## The plan
 See [examples/day.json](examples/day.json). Every field is required.
 - **heating:** the mix must stay at `celsius` or above for `hold_seconds`, with readings at most
@@ -55,8 +75,13 @@ changes needs a new recipe name.**
 - The recipe's batches on the line gain the allergen, and go on.
 - A batch that lacks the allergen is discarded if its fill or transfer into such a vessel is
   unconfirmed. One that has arrived goes on.
+- Each lot of the recipe that started without the allergen has carried it from its fill. A lot picks
+  up what earlier lots carried into a vessel since its last confirmed clean, and carries that into
+  its later vessels, which then count as having held it too.
+- What a batch carries never stops its own transfer. But its mix still lacks the allergen, so it
+  can't enter another vessel that has held it.
 
-Removing an allergen changes no vessel, and no batch on the line.
+Removing an allergen changes no vessel, no batch on the line and no hold.
 
 ## The machines
 An instruction is a line, `VESSEL NUMBER COMMAND`. Each vessel's numbers rise, from run to run.
@@ -94,8 +119,11 @@ src/places.stet, src/discards.stet and src/blames.stet.
   batch until a clean is confirmed.
 - **Corrections.** A vessel remembers just the recipes that it has held since its last confirmed
   clean. A plan adds what it lists for those to the vessel's allergens, and what it lists for a
-  batch's own recipe to the batch's. It adds nothing else, and takes none from a batch. It takes
-  none from a vessel either, unless the vessel has been out of service and so needs a clean anyway.
+  batch's own recipe to the batch's. Tracing apart, it adds nothing else, and takes none from a
+  batch. It takes none from a vessel either, unless the vessel has been out of service and so needs
+  a clean anyway.
+- **Carrying.** A batch takes all that it brought to a vessel or found there into its next one, and
+  leaves it there. The line takes in just the allergens that it's told were traced to each vessel.
 - **Sizes.** Mix only enters a vessel that the plan says is large enough. A new plan can't make it
   too small while the batch is on its way in.
 - **Repeats.** A fill or a transfer only stands, in this run or a later one, while its vessel is in
@@ -123,7 +151,18 @@ src/places.stet, src/discards.stet and src/blames.stet.
 - **Blame.** A vessel is blamed just as "The machines" says, and its second blame in a row takes it
   out of service. Only taking up a plan brings it back, and that clears every vessel's blames.
 
-These are proved of the code around that picture:
+These are proved of the history, given its entries. The rules are in src/trails.stet and
+src/holds.stet. Making the right entries as the line runs is only tested.
+- A lot's stay in a vessel has every traced allergen of the stays that it's linked to, however long
+  the chain and however late the correction. It's linked to the vessel's previous stay unless there
+  was a clean between them.
+- A correction reaches every lot of its recipe that started without the allergen. It reaches other
+  stays only along those links.
+- No entry removes a lot, changes what it started with or takes away anything that it carries.
+- Once a lot's pack is ordered, each reason to hold it stands until that lot is released for that
+  reason. That `holds` lists just those reasons is only tested.
+
+These are proved of the code around the line:
 - No more than 1,000,000 bytes of a line are kept, and no longer line is handed on to be read.
 - When replies come, the clock is read and deadlines are checked before any is acted on.
 - The code that steers the line calls none of the prints or log writes that wait for their reader.
@@ -135,7 +174,8 @@ These are proved of the code around that picture:
 
 ## What's checked at run time
 A record is refused when it's read if it has an order in two places, or a transfer whose ends don't
-agree. Names, sizes and times are checked as a plan, a record or a reply is read.
+agree. Its history is refused if it's cut short, numbers a lot out of turn, or has other batches on
+the line. Names, sizes and times are checked as a plan, a record or a reply is read.
 
 ## What's only tested
 - Reading plans and replies, skipping the whole of a line that's too long, the words and numbers in
@@ -147,12 +187,18 @@ agree. Names, sizes and times are checked as a plan, a record or a reply is read
   need it.
 - Repeating instructions, writing out just those that were drawn, and exiting on a signal.
 - That a record reads back as it was saved, and survives a crash or a power cut.
+- That the history has each lot, instruction, clean and correction once, agrees with the line after
+  a crash, and has a lot's passing readings before it's sent on.
+- Telling the line what was traced, taking up an older record, a lot's longest hold, and what
+  `history`, `lot`, `holds` and `release` print.
+- That 20,000 lots don't slow a reply.
 
 The tests run the real program against a simulated plant, with a bad link, failing machines, crashes
 and power cuts. The plant checks each instruction against the recipe and what its vessels hold. A
 referee checks, to within a second, that each dump and each repeat comes on time, and until the
 first restart, that each dump has a reason. It makes neither check on a day when the disk may fail.
 The scheduler is also run in generated plants whose machines die for good. Generated runs that
-change recipes, and generated days whose machines fail, are each compared with a model.
+change recipes, and generated days whose machines fail, are each compared with a model. For
+the former, that includes every hold.
 
 Nothing checks that real machines keep to the rules under "The machines".
