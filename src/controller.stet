@@ -148,6 +148,8 @@ fn Controller.steer(edit self, signals: SignalQueue, send: fn(Str)) -> Ending {
 
     // An instruction is saved before it's sent, so no crash can make us forget one.
     if @line != @saved or @has_date_been_set() { @save() }
+    prove @line == @saved
+    prove is_on_record(@line, old @saved)
     if @line.is_done() { return :finished }
     if signals.next(wait: 0s) is not none { return :stopped }  // One may have come during the save.
 
@@ -223,6 +225,18 @@ fn Controller.handle(edit self, reply: protocol.Reply) {
 
 // Saves the line and its history, and logs what has changed.
 fn Controller.save(edit self) {
+  claim identical(@line, old @line)
+  claim if succeeds {
+    last records.save(_, stored) returned _ and identical(stored.line, @saved)
+  }
+
+  claim if succeeds { identical(@saved, @line) }
+
+  // The history is written before the record that takes it in.
+  claim before records.save(_, stored) {
+    last Journal.write returned size and stored.history_bytes == size
+  }
+
   (saved_at, line_time) = (Clock.now(), @now())
   clerk.note_orders(edit @journal, @line, @plan, saved_at)
   history_bytes = @journal.write(@folder)
