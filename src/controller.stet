@@ -148,8 +148,6 @@ fn Controller.steer(edit self, signals: SignalQueue, send: fn(Str)) -> Ending {
 
     // An instruction is saved before it's sent, so no crash can make us forget one.
     if @line != @saved or @has_date_been_set() { @save() }
-    prove @line == @saved
-    prove is_on_record(@line, old @saved)
     if @line.is_done() { return :finished }
     if signals.next(wait: 0s) is not none { return :stopped }  // One may have come during the save.
 

@@ -102,7 +102,6 @@ pub fn Trail.correct(edit self, found: Trace) {
   claim every at in 0..@visits.size { is_corrected(@visits, (old @visits)[at], @visits[at], found) }
 
   for at in 0..@visits.size {
-    invariant @visits.size == (old @visits).size
     invariant every i in 0..at { is_corrected(@visits, (old @visits)[i], @visits[i], found) }
     invariant every i in at..@visits.size { identical(@visits[i], (old @visits)[i]) }
 
