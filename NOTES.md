@@ -1,15 +1,17 @@
 # Notes
 
 ## Open questions
-- **Should every batch that an older record has on the line be held?** Such a record doesn't say
-  what a batch started with, or which vessels it came through. We trace what it does show (see the
-  last rules below). That misses a correction to the batch's own recipe that the older program took
-  up, a vessel that has been cleaned since, and swirl that went between two vanillas in an earlier
-  vessel. Holding them all would be safe, but the ticket's example holds none for that.
+- **Should a wash be recorded for a vessel that the record shows a batch in?** We refuse it, even if
+  the batch is being dumped, since only the machine can confirm that a vessel is empty (rule 2). So
+  a vessel that was emptied by hand still waits for its machine to confirm the dump.
+- **Who stops a machine's own clean once a wash has replaced it?** We take it that the operator
+  does. No machine is told of a wash, and a tank or a freezer gets no new instruction until its next
+  batch has arrived. So one that's still trying that clean could run it as mix comes in.
 
 ## Rules that must always hold
 1. No mix enters a vessel that has held an allergen which the mix doesn't contain, counting
-   corrections and what earlier lots carried in, unless the vessel has been cleaned since.
+   corrections and what earlier lots carried in, unless the vessel has been cleaned since. Here and
+   below, a recorded wash counts as a confirmed clean.
 2. A batch keeps its vessel until the machine confirms that it's empty, and nothing else enters
    before then, however late that reply comes.
 3. Mix whose readings fall short of its recipe's heating never moves on to aging.
@@ -25,10 +27,12 @@
     line.
 11. No lot is sent on to aging before its passing readings are kept, unless an older record had
     passed it.
+12. A wash changes no other vessel, and clears no hold.
+13. After a crash or a power cut, a wash counts for both the line and tracing, or for neither.
 
 ## Other rules
 - A vessel that's new to the record, or back in service, is cleaned before its first use. A clean
-  that was ordered before it came back doesn't count.
+  that was ordered, or a wash that was recorded, before it came back doesn't count.
 - An older record doesn't say which recipes its vessels have held, so each is cleaned once before it
   takes another batch. A clean that's under way counts. So that a fill or a transfer that's under
   way can go on, it's taken that no correction applies to what its vessel held before.
@@ -85,7 +89,9 @@
 - A correction reaches the lots that have started by then. One that starts after a later plan has
   removed the allergen doesn't carry it, until a plan lists it again.
 - A lot that's on the line can be held and released, even while it's being dumped.
-- An older record has no lots until its next run. Ids are then ordered as text, so B10 is before B2.
+- A wash leaves the date that `status` shows, from which the next run counts the time between runs.
+- An older record has no lots until its next run or wash, which logs any holds that it finds. Ids
+  are then ordered as text, so B10 is before B2.
 - An older record's batch is taken to have started with the allergens that the record gives it. So
   is a recipe that a vessel remembers, apart from any that a later mix there lacks, which can only
   have been corrections.
