@@ -28,6 +28,24 @@ pub spec fn remember_recipes(before: Line, after: Line, reply: Reply?) -> Bool {
   }
 }
 
+// It's as a confirmed clean would leave it. It has no new instruction, and isn't back in service.
+spec fn is_washed(was: Vessel, now: Vessel) -> Bool {
+  now.state is :empty
+    and now.residue is some(held)
+    and held.is_empty()
+    and now.past_recipes.is_empty()
+    and now.is_past_known
+    and (now.capacity, now.number, now.blames) == (was.capacity, was.number, was.blames)
+}
+
+// A wash cleans its own vessel, and changes no other.
+pub spec fn follow_wash(before: Line, after: Line, washed: Name) -> Bool {
+  every name, was in before.vessels {
+    after.vessels.get(name) is some(now)
+      and if name == washed { is_washed(was, now) } else { identical(now, was) }
+  }
+}
+
 // A batch that stays in its vessel has the allergens that it had.
 pub spec fn stay_the_same(before: Line, after: Line) -> Bool {
   every name, was in before.vessels {

@@ -27,10 +27,11 @@ pub type Line {
   claim places.holds_each_once(@vessels)
   claim places.transfers_agree(@vessels)
   claim every method { rules.changes_safely(old self, self) }
-  // Only a reply can free a vessel, clear its allergens, release a batch or finish an order.
+  // Only a reply can free a vessel, release a batch or finish an order. Only a reply or a wash can
+  // clear a vessel's allergens.
   claim every method except [handle] { rules.keeps_batches(old self, self, none) }
-  claim every method except [handle] { rules.keeps_allergens(old self, self, none) }
-  claim every method except [handle] { allergens.remember_recipes(old self, self, none) }
+  claim every method except [handle, wash] { rules.keeps_allergens(old self, self, none) }
+  claim every method except [handle, wash] { allergens.remember_recipes(old self, self, none) }
   claim every method except [handle] { rules.releases_only_heated(old self, self, none) }
   claim every method except [handle] { rules.keeps_steps_in_order(old self, self, none) }
   claim every method except [handle] { places.finishes_as_confirmed(old self, self, none) }
@@ -203,6 +204,14 @@ pub fn Line.clean(edit self, name: Name, deadline: Moment) {
   claim discards.deadline_in(self, name) == deadline
 
   @vessels[name].clean(deadline)
+}
+
+// Takes in a wash by hand, which replaces any clean that's unconfirmed.
+pub fn Line.wash(edit self, name: Name) {
+  proved require @vessels.has(name) and @vessels[name].state is not :holding(_)
+  claim allergens.follow_wash(old self, self, name)
+
+  @vessels[name].mark_clean()
 }
 
 pub fn Line.start(edit self, order: Order, name: Name, deadline: Moment) {

@@ -162,3 +162,33 @@ test "a batch in transfer gains its recipe's new allergen, and never loses one" 
 
   expect line.vessels["T2"].residue == []
 }
+
+test "a wash replaces an unconfirmed clean, and a late reply to that clean changes nothing" {
+  var line = Line.new()
+  line.follow(example_plan())
+  line.clean("T1", minute(10))
+  line.expire(minute(each(0, 10)))
+  for name in ["P1", "T1"] { line.wash(name) }
+  expect instructions(line) == [] and line.next_deadline() is none
+
+  line.start(example_plan().orders["B1"], "P1", minute(60))
+  hear(edit line, ["P1 1 done", "P1 2 done 0:80 5:80 10:80 15:80 20:80 25:80"])
+  if each(true, false) { line.transfer("P1", "T1", minute(600)) }
+  before = copy line
+  hear(edit line, [each("T1 1 done", "T1 1 failed")])
+  expect line == before
+}
+
+test "a vessel that's washed while it's out of service stays so, and isn't clean once it's back" {
+  var line = Line.new(), without_tank = example_plan()
+  without_tank.vessels.swap_remove("T2")
+  line.follow(example_plan())
+  line.clean("T2", minute(10))
+  line.follow(without_tank)
+  line.wash("T2")
+  expect line.vessels["T2"].capacity is none and instructions(line) == []
+
+  line.follow(example_plan())
+  hear(edit line, ["T2 1 done"])
+  expect line.vessels["T2"].residue is none
+}

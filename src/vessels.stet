@@ -173,6 +173,16 @@ pub fn Vessel.clean(edit self, deadline: Moment) {
   @number += 1
 }
 
+// Its machine has confirmed a clean, or it has been washed by hand.
+pub fn Vessel.mark_clean(edit self) {
+  proved require @state is not :holding(_)
+
+  @state = :empty
+  @residue = []
+  @past_recipes = Map()
+  @is_past_known = true
+}
+
 pub fn Vessel.fill(edit self, order: Order, deadline: Moment) {
   proved require @can_take(order) and @stage is :pasteurizing
 
@@ -293,12 +303,7 @@ pub fn Vessel.expire(edit self, now: Moment, all: Map<Name, Vessel>) {
 
 // The machine has done its latest instruction. Returns the batch, if that emptied the vessel.
 pub fn Vessel.confirm(edit self, readings: [Reading]) -> Batch? {
-  if @state is :cleaning(_) | :cleaning_overdue {
-    @state = :empty
-    @residue = []
-    @past_recipes = Map()
-    @is_past_known = true
-  }
+  if @state is :cleaning(_) | :cleaning_overdue { @mark_clean() }
 
   batch = copy try @batch()
   match batch.step {
