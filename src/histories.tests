@@ -9,14 +9,14 @@ import ./reruns { empty, old_batch, old_vessel, old_vessels, plan_json, run, wri
 
 with scenarios
 
-fn ask(command: Str) -> CommandResult { run_command("{command} --state s") }
+pub fn ask(command: Str) -> CommandResult { run_command("{command} --state s") }
 
-fn two_orders(swirl: [Str] = ["milk"]) -> Text {
+pub fn two_orders(swirl: [Str] = ["milk"]) -> Text {
   plan_json(swirl, ["milk"], [("B1", "swirl"), ("B2", "vanilla")])
 }
 
 // B1, a swirl, has been dumped from P1. B2, a vanilla, is being heated there, as instruction 5.
-fn with_vanilla_after_swirl(scene: fn()) {
+pub fn with_vanilla_after_swirl(scene: fn()) {
   scenarios.run(main.main, autostart: false, () => {
     plan = two_orders()
     expect run(plan, "P1 1 done\nT1 1 done\n").first_sent == "P1 1 clean\nT1 1 clean\n"
@@ -45,7 +45,7 @@ test "lots are kept whatever later plans list, and an id that's used again gets 
   })
 }
 
-const commands: List<Text> = ["history", "lot 1", "holds", "release 1 fine"]
+const commands: List<Text> = ["history", "lot 1", "holds", "release 1 fine", "washed F1"]
 
 test "a missing or damaged record fails as it does for status" {
   scenarios.run(main.main, autostart: false, () => {
@@ -55,7 +55,7 @@ test "a missing or damaged record fails as it does for status" {
   })
 }
 
-fn saved(name: Str) -> Text { read_file("s/{name}") else panic("a run has saved it") }
+pub fn saved(name: Str) -> Text { read_file("s/{name}") else panic("a run has saved it") }
 
 test "a damaged history is refused, and left as it is" {
   with_vanilla_after_swirl(() => {
@@ -122,10 +122,10 @@ fn inspect(number: Int) -> List<Text> {
   text.lines().map(each => copy each)
 }
 
-const heated = "done 0:80 5:80 10:80.5 15:80 20:80 25:80 28:81 30:20"
+pub const heated = "done 0:80 5:80 10:80.5 15:80 20:80 25:80 28:81 30:20"
 
 // Takes B2 from its heating as far as its pack, which is F1's instruction 3.
-fn start_packing(plan: Str) {
+pub fn start_packing(plan: Str) {
   for replies in [
     "P1 5 {heated}\nP1 5 done 0:1\n",
     "P1 6 done\nT1 2 done\n",
@@ -203,7 +203,7 @@ test "what an older record didn't keep is shown as unknown" {
   })
 }
 
-fn corrected() -> Text { two_orders(swirl: ["milk", "peanut"]) }
+pub fn corrected() -> Text { two_orders(swirl: ["milk", "peanut"]) }
 
 test "what a batch picked up doesn't stop its transfer, and is left in its later vessels" {
   with_vanilla_after_swirl(() => {
@@ -229,12 +229,12 @@ test "a correction reaches the vessels of a lot that's long finished, and can't 
   })
 }
 
-fn held(reasons: [Str]) -> CommandResult {
+pub fn held(reasons: [Str]) -> CommandResult {
   if reasons.is_empty() { return CommandResult { stdout: "Nothing is held.\n" } }
   CommandResult { exit_code: 3, stdout: reasons.map(text => "{text}\n").join("") }
 }
 
-const peanut_hold = "lot 2: B2 may contain peanut, from swirl"
+pub const peanut_hold = "lot 2: B2 may contain peanut, from swirl"
 
 test "a lot that followed a corrected recipe is held, and the run logs that once" {
   with_vanilla_after_swirl(() => {
@@ -358,16 +358,16 @@ test "a release is safe beside a reader or another release" {
 }
 
 // A vessel as it was saved once vessels kept their recipes, and before lots were kept.
-fn remembering(name: Str, stage: Str, state: Str, recipes: Str) -> Text {
+pub fn remembering(name: Str, stage: Str, state: Str, recipes: Str) -> Text {
   old_vessel(name, stage, state, 4)
     .replace(`"state"`, `"is_past_known": true, "past_recipes": {` + recipes + `}, "state"`)
 }
 
-fn old_vanilla(step: Str) -> Text {
+pub fn old_vanilla(step: Str) -> Text {
   old_batch(step, Clock.now() + 1h).replace("swirl", "vanilla")
 }
 
-const old_hold = "lot 1: B1 may contain peanut, from swirl"
+pub const old_hold = "lot 1: B1 may contain peanut, from swirl"
 
 test "an older record's recipes are traced, whether they're corrected before or after it's opened" {
   (recorded, plans) = each(

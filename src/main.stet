@@ -5,12 +5,14 @@
 // freezer-line lot NUMBER --state FOLDER
 // freezer-line holds --state FOLDER
 // freezer-line release NUMBER NOTE --state FOLDER
+// freezer-line washed VESSEL --state FOLDER
 import cli
 import io
 import json
 import sockets
 import system
 import unicode
+import ./clerk
 import ./controller { Controller }
 import ./holds
 import ./inspection
@@ -18,6 +20,7 @@ import ./journals
 import ./lines
 import ./logbook { log_now }
 import ./lots { Event, History, Release }
+import ./orders { Name }
 import ./plans { BadPlan, Plan }
 import ./records { Record }
 import ./report
@@ -31,6 +34,7 @@ type Command =
   | lot(number: Int, StateOption)  // print all that's known of a lot
   | holds(StateOption)  // print each reason to hold product
   | release(number: Int, note: Note, StateOption)  // clear a lot's present holds
+  | washed(vessel: Text, StateOption)  // record that a vessel was washed by hand
 
 type Note = Text where not unicode.trim(it).is_empty(), "can't be blank"
 
@@ -156,6 +160,48 @@ fn release(folder: Path, number: Int, note: Note) -> u8 {
   0
 }
 
+fn record_wash(folder: Path, vessel: Text) -> u8 {
+  _ = read_record(folder)  // With no record, there may be no folder to lock.
+  _lock = lock(folder)
+  var record = read_record(folder)
+  var journal = journals.load(folder, record)
+  name = washable_vessel(record.line, vessel)
+
+  // An older record's batches are traced by the recipes that the wash is about to forget.
+  if record.history_bytes is none { clerk.adopt(edit journal, record.line) }
+  record.line.wash(name)
+  journal.add(:cleaned(name))
+
+  // As in a release, the record keeps its own date.
+  record.history_bytes = journal.write(folder)
+  records.save(folder, record)
+  for (number, hold) in journal.take_new_holds() {
+    log_now(system.unquoted_line(inspection.describe_hold(journal.history, number, hold)))
+  }
+
+  Console.print("Recorded a wash of {name}.")
+  0
+}
+
+fn washable_vessel(line: lines.Line, wanted: Text) -> Name {
+  claim if succeeds {
+    line.vessels.has(result) and line.vessels[result].state is not :holding(_)
+  }
+
+  claim if succeeds { result == wanted }
+
+  unknown = Refused { reason: "there's no vessel {wanted}" }
+  name = Name.of(wanted) else fail unknown
+  vessel = line.vessels.get(name) else fail unknown
+  if vessel.batch() is some(batch) {
+    fail Refused {
+      reason: "vessel {name} holds {batch.order.id} until its machine confirms that it's empty",
+    }
+  }
+
+  name
+}
+
 fn perform(command: Command) -> u8 {
   match command {
     :run(plan, options) => run(read_plan(plan), options.state.path())
@@ -165,6 +211,7 @@ fn perform(command: Command) -> u8 {
     :lot(number, options) => print_lot(options.state.path(), number)
     :holds(options) => print_holds(options.state.path())
     :release(number, note, options) => release(options.state.path(), number, note)
+    :washed(vessel, options) => record_wash(options.state.path(), vessel)
   }
 }
 

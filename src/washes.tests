@@ -1,0 +1,135 @@
+// Washes by hand, between runs of the real main.
+import server/scenarios { CommandResult, start_command, wait, write_file }
+import ./histories {
+  ask, corrected, heated, held, old_hold, old_vanilla, peanut_hold, remembering, saved,
+  start_packing, two_orders, with_vanilla_after_swirl,
+}
+import ./main
+import ./reruns { empty, old_vessels, plan_json, run, write_old_record }
+
+with scenarios
+
+fn wash(vessel: Str) {
+  expect ask("washed {vessel}") == CommandResult { stdout: "Recorded a wash of {vessel}.\n" }
+}
+
+test "a wash replaces a clean that failed, and keeps a correction from the lots after it" {
+  scenarios.run(main.main, autostart: false, () => {
+    first = plan_json(["milk"], ["milk"], [("B1", "swirl")])
+    dry = run(first, "P1 1 failed no water\nT1 1 done\n")
+    expect dry.first_sent == "P1 1 clean\nT1 1 clean\n" and dry.exit_code == 1
+    wash("P1")
+    expect ask("status").stdout.contains("P1: empty, free of allergens\n")
+
+    jammed = run(first, "P1 2 failed jam\nP1 3 done\n")
+    expect jammed.first_sent == "P1 2 fill B1 swirl 500\n" and jammed.exit_code == 3
+    wash("P1")
+    expect run(two_orders(), "P1 4 done\n").first_sent == "P1 4 fill B2 vanilla 500\n"
+    expect run(corrected(), "P1 5 busy\n").first_sent == "P1 5 heat B2 80.00 25\n"
+    expect ask("holds") == held([])
+  })
+}
+
+test "washing a clean vessel changes nothing that status shows, and gives no batch more time" {
+  with_vanilla_after_swirl(() => {
+    status = ask("status")
+    wait(90m)
+    for _ in 0..2 { wash("T1") }
+    expect ask("status") == status
+    expect run(two_orders(), "").first_sent == "P1 6 dump B2\n"
+  })
+}
+
+test "a lot from before a wash is held, and its vessels are clean, whenever the correction comes" {
+  with_vanilla_after_swirl(() => {
+    start_packing(two_orders())
+    _ = run(each(two_orders(), corrected()), "F1 3 done\n")
+    before = (ask("holds"), ask("lot 2"))
+    for vessel in ["P1", "T1", "F1"] { wash(vessel) }
+    expect (ask("holds"), ask("lot 2")) == before
+
+    expect run(plan_json(["milk", "peanut"], [], [("B3", "vanilla")]), "").first_sent
+      == "P1 7 fill B3 vanilla 500\n"
+    expect ask("holds") == held([peanut_hold])
+  })
+}
+
+test "a washed vessel that's out of service stays so, and is cleaned when it comes back" {
+  with_vanilla_after_swirl(() => {
+    plan = plan_json([], ["milk"], [("B3", "vanilla"), ("B4", "vanilla")])
+    write_file("plan.json", plan)
+    process = start_command("run plan.json --state s")
+    for replies in ["P1 5 failed\nP1 6 done\n", "P1 7 failed\nP1 8 done\n"] {
+      process.type_text(replies)
+      wait(1s)
+    }
+
+    process.signal(:kill)
+    wash("P1")
+    expect ask("status").stdout.contains("P1: empty, free of allergens (out of service)\n")
+    expect run(plan, "").first_sent == "P1 9 clean\n"
+  })
+}
+
+fn expect_refused(vessel: Str, why: Str) {
+  before = (saved("line.json"), saved("history.jsonl"))
+  expect ask("washed '{vessel}'") == CommandResult { exit_code: 1, stderr: "freezer-line: {why}\n" }
+  expect (saved("line.json"), saved("history.jsonl")) == before
+}
+
+test "a wash is refused for an unknown vessel, and during a run" {
+  with_vanilla_after_swirl(() => {
+    expect_refused("X9", "there's no vessel X9")
+    expect_refused("tank 1", `there's no vessel "tank 1"`)
+    process = start_command("run plan.json --state s")
+    wait(1s)
+    expect_refused("F1", "another controller is using s")
+    expect process.exit_code() is none
+  })
+}
+
+test "a wash is refused until the machine confirms that its vessel is empty" {
+  why = "holds B2 until its machine confirms that it's empty"
+  with_vanilla_after_swirl(() => {
+    expect_refused("P1", "vessel P1 {why}")
+    for replies in ["P1 5 {heated}\n", "P1 6 failed\n"] {
+      _ = run(two_orders(), replies)
+      for vessel in ["P1", "T1"] { expect_refused(vessel, "vessel {vessel} {why}") }
+    }
+
+    _ = run(two_orders(), "P1 7 done\n")
+    wash("P1")
+    expect_refused("T1", "vessel T1 {why}")
+  })
+}
+
+test "an older record's vessel needs no clean once it's washed" {
+  scenarios.run(main.main, autostart: false, () => {
+    write_old_record(Clock.now(), old_vessels(empty, empty))
+    wash("P1")
+    plan = plan_json([], [], [("B2", "vanilla")])
+    expect run(plan, "T1 4 done\n").first_sent == "T1 4 clean\n"
+    expect run(plan, "").first_sent == "P1 5 fill B2 vanilla 500\n"
+  })
+}
+
+// An older record has B1, a vanilla, in T1. It followed a swirl with these allergens through P1.
+fn write_old_vanilla_after_swirl(swirl: Str) {
+  vessels = [
+    remembering("P1", "pasteurizing", empty, `"swirl": ` + swirl + `, "vanilla": ["milk"]`),
+    remembering("T1", "aging", old_vanilla(`"working"`), ""),
+  ]
+
+  write_old_record(Clock.now(), vessels.join(","))
+}
+
+test "a wash doesn't lose what an older record's batch followed, and the hold is logged once" {
+  scenarios.run(main.main, autostart: false, () => {
+    write_old_vanilla_after_swirl(each(`["milk"]`, `["milk", "peanut"]`))
+    washed = ask("washed P1")
+    expect washed.exit_code == 0 and washed.stdout == "Recorded a wash of P1.\n"
+    log = washed.stderr + run(plan_json(["milk", "peanut"], ["milk"], []), "").log
+    expect ask("holds") == held([old_hold]) and log.count(old_hold) == 1
+    expect ask("status").stdout.contains("P1: empty, free of allergens\n")
+  })
+}
