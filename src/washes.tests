@@ -1,5 +1,8 @@
 // Washes by hand, between runs of the real main.
-import server/scenarios { CommandResult, start_command, wait, write_file }
+import server/scenarios {
+  CommandResult, check_all_or_nothing, check_concurrent, set_disk_fault, start_command, wait,
+  write_file,
+}
 import ./histories {
   ask, corrected, heated, held, old_hold, old_vanilla, peanut_hold, remembering, saved,
   start_packing, two_orders, with_vanilla_after_swirl,
@@ -131,5 +134,68 @@ test "a wash doesn't lose what an older record's batch followed, and the hold is
     log = washed.stderr + run(plan_json(["milk", "peanut"], ["milk"], []), "").log
     expect ask("holds") == held([old_hold]) and log.count(old_hold) == 1
     expect ask("status").stdout.contains("P1: empty, free of allergens\n")
+  })
+}
+
+// B1, a swirl, has been dumped from P1, which is empty.
+fn with_swirl_dumped(scene: fn()) {
+  scenarios.run(main.main, autostart: false, () => {
+    for replies in ["P1 1 done\nT1 1 done\n", "P1 2 failed jam\nP1 3 done\n"] {
+      _ = run(plan_json(["milk"], ["milk"], [("B1", "swirl")]), replies)
+    }
+
+    scene()
+  })
+}
+
+test "after a crash or a power cut, a wash counts for both the line and tracing, or for neither" {
+  with_swirl_dumped(() => {
+    washed = simulate(() => ask("washed P1"))
+
+    // Until a run has saved the record, a later power cut can still undo an unfinished wash.
+    _ = run(plan_json(["milk"], ["milk"], [("B1", "swirl")]), "")
+    is_washed = ask("status").stdout.contains("P1: empty, free of allergens\n")
+    expect is_washed or washed.exit_code != 0
+
+    expect run(two_orders(), "P1 4 done\n").first_sent == "P1 4 fill B2 vanilla 500\n"
+    _ = run(corrected(), "")
+    expect ask("holds") == if is_washed { held([]) } else { held([peanut_hold]) }
+  })
+}
+
+test "a wash takes up an older record whole or not at all" {
+  scenarios.run(main.main, autostart: false, () => {
+    write_old_vanilla_after_swirl(`["milk", "peanut"]`)
+    check_all_or_nothing(
+      "washed P1 --state s",
+      reads: ["holds --state s", "history --state s", "status --state s"],
+      ignored_files: ["s/history.jsonl", "s/line.json"],  // A second wash adds a second entry.
+    )
+  })
+}
+
+test "a wash that can't be saved says so, and doesn't count" {
+  with_swirl_dumped(() => {
+    before = saved("line.json")
+    set_disk_fault(each(:full, :error, :error_after(1)))
+    refused = ask("washed P1")
+    set_disk_fault(:ok)
+    expect refused.exit_code == 1 and refused.stdout == "" and refused.stderr.contains("\"s/")
+    expect saved("line.json") == before
+  })
+}
+
+test "a wash is safe beside a reader, a release or another wash" {
+  with_vanilla_after_swirl(() => {
+    start_packing(two_orders())
+    _ = run(corrected(), "F1 3 done\n")
+    other = each("washed T1", "release 2 fine", "holds")
+    (first, second) = each(("washed P1", other), (other, "washed P1"))
+    check_concurrent(
+      "{first} --state s",
+      "{second} --state s",
+      reads: ["holds --state s", "status --state s"],
+      busy: ["another controller"],
+    )
   })
 }
