@@ -177,7 +177,10 @@ fn listed(history: History) -> List<Text> {
   })
 }
 
-fn play(runs: [Run]) {
+// Whether each of the example's vessels is washed by hand after a run, if it has no batch.
+data Washes { is_washed: [Bool; 4] }
+
+fn play(runs: [Run], washes: [Washes] = []) {
   var line = Line.new(), journal = Journal.new(), model = Model {}, held = List<Text>()
   for number, run in runs {
     plan = run.plan(number)
@@ -219,6 +222,14 @@ fn play(runs: [Run]) {
         line.handle(reply)
       }
     }
+
+    chosen = washes.get(number) else continue
+    for at, name in line.vessels.keys() {
+      if not chosen.is_washed[at] or line.vessels[name].state is :holding(_) { continue }
+      line.wash(name)
+      journal.add(:cleaned(name))
+      model.held[name] = []
+    }
   }
 }
 
@@ -233,4 +244,11 @@ test "mix only goes where it's safe, when the first plans list no allergens" (
 ) {
   bare: Label? = Label { has_egg: false, has_peanut: false }
   play(early.map(run => Run { ..run, labels: [bare; 3] }) + late)
+}
+
+test "a wash counts as a clean, for corrections and tracing too" (
+  runs: [Run; 6],
+  washes: [Washes; 5],
+) {
+  play(runs, washes)
 }
