@@ -60,6 +60,12 @@ pub spec fn are_kept(before: History, after: History, entry: Entry) -> Bool {
   }
 }
 
+pub spec fn stay_the_same(before: History, after: History) -> Bool {
+  every at in 0..before.lots.size {
+    every hold: Hold { is_held(after, at, hold) == is_held(before, at, hold) }
+  }
+}
+
 pub spec fn reaches_its_lots(history: History, found: Trace) -> Bool {
   every at, lot in history.lots {
     if lot.start.order.recipe_name == found.recipe {

@@ -96,6 +96,9 @@ pub fn History.add(edit self, entry: Entry) {
   claim @lots.size == (old @lots).size + if entry is :started(_, _) { 1 } else { 0 }
   claim holds.are_kept(old self, self, entry)
   claim if entry is :corrected(found) { holds.reaches_its_lots(self, found) }
+  claim if entry is :cleaned(vessel) {
+    not @trail.latest.has(vessel) and holds.stay_the_same(old self, self)
+  }
 
   match entry {
     :started(number, start) => {

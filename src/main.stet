@@ -161,6 +161,14 @@ fn release(folder: Path, number: Int, note: Note) -> u8 {
 }
 
 fn record_wash(folder: Path, vessel: Text) -> u8 {
+  // One save takes in both the washed line and its history, which is written first.
+  claim records.save.calls.size <= 1
+  claim before records.save(_, stored) {
+    lines.Line.wash called
+      and last journals.Journal.write returned size
+      and stored.history_bytes == size
+  }
+
   _ = read_record(folder)  // With no record, there may be no folder to lock.
   _lock = lock(folder)
   var record = read_record(folder)
