@@ -121,6 +121,10 @@ def many_held_lots_slow_no_reply():
     assert ask("many", "release", "20000", "tested") == "Released lot 20000.\n"
     assert ask("many", "lot", "20000").endswith("held: no\n")
 
+    held = ask("many", "holds")
+    assert ask("many", "washed", "P0") == "Recorded a wash of P0.\n"
+    assert "P0: empty, free of allergens\n" in status("many") and ask("many", "holds") == held
+
 
 def full_pipe():
     reader, writer = os.pipe()
