@@ -90,6 +90,8 @@
   removed the allergen doesn't carry it, until a plan lists it again.
 - A lot that's on the line can be held and released, even while it's being dumped.
 - A wash leaves the date that `status` shows, from which the next run counts the time between runs.
+- If the disk fails at the very last step of its save, a wash exits 1 though it may have been
+  recorded. It's safe to record it again.
 - An older record has no lots until its next run or wash, which logs any holds that it finds. Ids
   are then ordered as text, so B10 is before B2.
 - An older record's batch is taken to have started with the allergens that the record gives it. So

@@ -53,6 +53,26 @@ lot. `release` also exits 1 during a run or if the lot isn't held, and 2 for a b
 The state folder has line.json and history.jsonl. **Back them up and restore them together,** since
 any history that's newer than line.json is taken for an unfinished save, and written over.
 
+**Tracing an older record can miss an exposure.** A record from before lots were kept doesn't say
+what a batch started with, or which vessels it came through. Only what it shows is traced, and its
+batches aren't held for what it leaves out.
+
+## Washing a vessel by hand
+Between runs, tell the controller of a vessel that you've washed.
+
+    tmp/main washed P1 --state data
+
+The wash counts as a confirmed clean, for corrections and tracing too, so the next run may give the
+vessel any mix. It changes no other vessel, and clears no hold. You can wash a vessel that's already
+clean. One that's out of service stays so, and is still cleaned when it comes back.
+
+A clean that was ordered for the vessel is no longer repeated or waited for. No machine is told
+anything, so **stop the machine's own clean yourself** if it's still trying.
+
+If it can't record the wash, `washed` says why and exits 1. It does so during a run, for a missing
+or damaged record, for an unknown vessel, and for one that has a batch. A vessel has its batch until
+its machine confirms that it's empty, even if you've emptied it by hand.
+
 ## The plan
 See [examples/day.json](examples/day.json). Every field is required.
 - **heating:** the mix must stay at `celsius` or above for `hold_seconds`, with readings at most
@@ -114,9 +134,12 @@ These hold for every change that the controller makes to its picture of the line
 methods of `Line`. The rules are written out in src/rules.stet, src/allergens.stet,
 src/places.stet, src/discards.stet and src/blames.stet.
 - **Allergens.** Mix only enters a vessel that's empty, and is known to have held no allergen that
-  the mix lacks. Only a confirmed clean clears a vessel's allergens. For a vessel that's back in
-  service, it has to be a clean that was ordered since. A vessel from an older record takes no new
-  batch until a clean is confirmed.
+  the mix lacks. Only a confirmed clean or a wash clears a vessel's allergens. For a vessel that's
+  back in service, it has to be a clean that was ordered since, or a wash since. A vessel from an
+  older record takes no new batch until it has had one or the other.
+- **Washes.** Only a vessel with no batch is washed. It's left empty and free of allergens, as by a
+  confirmed clean, which includes a wash from here on. It gets no new instruction number, and stays
+  in or out of service. No other vessel changes.
 - **Corrections.** A vessel remembers just the recipes that it has held since its last confirmed
   clean. A plan adds what it lists for those to the vessel's allergens, and what it lists for a
   batch's own recipe to the batch's. Tracing apart, it adds nothing else, and takes none from a
@@ -159,6 +182,7 @@ src/holds.stet. Making the right entries as the line runs is only tested.
 - A correction reaches every lot of its recipe that started without the allergen. It reaches other
   stays only along those links.
 - No entry removes a lot, changes what it started with or takes away anything that it carries.
+- A clean's entry, which a wash makes too, changes no reason to hold a lot.
 - Once a lot's pack is ordered, each reason to hold it stands until that lot is released for that
   reason. That `holds` lists just those reasons is only tested.
 
@@ -191,6 +215,8 @@ the line. Names, sizes and times are checked as a plan, a record or a reply is r
   a crash, and has a lot's passing readings before it's sent on.
 - Telling the line what was traced, taking up an older record, a lot's longest hold, and what
   `history`, `lot`, `holds` and `release` print.
+- That `washed` refuses just what it should, and that after a crash or a power cut a wash counts for
+  both the line and tracing, or for neither.
 - That 20,000 lots don't slow a reply.
 
 The tests run the real program against a simulated plant, with a bad link, failing machines, crashes
@@ -198,7 +224,7 @@ and power cuts. The plant checks each instruction against the recipe and what it
 referee checks, to within a second, that each dump and each repeat comes on time, and until the
 first restart, that each dump has a reason. It makes neither check on a day when the disk may fail.
 The scheduler is also run in generated plants whose machines die for good. Generated runs that
-change recipes, and generated days whose machines fail, are each compared with a model. For
-the former, that includes every hold.
+change recipes and wash vessels, and generated days whose machines fail, are each compared with a
+model. For the former, that includes every hold.
 
 Nothing checks that real machines keep to the rules under "The machines".
