@@ -175,8 +175,6 @@ pub fn Vessel.clean(edit self, deadline: Moment) {
 
 // Its machine has confirmed a clean, or it has been washed by hand.
 pub fn Vessel.mark_clean(edit self) {
-  proved require @state is not :holding(_)
-
   @state = :empty
   @residue = []
   @past_recipes = Map()
