@@ -130,71 +130,76 @@ rest of that run. Orders and batches with no other vessel wait, under their usua
 run whose plan lists it brings it back, and cleans it first.
 
 ## What's proved
-These hold for every change that the controller makes to its picture of the line, through the
-methods of `Line`. The rules are written out in src/rules.stet, src/allergens.stet,
-src/places.stet, src/discards.stet and src/blames.stet.
+The proofs are about the controller's own picture of the line and its lots. Getting the right plans,
+replies and times into that picture, and the right words out of it, is only tested.
+
+### The line
+These hold for every change to the picture. They're written out in src/rules.stet,
+src/allergens.stet, src/places.stet, src/discards.stet and src/blames.stet. Here, "cleaned" means by
+a confirmed clean or a recorded wash.
 - **Allergens.** Mix only enters a vessel that's empty, and is known to have held no allergen that
-  the mix lacks. Only a confirmed clean or a wash clears a vessel's allergens. For a vessel that's
-  back in service, it has to be a clean that was ordered since, or a wash since. A vessel from an
-  older record takes no new batch until it has had one or the other.
-- **Washes.** Only a vessel with no batch is washed. It's left empty and free of allergens, as by a
-  confirmed clean, which includes a wash from here on. It gets no new instruction number, and stays
-  in or out of service. No other vessel changes.
-- **Corrections.** A vessel remembers just the recipes that it has held since its last confirmed
-  clean. A plan adds what it lists for those to the vessel's allergens, and what it lists for a
-  batch's own recipe to the batch's. Tracing apart, it adds nothing else, and takes none from a
-  batch. It takes none from a vessel either, unless the vessel has been out of service and so needs
-  a clean anyway.
-- **Carrying.** A batch takes all that it brought to a vessel or found there into its next one, and
-  leaves it there. The line takes in just the allergens that it's told were traced to each vessel.
+  the mix lacks. A vessel's allergens are only cleared when it's cleaned. One that's new or back in
+  service has to be cleaned afresh, and so does one whose record doesn't say which recipes it held.
+- **Washes.** Only a vessel with no batch is washed. It's left empty and free of allergens, gets no
+  new instruction number, and stays in or out of service. No other vessel changes.
+- **Corrections.** An allergen that a plan adds to a recipe is added to just that recipe's batches,
+  and the vessels that have held it since they were last cleaned. No later plan takes it away. So a
+  batch that gained one by mistake may still enter an uncleaned vessel that has held it.
+- **Carrying.** A batch carries every allergen that it's known to have picked up into its next
+  vessel, and leaves it there. That a vessel also gains what a later correction traces to it through
+  other lots is only tested.
 - **Sizes.** Mix only enters a vessel that the plan says is large enough. A new plan can't make it
   too small while the batch is on its way in.
-- **Repeats.** A fill or a transfer only stands, in this run or a later one, while its vessel is in
-  service, large enough and known to be free of other allergens.
+- **Repeats.** A fill or a transfer only stays ordered, in this run or a later one, while the vessel
+  that it pours into is in service, large enough and known to be free of other allergens.
 - **Emptying.** A batch keeps its vessel until that vessel's machine confirms its latest
   instruction, and that instruction is to empty it. Such a confirmation always frees the vessel,
   however late it is.
-- **Heating.** A batch is only released from pasteurizing by readings that show its recipe's whole
-  hold, and such readings do release a batch that's being heated.
+- **Heating.** A batch only passes pasteurizing on readings that show its recipe's whole hold. Such
+  readings always pass a batch that's still being heated.
 - **Steps.** A batch is filled, heated, aged, frozen and packed in that order, and each step needs
   its own confirmation. That a confirmation does lead to the next step is only tested.
-- **Orders.** Each of the plan's orders is just one of waiting, on the line and finished, and never
-  goes back. It's only in two vessels during a transfer, whose ends agree. It's recorded as packed
-  or discarded only when its pack or its last dump is confirmed. A finished order is forgotten only
-  by a plan that leaves it out.
-- **Deadlines.** Each vessel gets the limit for its own stage, and each clean the cleaning limit. A
-  batch's deadline in a vessel is never put back, and only a transfer brings it forward. When
-  deadlines are checked, every overdue batch is marked to be dumped, apart from the receiving end of
-  a transfer, which is marked when its sender confirms its own dump.
-- **Discards.** A batch is marked to be dumped for just these reasons: it's overdue, its machine
-  says that its latest instruction failed, its readings fall short, the date has gone back by more
-  than 60 seconds, or the vessel that it's on its way into has been taken out of service or turns
-  out to have held an allergen that it lacks. Each of them does mark it, and it never goes back to
-  work.
+- **Orders.** Each of the plan's orders is either waiting, on the line or finished, and never goes
+  back. It's only in two vessels during a transfer between them. It's recorded as packed or
+  discarded only when its pack or its last dump is confirmed. A finished order is forgotten only by
+  a plan that leaves it out.
+- **Deadlines.** A batch gets its stage's limit in each vessel, and a clean gets the cleaning limit.
+  A batch's deadline in a vessel is never extended, and only a transfer shortens it. When deadlines
+  are checked, every overdue batch is marked to be dumped. In a transfer, the receiving vessel's
+  dump waits until the sender's is confirmed.
+- **Discards.** A batch is marked to be dumped for each of these reasons and no other, and then
+  never goes back to work:
+  - It's overdue, its readings fall short, or its machine says that its present step failed.
+  - A run starts at a date more than 60 seconds before that of the last save.
+  - The vessel that it's on its way into has been taken out of service, or turns out to have held an
+    allergen that the mix lacks.
 - **Blame.** A vessel is blamed just as "The machines" says, and its second blame in a row takes it
   out of service. Only taking up a plan brings it back, and that clears every vessel's blames.
 
-These are proved of the history, given its entries. The rules are in src/trails.stet and
-src/holds.stet. Making the right entries as the line runs is only tested.
-- A lot's stay in a vessel has every traced allergen of the stays that it's linked to, however long
-  the chain and however late the correction. It's linked to the vessel's previous stay unless there
-  was a clean between them.
-- A correction reaches every lot of its recipe that started without the allergen. It reaches other
-  stays only along those links.
-- No entry removes a lot, changes what it started with or takes away anything that it carries.
-- A clean's entry, which a wash makes too, changes no reason to hold a lot.
+### Lots and holds
+These are written out in src/trails.stet and src/holds.stet. They take the history's word for which
+vessels a lot went through, which lots it followed there with no clean between, and whether its pack
+or its dump was ordered. **That the history has those right, and that `holds` lists every lot that
+it should, is only tested.**
+- A correction reaches every lot so far of its recipe that started without the allergen.
+- A corrected allergen passes on to each lot that followed, and from there to that lot's later
+  vessels, however long the chain and however late the correction. It reaches no other lot. Only
+  corrected allergens are traced, and not those that an earlier lot started with.
+- Nothing that's added to the history removes a lot, changes what it started with or takes away
+  anything that it carries.
+- A clean or a wash changes no reason to hold a lot.
 - Once a lot's pack is ordered, each reason to hold it stands until that lot is released for that
-  reason. That `holds` lists just those reasons is only tested.
+  reason.
 
-These are proved of the code around the line:
-- No more than 1,000,000 bytes of a line are kept, and no longer line is handed on to be read.
+### Running the line
+- No more than 1,000,000 bytes of a reply are kept, and no longer reply is handed on to be read.
 - When replies come, the clock is read and deadlines are checked before any is acted on.
 - The code that steers the line calls none of the prints or log writes that wait for their reader.
-- Nothing is scheduled unless a look for a signal, made since the last wait, has found none.
-- Instructions are only drawn from a picture that has been saved, and only if a look for a signal,
-  made after that save, has found none.
-- The batches that want a vessel are ranked by deadline, and for a freezer those that have finished
-  aging come first. That they're served in that order is only tested.
+- After each wait, the controller checks for a stop signal before it schedules anything.
+- Instructions are only taken from a picture that has been saved, and only if a check after that
+  save has found no stop signal.
+- Batches in the queue for a vessel are ranked by deadline, and for a freezer those that have
+  finished aging come first. That each is queued, and served in that order, is only tested.
 
 ## What's checked at run time
 A record is refused when it's read if it has an order in two places, or a transfer whose ends don't
@@ -209,7 +214,7 @@ the line. Names, sizes and times are checked as a plan, a record or a reply is r
 - Starting each order with the plan's recipe and size, deciding when, and choosing its vessels.
 - That every order is finished in the end, and that a dead machine holds up only the orders that
   need it.
-- Repeating instructions, writing out just those that were drawn, and exiting on a signal.
+- Repeating instructions, writing out just the saved picture's, and exiting on a signal.
 - That a record reads back as it was saved, and survives a crash or a power cut.
 - That the history has each lot, instruction, clean and correction once, agrees with the line after
   a crash, and has a lot's passing readings before it's sent on.
