@@ -75,3 +75,65 @@ These are named gaps, or could be deliberate. Each was tried, and could hurt a u
 
 Power cuts and a failing disk were tried only through src/washes.tests, and a sleeping computer not
 at all.
+
+## 2027-01-07, of 36d35b6
+One new bug, seen in the built program. The code hasn't changed since the review above, so its three
+bugs still stand.
+
+### 1. Good batches are dumped when packing takes longer than the cleaning limit
+The plan has P1, T1 to T4 and F1 of 600 L, and eight orders of 500 L. Their one recipe has a hold of
+1 s, ages for 10 s and freezes for 2 s. The limits are 600 s for pasteurizing, 20 for aging, 12 for
+freezing and 1 for cleaning. Each `pack` takes 6 s, well within the freezing limit. The machines take
+just the recipe's time to heat, age and freeze, and do all else at once.
+
+**Right:** all eight are packed, as they are with T1 as the only tank. No machine fails or is late,
+and the freezing limit allows for emptying, as README.md asks. NOTES.md says that an order starts
+only when the freezers look able to take it before it would overstay. Here a freezer may keep each
+batch for 12 s, and does for 8 s, so it can't take a third within the 10 s that an aged batch has.
+
+**Seen:** B1 to B4 all start. B3, B4 and later B7 are `discarded, because it ran out of time in
+aging`, and the run exits 3. So adding tanks loses product. Nothing is lost with a cleaning limit of
+7 s, though no freezer is cleaned between these batches, and README.md doesn't say that this limit
+decides when orders start.
+
+It happens at a plant's own pace too. With 8 tanks, 4 h of aging in a limit of 8 h, and a 10 min
+freeze and a 40 min pack in a limit of 1 h, 2 of 20 batches were dumped. Fills and transfers took
+5 min, and cleans 10 min in a limit of 15. With 2 tanks, none was dumped.
+
+### For the owner to decide
+These are named gaps, or could be deliberate. Each was tried, and could hurt a user.
+- **Taking a mistaken allergen out of a recipe holds nothing.** List peanut for vanilla by mistake
+  from the start, and run it after nutty. It goes through all three vessels with no clean. Remove the
+  peanut, and `holds` prints `Nothing is held.` for vanilla that may really contain it.
+- **A release outlasts the correction that it was for.** Add peanut to a packed lot's recipe by
+  mistake, release the lot as a typo, and remove the peanut. If a later plan adds it in earnest, the
+  lot isn't held again.
+- **A correction made during a run isn't noticed.** Add peanut to B1's recipe in the plan's file as
+  B1 is filled. Vanilla follows it with no clean, and `holds` lists neither, even after that run has
+  ended. README.md doesn't say that a correction needs a new run.
+- **A plan that only corrects a recipe gets the day made twice.** If it lists no orders, the finished
+  ids are forgotten, and going back to the day's plan packs B1 again, with no warning.
+- **One bad inlet stops the whole line.** With P1, P2, T1 of 500 L and T2 of 600 L, fail each transfer
+  into T1. Four batches are dumped, both pasteurizers go out of service, and the run waits with two
+  orders left. T1 stays in service. A bad freezer does the same to both tanks.
+- **One stuck pump can dump every order.** P1, of 500 L, answers each transfer with `busy`, but does
+  dump. Nobody is blamed, so all eight orders go to it and are dumped, while P2, of 600 L, stands idle.
+- **A sleep sends overdue mix on.** In the simulator, move the date on 24 h while B1 is heating, as a
+  sleep would. B1 goes on to aging despite its 90 min limit. README.md warns of it, but the log doesn't.
+- **A reply that comes impossibly soon is believed.** Readings of an 1,800 s hold pass 1 ms after
+  `heat` was ordered, and `age B1 14400` is taken as done as quickly. The lot is packed and not held.
+
+### What else was tried, and held
+- 200 days of 25 orders, cut into 10,908 runs by SIGKILL, SIGTERM and writes that failed part of the
+  way through. Lines were lost, repeated and reordered, machines failed, recipes were corrected and
+  vessels washed. The machines tracked what they really held. No batch entered a full vessel, aged
+  underheated or was made twice, `holds` missed no exposure, and `lot` had each instruction once.
+- 500 random plants with mixed sizes and recipes, tight aging limits and slow cleans, where filling,
+  transfers and packing took no time. Nothing was dumped. These days, and the one at a plant's pace
+  above, were sped up by moving the record's date back between runs.
+- Instructions, the log or both on a stalled pipe, socket or terminal, and closed or full streams.
+- `holds`, `lot` and `washed` over and over during a run of 600 orders, and odd notes and lot numbers.
+- 249,000 readings in one reply, readings with exponents or 900,000 digits, and huge limits across a
+  restart.
+
+Power cuts and older records weren't tried again. README.md's "What's proved" wasn't checked again.
