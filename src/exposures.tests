@@ -1,0 +1,49 @@
+// Holds for an allergen that some recipe listed all along, after runs of the real main.
+import server/scenarios
+import ./histories { ask, heated, held, peanut_hold }
+import ./main
+import ./reruns { plan_json, run }
+
+with scenarios
+
+const plain: List<Str> = ["milk"]
+const nutty: List<Str> = ["milk", "peanut"]
+
+// B1 is a swirl, which has always listed peanut. B2 is a vanilla that lists these.
+fn plan_with(vanilla: [Str]) -> Text {
+  plan_json(nutty, vanilla, [("B1", "swirl"), ("B2", "vanilla")])
+}
+
+// B1 has been packed, and F1 hasn't been cleaned since. B2 is being heated in P1, which has.
+fn with_swirl_packed(scene: fn()) {
+  scenarios.run(main.main, autostart: false, () => {
+    for replies in [
+      "P1 1 done\nT1 1 done\n",
+      "P1 2 done\nP1 3 {heated}\n",
+      "P1 4 done\nT1 2 done\n",
+      "F1 1 done\n",
+      "T1 3 done\nF1 2 done\nF1 3 done\n",
+      "P1 5 done\nT1 4 done\n",
+      "P1 6 done\n",
+    ] {
+      _ = run(plan_with(plain), replies)
+    }
+
+    scene()
+  })
+}
+
+test "a lot that's released for a typo is held again when it meets another recipe's peanut" {
+  with_swirl_packed(() => {
+    expect run(plan_with(nutty), "").first_sent == "P1 7 heat B2 80.00 25\n"
+    expect ask("holds") == held(["lot 2: B2 may contain peanut, from vanilla"])
+    expect ask("release 2 typo").exit_code == 0
+
+    _ = run(plan_with(plain), "P1 7 {heated}\n")
+    expect ask("holds") == held([])
+    log = run(plan_with(plain), "P1 8 done\nT1 5 done\n").log
+    last = run(plan_with(plain), "T1 6 done\nF1 4 done\nF1 5 done\n")
+    expect last.first_sent == "T1 6 transfer B2 F1\n" and last.exit_code == 0
+    expect ask("holds") == held([peanut_hold]) and (log + last.log).count(peanut_hold) == 1
+  })
+}
