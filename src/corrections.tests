@@ -6,7 +6,7 @@ import ./holds
 import ./inspection
 import ./journals { Journal }
 import ./lines { Line }
-import ./lots { History }
+import ./lots { History, Release }
 import ./orders { Name, Recipe }
 import ./plans { Equipment, Limits, Plan }
 import ./plant { split_line }
@@ -27,8 +27,14 @@ fn Label.allergens(self) -> List<Name> {
 type Rounds = Int where 0 <= it <= 12
 
 // A flavor with no label is left out of the plan. In each round, every machine does its job, but
-// in `bad_round` the last of them fails.
-data Run { labels: [Label?; 3], orders: [Flavor; 2], rounds: Rounds, bad_round: Rounds? }
+// in `bad_round` the last of them fails. After the run, every lot that's held may be released.
+data Run {
+  labels: [Label?; 3],
+  orders: [Flavor; 2],
+  rounds: Rounds,
+  bad_round: Rounds?,
+  is_released: Bool,
+}
 
 data PlanFile is Json {
   vessels: Map<Name, Equipment>,
@@ -62,7 +68,7 @@ data Mix { flavor: Text, started_with: Set<Name>, allergens: Set<Name> }
 // `after` has the batches that the vessel had held since it was cleaned.
 data Pour { id: Text, vessel: Text, after: List<Text> }
 
-// An allergen, and the corrected flavor that it came from.
+// An allergen, and the flavor that it came from.
 type Source = (Name, Text)
 
 type Model {
@@ -74,6 +80,8 @@ type Model {
   carried: Map<(Text, Text), Set<Source>> = Map(),
   // Each command that has been sent, such as "pack B1".
   commands: Set<Text> = Set(),
+  // The lines of `holds` that have been released.
+  released: Set<Text> = Set(),
 }
 
 fn Model.correct(edit self, run: Run) {
@@ -91,10 +99,7 @@ fn Model.retrace(edit self) {
   for pour in @pours {
     mix = @mixes[pour.id]
     edit sources = so_far.get_or_insert(pour.id, Set())
-    for allergen in mix.allergens.difference(mix.started_with) {
-      sources.add((allergen, mix.flavor))
-    }
-
+    for allergen in mix.allergens { sources.add((allergen, mix.flavor)) }
     for earlier in pour.after { sources.add_all(@carried[(earlier, pour.vessel)]) }
     @carried[(pour.id, pour.vessel)] = sources
   }
@@ -168,13 +173,21 @@ fn Model.holds(self, line: Line) -> List<Text> {
     }
   }
 
-  reasons
+  reasons.filter(text => not @released.has(text))
 }
 
 fn listed(history: History) -> List<Text> {
   List.filled_by(history.lots.size, at => at + 1).flat_map(number => {
     holds.of_lot(history, number).map(hold => inspection.describe_hold(history, number, hold))
   })
+}
+
+fn release_all(edit journal: Journal) {
+  for number in 1..=journal.history.lots.size {
+    present = holds.of_lot(journal.history, number)
+    if present.is_empty() { continue }
+    journal.add(:lot(number, :released(Release { date: minute(0), note: "fine", holds: present })))
+  }
 }
 
 // Whether each of the example's vessels is washed by hand after a run, if it has no batch.
@@ -221,6 +234,11 @@ fn play(runs: [Run], washes: [Washes] = []) {
         clerk.note_reply(edit journal, line, reply, minute(0))
         line.handle(reply)
       }
+    }
+
+    if run.is_released {
+      release_all(edit journal)
+      model.released.extend(held)
     }
 
     chosen = washes.get(number) else continue

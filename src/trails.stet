@@ -30,6 +30,16 @@ pub type Trail {
 }
   claim every _, at in @latest { at < @visits.size }
   claim every at in 0..@visits.size { has_picked_up_all(@visits, at) }
+  claim every visit in @visits { carries_its_own(visit) }
+
+// A mix is a source of each allergen that it started with, so whatever follows it picks that up.
+spec fn carries_its_own(visit: Visit) -> Bool {
+  every found: Trace {
+    if found.recipe == visit.mix.recipe and visit.mix.allergens.has(found.allergen) {
+      visit.traces.has(found)
+    }
+  }
+}
 
 spec fn draws_on(visit: Visit, earlier: Size) -> Bool {
   visit.follows == earlier or visit.came_from.has(earlier)
