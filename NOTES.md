@@ -88,6 +88,8 @@
   too late to be judged aren't kept.
 - A correction reaches the lots that have started by then. One that starts after a later plan has
   removed the allergen doesn't carry it, until a plan lists it again.
+- A record from when only corrections were traced shows its other holds at once, and its next run
+  logs them.
 - A lot that's on the line can be held and released, even while it's being dumped.
 - A wash leaves the date that `status` shows, from which the next run counts the time between runs.
 - If the disk fails at the very last step of its save, a wash exits 1 though it may have been

@@ -43,9 +43,14 @@ whatever later plans list.
     tmp/main holds --state data                        # each reason to hold product
     tmp/main release 2 "lab found none" --state data   # clear its present holds
 
-A lot is held for each allergen that it carries and didn't start with, and if it was discarded after
-its pack was ordered. One that has been dumped with no pack ordered isn't listed. A run logs each
-new hold. After a release, a different reason holds the lot again.
+A lot picks up what earlier lots carried into a vessel since its last confirmed clean, and carries
+that on. It makes no difference whether their recipes always listed it or were corrected. A lot is
+held:
+- for each allergen that it carries and didn't start with, once for each recipe that it came from
+- if it was discarded after its pack was ordered
+
+One that has been dumped with no pack ordered isn't listed. A run logs each new hold. After a
+release, a different reason holds the lot again.
 
 `holds` exits 3 if anything is held. All four exit 1 for a missing or damaged record, or an unknown
 lot. `release` also exits 1 during a run or if the lot isn't held, and 2 for a blank note.
@@ -182,9 +187,9 @@ vessels a lot went through, which lots it followed there with no clean between, 
 or its dump was ordered. **That the history has those right, and that `holds` lists every lot that
 it should, is only tested.**
 - A correction reaches every lot so far of its recipe that started without the allergen.
-- A corrected allergen passes on to each lot that followed, and from there to that lot's later
-  vessels, however long the chain and however late the correction. It reaches no other lot. Only
-  corrected allergens are traced, and not those that an earlier lot started with.
+- Each allergen that a lot started with, or gained by a correction, passes on to each lot that
+  followed, and from there to that lot's later vessels, however long the chain and however late the
+  correction. It reaches no other lot.
 - Nothing that's added to the history removes a lot, changes what it started with or takes away
   anything that it carries.
 - A clean or a wash changes no reason to hold a lot.

@@ -63,7 +63,9 @@ pub fn note_corrections(edit journal: Journal, plan: Plan) {
     recipe = plan.recipes.get(visit.mix.recipe) else continue
     for allergen in recipe.allergens {
       found = Trace { allergen, recipe: visit.mix.recipe }
-      if visit.mix.is_corrected_by(found) and not visit.traces.has(found) { corrections.add(found) }
+      if visit.mix.is_corrected_by(found) and not visit.corrected.has(found) {
+        corrections.add(found)
+      }
     }
   }
 

@@ -56,6 +56,7 @@ pub fn Controller.open(take plan: Plan, take folder: Path) -> Controller {
   }
 
   var journal = journals.load(folder, record)
+  if not record.has_logged_listed_holds { journal.renew_listed_holds() }
   if record.history_bytes is none { clerk.adopt(edit journal, record.line) }
   if date < record.saved_at {
     log("the date has gone back, so the time since the last run isn't counted")
@@ -238,7 +239,14 @@ fn Controller.save(edit self) {
   (saved_at, line_time) = (Clock.now(), @now())
   clerk.note_orders(edit @journal, @line, @plan, saved_at)
   history_bytes = @journal.write(@folder)
-  records.save(@folder, Record { saved_at, line_time, line: @line, history_bytes })
+  records.save(@folder, Record {
+    saved_at,
+    line_time,
+    line: @line,
+    history_bytes,
+    has_logged_listed_holds: true,
+  })
+
   @date_lead = saved_at - line_time
   for change in report.changes(@saved, @line) { log(system.unquoted_line(change)) }
   for (number, hold) in @journal.take_new_holds() {

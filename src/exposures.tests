@@ -1,8 +1,8 @@
 // Holds for an allergen that some recipe listed all along, after runs of the real main.
-import server/scenarios
-import ./histories { ask, heated, held, peanut_hold }
+import server/scenarios { write_file }
+import ./histories { ask, heated, held, old_hold, old_vanilla, peanut_hold, remembering, saved }
 import ./main
-import ./reruns { plan_json, run }
+import ./reruns { empty, plan_json, run, write_old_record }
 
 with scenarios
 
@@ -45,5 +45,35 @@ test "a lot that's released for a typo is held again when it meets another recip
     last = run(plan_with(plain), "T1 6 done\nF1 4 done\nF1 5 done\n")
     expect last.first_sent == "T1 6 transfer B2 F1\n" and last.exit_code == 0
     expect ask("holds") == held([peanut_hold]) and (log + last.log).count(peanut_hold) == 1
+  })
+}
+
+test "a record from when only corrections were traced has its other holds, which one run logs" {
+  with_swirl_packed(() => {
+    _ = run(plan_with(nutty), "P1 7 {heated}\n")
+    _ = run(plan_with(nutty), "P1 8 done\nT1 5 done\n")
+    older = saved("line.json").replace(`,"has_logged_listed_holds":true`, "")
+    write_file("s/line.json", older)
+    expect ask("holds") == held([peanut_hold, "lot 2: B2 may contain peanut, from vanilla"])
+
+    if each(true, false) { expect ask("washed P1").stderr == "" }
+    log = run(plan_with(plain), "").log + run(plan_with(plain), "").log
+    expect log.count(peanut_hold) == 1 and log.count("may contain") == 1
+  })
+}
+
+test "an older record's batch is held for what a recipe before it listed, and that's logged once" {
+  scenarios.run(main.main, autostart: false, () => {
+    both = `"swirl": ["milk", "peanut"], "vanilla": ["milk", "peanut"]`
+    vessels = [
+      remembering("P1", "pasteurizing", empty, both),
+      remembering("T1", "aging", old_vanilla(`"working"`), ""),
+    ]
+
+    write_old_record(Clock.now(), vessels.join(","))
+    var log = if each(true, false) { ask("washed P1").stderr } else { "" }
+    for _ in 0..2 { log += run(plan_json(nutty, plain, []), "").log }
+    expect ask("holds") == held([old_hold, "lot 1: B1 may contain peanut, from vanilla"])
+    expect log.count(old_hold) == 1
   })
 }

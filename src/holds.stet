@@ -13,8 +13,11 @@ pub fn of_lot(history: History, number: Int) -> List<Hold> {
   if lot.outcome is some(:discarded(_)) and not lot.is_pack_ordered { return [] }
 
   declared = lot.start.order.recipe.allergens
-  var holds = history.trail.visits[lot.visit].traces.keys()
+  visit = history.trail.visits[lot.visit]
+  var holds = visit.corrected
     .filter(found => not declared.has(found.allergen))
+    .union(visit.listed.filter(found => not declared.has(found.allergen)))
+    .keys()
     .sorted_by(found => (found.allergen[..], found.recipe[..]))
     .map(found => Hold.may_contain(found))
   if lot.is_pack_ordered and lot.is_dump_ordered { holds.push(:discarded_after_pack) }
@@ -23,7 +26,8 @@ pub fn of_lot(history: History, number: Int) -> List<Hold> {
 
 // In these rules, `at` is a lot's position, which is one less than its number.
 spec fn carries(history: History, at: Int, found: Trace) -> Bool {
-  history.trail.visits[history.lots[at].visit].traces.has(found)
+  visit = history.trail.visits[history.lots[at].visit]
+  visit.corrected.has(found) or visit.listed.has(found)
 }
 
 spec fn is_held(history: History, at: Int, hold: Hold) -> Bool {

@@ -81,6 +81,16 @@ fn Journal.watch(edit self, number: Int) {
   }
 }
 
+// Counts a hold as new unless it's one that was found when only corrections were traced.
+pub fn Journal.renew_listed_holds(edit self) {
+  for at, lot in @history.lots {
+    corrected = @history.trail.visits[lot.visit].corrected
+    known = holds.of_lot(@history, at + 1)
+      .filter(hold => if hold is :may_contain(found) { corrected.has(found) } else { true })
+    @held_before[at + 1] = Set.of(known)
+  }
+}
+
 // The holds that have arisen since the last call, with their lots' numbers.
 pub fn Journal.take_new_holds(edit self) -> List<(Int, Hold)> {
   var arisen = List<(Int, Hold)>()

@@ -158,7 +158,8 @@ pub fn History.agrees_with(self, line: Line) -> Bool {
   Set.of(ids) == Set.of(@on_line.keys())
 }
 
-// What the lots have carried into each vessel since its last confirmed clean.
+// The corrected allergens that the lots have carried into each vessel since its last confirmed
+// clean. The line keeps track of the others itself.
 pub fn History.traced_to(self, line: Line) -> Map<Name, Traced> {
   var traced = Map<Name, Traced>()
   for name, vessel in line.vessels {
@@ -174,5 +175,5 @@ pub fn History.traced_to(self, line: Line) -> Map<Name, Traced> {
 }
 
 fn History.allergens_at(self, visit: Size?) -> List<Name> {
-  Set.of(@trail.traces_at(visit).map(found => found.allergen)).keys()
+  Set.of(@trail.corrected_at(visit).map(found => found.allergen)).keys()
 }

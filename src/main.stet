@@ -176,7 +176,11 @@ fn record_wash(folder: Path, vessel: Text) -> u8 {
   name = washable_vessel(record.line, vessel)
 
   // An older record's batches are traced by the recipes that the wash is about to forget.
-  if record.history_bytes is none { clerk.adopt(edit journal, record.line) }
+  if record.history_bytes is none {
+    clerk.adopt(edit journal, record.line)
+    record.has_logged_listed_holds = true  // Its holds are all new, and are logged below.
+  }
+
   record.line.wash(name)
   journal.add(:cleaned(name))
 

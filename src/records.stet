@@ -12,6 +12,8 @@ pub data Record {
   line: Line,
   // How much of the history's file goes with this line. An older record has no history.
   history_bytes: Size? = none,
+  // An older record's runs only traced corrections, and logged no hold for any other allergen.
+  has_logged_listed_holds: Bool = false,
 }
 
 pub Record is Json { is_saved = true }

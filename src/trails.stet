@@ -1,7 +1,7 @@
-// Follows corrected allergens from mix to mix, through the vessels that they've shared.
+// Follows allergens from mix to mix, through the vessels that they've shared.
 import ./orders { Name, Order }
 
-// An allergen, and the corrected recipe that it came from.
+// An allergen, and the recipe that it came from.
 pub data Trace { allergen: Name, recipe: Name }
 
 // `allergens` are those that it started with.
@@ -18,8 +18,10 @@ pub data Visit {
   came_from: List<Size>,
   // The vessel's visit before this one, unless it was cleaned in between.
   follows: Size?,
-  // What the mix carried in, and what it picked up here.
-  traces: Set<Trace>,
+  // What the mix carried in, and what it picked up here. These come from corrections.
+  corrected: Set<Trace>,
+  // These come from what a mix started with. Most visits add none, and share an earlier one's set.
+  listed: Frozen<Set<Trace>>,
 }
 
 // Every visit, in the order that they began.
@@ -35,10 +37,12 @@ pub type Trail {
 // A mix is a source of each allergen that it started with, so whatever follows it picks that up.
 spec fn carries_its_own(visit: Visit) -> Bool {
   every found: Trace {
-    if found.recipe == visit.mix.recipe and visit.mix.allergens.has(found.allergen) {
-      visit.traces.has(found)
-    }
+    if started_with(visit.mix, found) { visit.listed.has(found) }
   }
+}
+
+spec fn started_with(mix: Mix, found: Trace) -> Bool {
+  mix.recipe == found.recipe and mix.allergens.has(found.allergen)
 }
 
 spec fn draws_on(visit: Visit, earlier: Size) -> Bool {
@@ -49,23 +53,34 @@ spec fn draws_on(visit: Visit, earlier: Size) -> Bool {
 spec fn has_picked_up_all(visits: [Visit], at: Int) -> Bool {
   every earlier: Size {
     if draws_on(visits[at], earlier) {
-      earlier < at and every found in visits[earlier].traces { visits[at].traces.has(found) }
+      earlier < at
+        and (every found in visits[earlier].corrected { visits[at].corrected.has(found) })
+        and every found in visits[earlier].listed.value { visits[at].listed.has(found) }
     }
   }
 }
 
-spec fn is_exposed(visits: [Visit], visit: Visit, found: Trace) -> Bool {
-  (visit.follows is some(earlier) and earlier < visits.size and visits[earlier].traces.has(found))
-    or any own in visit.came_from { own < visits.size and visits[own].traces.has(found) }
+spec fn is_exposed_to_corrected(visits: [Visit], visit: Visit, found: Trace) -> Bool {
+  (visit.follows is some(earlier)
+      and earlier < visits.size
+      and visits[earlier].corrected.has(found))
+    or any own in visit.came_from { own < visits.size and visits[own].corrected.has(found) }
+}
+
+spec fn is_exposed_to_listed(visits: [Visit], visit: Visit, found: Trace) -> Bool {
+  (visit.follows is some(earlier) and earlier < visits.size and visits[earlier].listed.has(found))
+    or any own in visit.came_from { own < visits.size and visits[own].listed.has(found) }
 }
 
 // It gains the trace just if that's its own correction or it was exposed to it, and gains no other.
 spec fn is_corrected(visits: [Visit], was: Visit, now: Visit, found: Trace) -> Bool {
   is_own = was.mix.recipe == found.recipe and not was.mix.allergens.has(found.allergen)
   (now.mix, now.came_from, now.follows) == (was.mix, was.came_from, was.follows)
-    and now.traces.has(found) == (was.traces.has(found) or is_own or is_exposed(visits, was, found))
+    and identical(now.listed, was.listed)
+    and now.corrected.has(found)
+      == (was.corrected.has(found) or is_own or is_exposed_to_corrected(visits, was, found))
     and every other: Trace {
-      other == found or now.traces.has(other) == was.traces.has(other)
+      other == found or now.corrected.has(other) == was.corrected.has(other)
     }
 }
 
@@ -83,17 +98,42 @@ pub fn Trail.enter(edit self, vessel: Name, take mix: Mix, take came_from: List<
   }
 
   claim every found: Trace {
-    @visits[result].traces.has(found) == is_exposed(old @visits, @visits[result], found)
+    @visits[result].corrected.has(found)
+      == is_exposed_to_corrected(old @visits, @visits[result], found)
+  }
+
+  claim every found: Trace {
+    @visits[result].listed.has(found)
+      == (started_with(old mix, found) or is_exposed_to_listed(old @visits, @visits[result], found))
   }
 
   follows = copy @latest.get(vessel)
-  var traces = @traces_at(follows)
-  for earlier in came_from { traces.add_all(@visits[earlier].traces) }
+  var corrected = @corrected_at(follows), listed = Frozen.of(mix.traces())
+  if follows is some(earlier) { listed = merge(@visits[earlier].listed, listed) }
+  for earlier in came_from {
+    corrected.add_all(@visits[earlier].corrected)
+    listed = merge(@visits[earlier].listed, listed)
+  }
 
   position = @visits.size
-  @visits.push(Visit { mix, came_from, follows, traces })
+  @visits.push(Visit { mix, came_from, follows, corrected, listed })
   @latest[vessel] = position
   position
+}
+
+fn Mix.traces(self) -> Set<Trace> {
+  claim every found: Trace { result.has(found) == started_with(self, found) }
+
+  Set.of(@allergens.map(allergen => Trace { allergen, recipe: @recipe }))
+}
+
+// Their union, which is only a new set if neither has all of the other.
+fn merge(a: Frozen<Set<Trace>>, b: Frozen<Set<Trace>>) -> Frozen<Set<Trace>> {
+  claim every found: Trace { result.has(found) == (a.has(found) or b.has(found)) }
+
+  if a.has_all(b.value) { return a }
+  if b.has_all(a.value) { return b }
+  Frozen.of(a.value.union(b.value))
 }
 
 pub fn Trail.clean(edit self, vessel: Name) {
@@ -117,9 +157,9 @@ pub fn Trail.correct(edit self, found: Trace) {
 
     visit = @visits[at]
     if visit.mix.is_corrected_by(found)
-        or (visit.follows is some(earlier) and @visits[earlier].traces.has(found))
-        or visit.came_from.any(own => @visits[own].traces.has(found)) {
-      @visits[at].traces.add(found)
+        or (visit.follows is some(earlier) and @visits[earlier].corrected.has(found))
+        or visit.came_from.any(own => @visits[own].corrected.has(found)) {
+      @visits[at].corrected.add(found)
     }
   }
 }
@@ -128,6 +168,6 @@ pub fn Mix.is_corrected_by(self, found: Trace) -> Bool {
   @recipe == found.recipe and not @allergens.has(found.allergen)
 }
 
-pub fn Trail.traces_at(self, visit: Size?) -> Set<Trace> {
-  if visit is some(at) { @visits[at].traces } else { Set() }
+pub fn Trail.corrected_at(self, visit: Size?) -> Set<Trace> {
+  if visit is some(at) { @visits[at].corrected } else { Set() }
 }
