@@ -77,3 +77,31 @@ test "an older record's batch is held for what a recipe before it listed, and th
     expect log.count(old_hold) == 1
   })
 }
+
+// B1 has been dumped from P1. B2 lists peanut by mistake, so it's being filled there with no clean.
+fn with_mistaken_vanilla(scene: fn()) {
+  scenarios.run(main.main, autostart: false, () => {
+    expect run(plan_with(nutty), "P1 1 done\nT1 1 done\n").first_sent == "P1 1 clean\nT1 1 clean\n"
+    expect run(plan_with(nutty), "P1 2 failed jam\nP1 3 done\n").first_sent
+      == "P1 2 fill B1 swirl 500\n"
+    scene()
+  })
+}
+
+test "removing a mistaken allergen holds the lot that picked it up, though it's listed again" {
+  with_mistaken_vanilla(() => {
+    expect ask("holds") == held([])
+    removed = run(plan_with(plain), "P1 4 done\n")
+    expect removed.first_sent == "P1 4 fill B2 vanilla 500\n" and removed.exit_code == 1
+    expect ask("holds") == held([peanut_hold]) and removed.log.count(peanut_hold) == 1
+
+    again = run(plan_with(nutty), "P1 5 busy\n")
+    expect again.first_sent == "P1 5 heat B2 80.00 25\n" and not again.log.contains("may contain")
+    expect ask("holds") == held([peanut_hold])
+    expect ask("lot 2").stdout.ends_with("held: B2 may contain peanut, from swirl\n")
+
+    expect ask("release 2 tested").exit_code == 0
+    _ = run(plan_with(plain), "")
+    expect ask("holds") == held([])
+  })
+}
