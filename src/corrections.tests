@@ -62,8 +62,8 @@ fn Run.plan(self, number: Int) -> Plan {
   plans.parse(json.encode(file)) catch e { panic("that plan is valid: {e}") }
 }
 
-// A batch's allergens at its start, and as far as any plan has told since.
-data Mix { flavor: Text, started_with: Set<Name>, allergens: Set<Name> }
+// A batch's allergens: those that any plan has listed since it started, and those that all have.
+data Mix { flavor: Text, allergens: Set<Name>, always_listed: Set<Name>, started_with: Set<Name> }
 
 // `after` has the batches that the vessel had held since it was cleaned.
 data Pour { id: Text, vessel: Text, after: List<Text> }
@@ -87,7 +87,9 @@ type Model {
 fn Model.correct(edit self, run: Run) {
   for _, edit mix in @mixes {
     flavor = Flavor.from_name(mix.flavor) else panic("it's one of ours")
-    if run.labels[Int(flavor)] is some(label) { mix.allergens.extend(label.allergens()) }
+    label = run.labels[Int(flavor)] else continue
+    mix.allergens.extend(label.allergens())
+    mix.always_listed.retain_all(Set.of(label.allergens()))
   }
 
   @retrace()
@@ -130,7 +132,12 @@ fn Model.see(edit self, standing: [Text], plan: Plan) {
     if not @mixes.has(id) {
       made = plan.orders[id]
       allergens = Set.of(made.recipe.allergens)
-      @mixes[id] = Mix { flavor: made.recipe_name, started_with: allergens, allergens }
+      @mixes[id] = Mix {
+        flavor: made.recipe_name,
+        allergens,
+        always_listed: allergens,
+        started_with: allergens,
+      }
     }
 
     expect @is_safe(vessel, @mixes[id].allergens, id)
@@ -162,8 +169,10 @@ fn Model.holds(self, line: Line) -> List<Text> {
     is_on_line = line.vessels.any((_, vessel) => vessel.batch()?.order.id == id)
     if not is_on_line and not @commands.has("pack {id}") { continue }
     pour = @pours.last_where(each => each.id == id) else panic("it was filled")
+    mix = @mixes[id]
     for (allergen, flavor) in @carried[(id, pour.vessel)].keys().sorted() {
-      if not @mixes[id].started_with.has(allergen) {
+      expected = if flavor == mix.flavor { mix.started_with } else { mix.always_listed }
+      if not expected.has(allergen) {
         reasons.push("lot {at + 1}: {id} may contain {allergen}, from {flavor}")
       }
     }
@@ -262,6 +271,15 @@ test "mix only goes where it's safe, when the first plans list no allergens" (
 ) {
   bare: Label? = Label { has_egg: false, has_peanut: false }
   play(early.map(run => Run { ..run, labels: [bare; 3] }) + late)
+}
+
+// With no cleans at first, each lot picks up something that a later plan may remove.
+test "a lot is held for what it picked up, when the first plans list every allergen" (
+  early: [Run; 4],
+  late: [Run; 3],
+) {
+  full: Label? = Label { has_egg: true, has_peanut: true }
+  play(early.map(run => Run { ..run, labels: [full; 3] }) + late)
 }
 
 test "a wash counts as a clean, for corrections and tracing too" (
