@@ -21,8 +21,8 @@
 7. A stop, a crash or a power cut loses track of no batch and no allergen, and makes no order twice.
 8. A vessel that's out of service takes no new batch, and still keeps its own until it's confirmed
    empty.
-9. Any lot that may have been packed with an allergen that it didn't start with is listed until it's
-   released for that.
+9. Any lot that may have been packed with an allergen that it didn't start with, or with another
+   recipe's that a plan has since removed from its own, is listed until it's released for that.
 10. No stop, crash or power cut loses or doubles a lot, or leaves the history disagreeing with the
     line.
 11. No lot is sent on to aging before its passing readings are kept, unless an older record had
@@ -88,6 +88,8 @@
   too late to be judged aren't kept.
 - A correction reaches the lots that have started by then. One that starts after a later plan has
   removed the allergen doesn't carry it, until a plan lists it again.
+- A lot still passes on an allergen that has been removed from its recipe, so a later lot can be
+  held for it, from that recipe.
 - A record from when only corrections were traced shows its other holds at once, and its next run
   logs them.
 - A lot that's on the line can be held and released, even while it's being dumped.

@@ -47,6 +47,8 @@ A lot picks up what earlier lots carried into a vessel since its last confirmed 
 that on. It makes no difference whether their recipes always listed it or were corrected. A lot is
 held:
 - for each allergen that it carries and didn't start with, once for each recipe that it came from
+- likewise for one that it did start with, once a plan has removed that from its recipe, but only
+  where it came from another recipe
 - if it was discarded after its pack was ordered
 
 One that has been dumped with no pack ordered isn't listed. A run logs each new hold. After a
@@ -60,7 +62,9 @@ any history that's newer than line.json is taken for an unfinished save, and wri
 
 **Tracing an older record can miss an exposure.** A record from before lots were kept doesn't say
 what a batch started with, or which vessels it came through. Only what it shows is traced, and its
-batches aren't held for what it leaves out.
+batches aren't held for what it leaves out. A history from before removals were kept only shows one
+if a lot of that recipe then started without the allergen. For any other, run a plan that lists the
+recipe without it.
 
 ## Washing a vessel by hand
 Between runs, tell the controller of a vessel that you've washed.
@@ -106,7 +110,10 @@ changes needs a new recipe name.**
 - What a batch carries never stops its own transfer. But its mix still lacks the allergen, so it
   can't enter another vessel that has held it.
 
-Removing an allergen changes no vessel, no batch on the line and no hold.
+Removing an allergen from a recipe changes no vessel and no batch on the line, and clears no hold.
+Each of the recipe's lots so far that started with it is held if it has picked it up from another
+recipe, or does later. Listing it again undoes none of that. A plan that leaves the recipe out
+removes nothing.
 
 ## The machines
 An instruction is a line, `VESSEL NUMBER COMMAND`. Each vessel's numbers rise, from run to run.
@@ -183,13 +190,14 @@ a confirmed clean or a recorded wash.
 
 ### Lots and holds
 These are written out in src/trails.stet and src/holds.stet. They take the history's word for which
-vessels a lot went through, which lots it followed there with no clean between, and whether its pack
-or its dump was ordered. **That the history has those right, and that `holds` lists every lot that
-it should, is only tested.**
+vessels a lot went through, which lots it followed there with no clean between, what plans have added
+and removed, and whether its pack or its dump was ordered. **That the history has those right, and
+that `holds` lists every lot that it should, is only tested.**
 - A correction reaches every lot so far of its recipe that started without the allergen.
 - Each allergen that a lot started with, or gained by a correction, passes on to each lot that
   followed, and from there to that lot's later vessels, however long the chain and however late the
   correction. It reaches no other lot.
+- A removal reaches just the lots of its recipe that had started by then, and is never undone.
 - Nothing that's added to the history removes a lot, changes what it started with or takes away
   anything that it carries.
 - A clean or a wash changes no reason to hold a lot.
@@ -221,8 +229,8 @@ the line. Names, sizes and times are checked as a plan, a record or a reply is r
   need it.
 - Repeating instructions, writing out just the saved picture's, and exiting on a signal.
 - That a record reads back as it was saved, and survives a crash or a power cut.
-- That the history has each lot, instruction, clean and correction once, agrees with the line after
-  a crash, and has a lot's passing readings before it's sent on.
+- That the history has each lot, instruction, clean, correction and removal once, agrees with the
+  line after a crash, and has a lot's passing readings before it's sent on.
 - Telling the line what was traced, taking up an older record, a lot's longest hold, and what
   `history`, `lot`, `holds` and `release` print.
 - That `washed` refuses just what it should, and that after a crash or a power cut a wash counts for
@@ -234,7 +242,7 @@ and power cuts. The plant checks each instruction against the recipe and what it
 referee checks, to within a second, that each dump and each repeat comes on time, and until the
 first restart, that each dump has a reason. It makes neither check on a day when the disk may fail.
 The scheduler is also run in generated plants whose machines die for good. Generated runs that
-change recipes and wash vessels, and generated days whose machines fail, are each compared with a
-model. For the former, that includes every hold.
+change recipes, release lots and wash vessels, and generated days whose machines fail, are each
+compared with a model. For the former, that includes every hold.
 
 Nothing checks that real machines keep to the rules under "The machines".

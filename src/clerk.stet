@@ -55,9 +55,15 @@ fn adopt_past_recipes(
   }
 }
 
+// Enters what the plan changes about the allergens of the mixes so far.
+pub fn note_corrections(edit journal: Journal, plan: Plan) {
+  note_additions(edit journal, plan)
+  note_removals(edit journal, plan)
+}
+
 // Enters each allergen that the plan lists for a recipe, if it's news about some mix of that
 // recipe.
-pub fn note_corrections(edit journal: Journal, plan: Plan) {
+fn note_additions(edit journal: Journal, plan: Plan) {
   var corrections = Set<Trace>()
   for visit in journal.history.trail.visits {
     recipe = plan.recipes.get(visit.mix.recipe) else continue
@@ -70,6 +76,26 @@ pub fn note_corrections(edit journal: Journal, plan: Plan) {
   }
 
   for found in corrections { journal.add(:corrected(found)) }
+}
+
+// Enters each allergen that a lot started with, and that its recipe's next listing lacks. That's
+// the plan's, or a later lot's, which is all that an older history shows of a removal.
+fn note_removals(edit journal: Journal, plan: Plan) {
+  var next_listed = Map.of_pairs(plan.recipes.map((name, recipe) => (name, recipe.allergens)))
+  for at in reverse 0..journal.history.lots.size {
+    start = copy journal.history.lots[at].start
+    (recipe, allergens) = (start.order.recipe_name, start.order.recipe.allergens)
+    if next_listed.get(recipe) is some(listed) {
+      for allergen in allergens {
+        if not listed.has(allergen) and not journal.history.is_removed(at + 1, allergen) {
+          journal.add(:removed(Trace { allergen, recipe }, at + 1))
+        }
+      }
+    }
+
+    // An older record's batches weren't numbered in the order that they started.
+    if start.found is none { next_listed[recipe] = allergens }
+  }
 }
 
 // Enters what has been ordered since the last call.

@@ -105,3 +105,51 @@ test "removing a mistaken allergen holds the lot that picked it up, though it's 
     expect ask("holds") == held([])
   })
 }
+
+test "a lot is held if it picks up an allergen only after that was removed from its recipe" {
+  with_swirl_packed(() => {
+    orders = [("B2", "vanilla"), ("B3", "vanilla")]
+    mistaken = plan_json(nutty, nutty, orders)
+    _ = run(mistaken, "P1 7 failed\nP1 8 done\n")
+
+    // B3 has peanut from its own recipe, and from no other until it reaches F1.
+    _ = run(plan_json(nutty, plain, orders), "P1 9 done\nP1 10 {heated}\n")
+    expect ask("holds") == held([])
+    frozen = run(mistaken, "P1 11 done\nT1 5 done\n")
+    hold = "lot 3: B3 may contain peanut, from swirl"
+    expect ask("holds") == held([hold]) and frozen.log.count(hold) == 1
+  })
+}
+
+test "a plan that leaves a recipe out removes nothing" {
+  with_mistaken_vanilla(() => {
+    _ = run(plan_json(nutty, plain, []).replace("vanilla", "sorbet"), "")
+    expect ask("holds") == held([])
+  })
+}
+
+test "a removal that an older history didn't keep is found from a lot that started after it" {
+  with_mistaken_vanilla(() => {
+    orders = [("B2", "vanilla"), ("B3", "vanilla")]
+    for replies in ["P1 4 done\nP1 5 {heated}\n", "P1 6 done\nT1 2 done\n", "F1 1 done\n"] {
+      _ = run(plan_json(nutty, nutty, orders[..1]), replies)
+    }
+
+    for replies in ["T1 3 done\n", "P1 7 done\nT1 4 done\n"] {
+      _ = run(plan_json(nutty, plain, orders), replies)
+    }
+
+    whole = saved("history.jsonl")
+    older = whole.lines().filter(text => not text.contains("removed")).join("\n") + "\n"
+    write_file("s/history.jsonl", older)
+    write_file(
+      "s/line.json",
+      saved("line.json")
+        .replace(`"history_bytes":` + "{whole.size}", `"history_bytes":` + "{older.size}"),
+    )
+    expect ask("holds") == held([])
+
+    expect run(plan_json(nutty, nutty, orders), "").log.count(peanut_hold) == 1
+    expect ask("holds") == held([peanut_hold, "lot 3: B3 may contain peanut, from vanilla"])
+  })
+}

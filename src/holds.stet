@@ -1,5 +1,6 @@
 // The reasons to hold a lot's product back.
 import ./lots { Entry, History }
+import ./orders { Name }
 import ./trails { Trace }
 
 pub type Hold = may_contain(Trace) | discarded_after_pack
@@ -12,16 +13,24 @@ pub fn of_lot(history: History, number: Int) -> List<Hold> {
   lot = history.lot(number)
   if lot.outcome is some(:discarded(_)) and not lot.is_pack_ordered { return [] }
 
-  declared = lot.start.order.recipe.allergens
   visit = history.trail.visits[lot.visit]
   var holds = visit.corrected
-    .filter(found => not declared.has(found.allergen))
-    .union(visit.listed.filter(found => not declared.has(found.allergen)))
+    .filter(found => is_undeclared(history, number, found))
+    .union(visit.listed.filter(found => is_undeclared(history, number, found)))
     .keys()
     .sorted_by(found => (found.allergen[..], found.recipe[..]))
     .map(found => Hold.may_contain(found))
   if lot.is_pack_ordered and lot.is_dump_ordered { holds.push(:discarded_after_pack) }
   holds.filter(hold => not lot.released.has(hold))
+}
+
+// A removal says that the lot's own recipe never had the allergen, so only another's counts.
+fn is_undeclared(history: History, number: Int, found: Trace) -> Bool {
+  require history.has(number)
+
+  order = history.lot(number).start.order
+  not order.recipe.allergens.has(found.allergen)
+    or (found.recipe != order.recipe_name and history.is_removed(number, found.allergen))
 }
 
 // In these rules, `at` is a lot's position, which is one less than its number.
@@ -30,11 +39,18 @@ spec fn carries(history: History, at: Int, found: Trace) -> Bool {
   visit.corrected.has(found) or visit.listed.has(found)
 }
 
+spec fn was_removed(history: History, at: Int, allergen: Name) -> Bool {
+  own = Trace { allergen, recipe: history.lots[at].start.order.recipe_name }
+  history.removals.get(own) is some(lot_count) and at < lot_count
+}
+
 spec fn is_held(history: History, at: Int, hold: Hold) -> Bool {
   lot = history.lots[at]
   not lot.released.has(hold) and match hold {
     :may_contain(found) => carries(history, at, found)
-      and not lot.start.order.recipe.allergens.has(found.allergen)
+      and (not lot.start.order.recipe.allergens.has(found.allergen)
+        or (found.recipe != lot.start.order.recipe_name
+          and was_removed(history, at, found.allergen)))
       and (lot.is_pack_ordered or lot.outcome is none or lot.outcome is some(:packed))
     :discarded_after_pack => lot.is_pack_ordered and lot.is_dump_ordered
   }
@@ -61,6 +77,19 @@ pub spec fn are_kept(before: History, after: History, entry: Entry) -> Bool {
           after.lots[at].is_pack_ordered and is_held(after, at, hold) != releases(entry, at, hold)
         }
       }
+  }
+}
+
+// A removal reaches just the lots of its recipe that had started, and nothing undoes it.
+pub spec fn follow_removal(before: History, after: History, entry: Entry) -> Bool {
+  every at, lot in after.lots {
+    every allergen: Name {
+      was_removed(after, at, allergen)
+        == ((at < before.lots.size and was_removed(before, at, allergen))
+          or (entry is :removed(found, lot_count)
+            and at < lot_count
+            and found == Trace { allergen, recipe: lot.start.order.recipe_name }))
+    }
   }
 }
 

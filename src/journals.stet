@@ -67,7 +67,7 @@ pub fn Journal.add(edit self, take entry: Entry) {
   match entry {
     :started(number, _) => @held_before[number] = Set()
     :lot(number, _) => @watch(number)
-    :corrected(_) => for number in 1..=@history.lots.size { @watch(number) }
+    :corrected(_) | :removed(_, _) => for number in 1..=@history.lots.size { @watch(number) }
     :cleaned(_) | :remembered(_) => {}
   }
 

@@ -39,6 +39,8 @@ pub type Entry =
   | lot(number: Int, event: Event)
   | cleaned(vessel: Name)
   | corrected(Trace)
+  // A plan listed the recipe without the allergen, after this many lots had started.
+  | removed(found: Trace, lot_count: Size)
   | remembered(Remembered)
 
 pub Entry is Json { is_saved = true }
@@ -62,6 +64,8 @@ pub type History {
   // The number of each lot that's on the line, by its order's id.
   pub readonly on_line: Map<Name, Int> = Map(),
   pub readonly trail: Trail,
+  // How many lots had started when a plan last removed each allergen from its recipe.
+  pub readonly removals: Map<Trace, Size> = Map(),
   // The stage and the visit of each recipe that an older record remembered.
   remembered: List<(Stage, Size)> = [],
 }
@@ -70,6 +74,7 @@ pub type History {
       and @trail.visits[lot.visit].mix.recipe == lot.start.order.recipe_name
       and @trail.visits[lot.visit].mix.allergens == lot.start.order.recipe.allergens
   }
+  claim every _, lot_count in @removals { lot_count <= @lots.size }
   claim every past in @remembered { past.1 < @trail.visits.size }
 
 pub fn History.new() -> History { History { trail: Trail.new() } }
@@ -82,11 +87,20 @@ pub fn History.lot(self, number: Int) -> read Lot {
   @lots[number - 1]
 }
 
+// Whether a plan has listed this lot's recipe without the allergen, since the lot started.
+pub fn History.is_removed(self, number: Int, allergen: Name) -> Bool {
+  require @has(number)
+
+  found = Trace { allergen, recipe: @lot(number).start.order.recipe_name }
+  @removals.get(found) is some(lot_count) and number <= lot_count
+}
+
 // Whether this entry could come next.
 pub fn History.allows(self, entry: Entry) -> Bool {
   match entry {
     :started(number, start) => number == @lots.size + 1 and not @on_line.has(start.order.id)
     :lot(number, event) => @has(number) and (@lot(number).outcome is none or event is :released(_))
+    :removed(_, lot_count) => lot_count <= @lots.size
     :cleaned(_) | :corrected(_) | :remembered(_) => true
   }
 }
@@ -96,6 +110,7 @@ pub fn History.add(edit self, entry: Entry) {
   claim @lots.size == (old @lots).size + if entry is :started(_, _) { 1 } else { 0 }
   claim holds.are_kept(old self, self, entry)
   claim if entry is :corrected(found) { holds.reaches_its_lots(self, found) }
+  claim holds.follow_removal(old self, self, entry)
   claim if entry is :cleaned(vessel) {
     not @trail.latest.has(vessel) and holds.stay_the_same(old self, self)
   }
@@ -110,6 +125,7 @@ pub fn History.add(edit self, entry: Entry) {
     :lot(number, event) => @add_event(number, event)
     :cleaned(vessel) => @trail.clean(vessel)
     :corrected(found) => @trail.correct(found)
+    :removed(found, lot_count) => @removals[found] = max(lot_count, @removals.get(found) else 0)
     :remembered(past) => {
       came_from = @possible_origins(past.mix.recipe, past.stage)
       @remembered.push((past.stage, @trail.enter(past.vessel, past.mix, came_from)))

@@ -53,7 +53,7 @@ test "a lot from before a wash is held, and its vessels are clean, whenever the 
 
     expect run(plan_json(["milk", "peanut"], [], [("B3", "vanilla")]), "").first_sent
       == "P1 7 fill B3 vanilla 500\n"
-    expect ask("holds") == held([peanut_hold])
+    expect ask("holds") == held(["lot 2: B2 may contain milk, from swirl", peanut_hold])
   })
 }
 
