@@ -1,0 +1,81 @@
+// Whole days of scheduling, in plants whose machines take their time but are never late.
+import ./lines { Line }
+import ./orders { Name, Order, Stage }
+import ./plans { Equipment, Limits, Plan }
+import ./plant { split_line }
+import ./samples { example_plan, hear, instructions, minute, order }
+import ./scheduler
+
+// The seconds that these jobs take. Aging and freezing take the recipe's, and the rest take none.
+data Pace { heat: Int, pack: Int, clean: Int }
+
+// `most_at_once` counts the batches on the line.
+data Tally { packed: Int, most_at_once: Int }
+
+fn Pace.of(self, words: [Text]) -> Int {
+  match words[0] {
+    "heat" => @heat
+    "pack" => @pack
+    "clean" => @clean
+    "age" | "freeze" => words[2].to_int() else panic("that's the recipe's time")
+    else => 0
+  }
+}
+
+fn play(plan: Plan, pace: Pace) -> Tally {
+  var line = Line.new(), second = 0, most_at_once = 0, ends = Map<Text, Int>()
+  line.follow(plan)
+  while not line.is_done() {
+    now = minute(0) + 1s * second
+    line.expire(now)
+    scheduler.schedule(edit line, plan, now)
+    most_at_once = max(most_at_once, plan.orders.size - line.waiting.size - line.finished.size)
+
+    var is_any_done = false
+    for text in instructions(line) {
+      (name, number, words) = split_line(text)
+      if ends.get_or_insert(text, second + pace.of(words)) > second { continue }
+      hear(edit line, ["{name} {number} done 0:80 25:80"])
+      is_any_done = true
+    }
+
+    if not is_any_done { second += 1 }
+  }
+
+  Tally { packed: line.finished.count((_, made) => made.outcome is :packed), most_at_once }
+}
+
+// `counts` has the number of vessels for each stage.
+fn plan_of(counts: [Int; 3], limits: Limits, orders: [Order]) -> Plan {
+  var vessels = Map<Name, Equipment>()
+  for stage in Stage.all {
+    for i in 0..counts[Int(stage)] {
+      vessels["{stage.name}{i}"] = Equipment { stage, liters: 600 }
+    }
+  }
+
+  Plan { ..example_plan(), vessels, limits, orders: Map.of(orders, each => (each.id, each)) }
+}
+
+fn timed_order(number: Int, aging: Int, freezing: Int) -> Order {
+  var made = order("B{number}", liters: 500)
+  (made.recipe.aging_seconds, made.recipe.freezing_seconds) = (aging, freezing)
+  made
+}
+
+fn limits_of(aging: Int, freezing: Int, cleaning: Int) -> Limits {
+  Limits {
+    pasteurizing_seconds: 600,
+    aging_seconds: aging,
+    freezing_seconds: freezing,
+    cleaning_seconds: cleaning,
+    retry_seconds: 30,
+  }
+}
+
+test "slow packing loses no batch, however many tanks there are, and orders still overlap" {
+  orders = List.filled_by(8, i => timed_order(i + 1, aging: 10, freezing: 2))
+  plan = plan_of([1, each(1, 4), 1], limits_of(aging: 20, freezing: 12, cleaning: 1), orders)
+  tally = play(plan, Pace { heat: 1, pack: 6, clean: 0 })
+  expect tally.packed == 8 and tally.most_at_once > 1
+}
