@@ -79,3 +79,39 @@ test "slow packing loses no batch, however many tanks there are, and orders stil
   tally = play(plan, Pace { heat: 1, pack: 6, clean: 0 })
   expect tally.packed == 8 and tally.most_at_once > 1
 }
+
+type Count = Int where 1 <= it <= 3
+type Span = Int where 1 <= it <= 12
+type Slack = Int where 1 <= it <= 60
+type Margin = Int where 1 <= it <= 2
+data Wanted { is_large: Bool, has_egg: Bool, freezing: Span }
+
+// Each limit is longer than any batch would need if it had the line to itself.
+data Room { aging: Slack, freezing: Margin, cleaning: Margin }
+
+// The orders age for the same time, since README.md promises nothing if one overtakes another.
+test "machines that keep within their limits lose no batch" (
+  counts: [Count; 3],
+  has_small_freezer: Bool,
+  wanted: [Wanted; 8],
+  times: (Count, Span, Slack, Span),
+  room: Room,
+) {
+  (heat, aging, pack, clean) = times
+  orders = List.filled_by(wanted.size, i => {
+    var made = timed_order(i, aging, wanted[i].freezing)
+    if not wanted[i].is_large { made.liters = 100 }
+    if wanted[i].has_egg { made.recipe.allergens = ["egg"] }
+    made
+  })
+
+  longest = wanted.map(each => each.freezing).max() else panic("there are eight")
+  cleaning = clean + room.cleaning
+  limits = limits_of(max(aging, cleaning) + room.aging, longest + pack + room.freezing, cleaning)
+  var plan = plan_of([counts[0], counts[1] * 3, counts[2]], limits, orders)
+  if has_small_freezer {
+    plan.vessels["small"] = Equipment { stage: :freezing, liters: 100 }
+  }
+
+  expect play(plan, Pace { heat, pack, clean }).packed == 8
+}
