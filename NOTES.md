@@ -38,9 +38,10 @@
   way can go on, it's taken that no correction applies to what its vessel held before.
 - Orders start in the plan's order, but one that can't start may be passed by one that can. One
   that has no working vessel for some stage holds up no other.
-- An order starts only when a tank is ready for it, and the working freezers look able to take it
-  before it would overstay. A vessel isn't working while its clean is overdue, or while its batch is
-  being dumped from it or from its sender.
+- An order starts only when a tank is ready for it, and README.md's "When orders start" allows it.
+  That only counts working freezers that are large enough, and no batch that's being dumped. A
+  vessel isn't working while its clean is overdue, or while its batch is being dumped from it or
+  from its sender.
 - Batches on the line get vessels before new orders do, earliest deadline first. For a freezer, a
   batch that has finished aging goes before one that hasn't.
 - A batch gets the smallest vessel that can take it now, or else one that's being cleaned, or else

@@ -87,13 +87,26 @@ See [examples/day.json](examples/day.json). Every field is required.
 - **heating:** the mix must stay at `celsius` or above for `hold_seconds`, with readings at most
   `max_gap_seconds` apart.
 - **A stage's limit** runs from the instruction that sends a batch into a vessel until the machine
-  confirms that it's out again. So allow for filling, waiting and emptying. A batch that has
-  aged may have to wait while a later one is frozen and its freezer is cleaned.
+  confirms that it's out again. So allow for filling, waiting and emptying.
 - **cleaning_seconds** is how long a batch waits for a clean before it looks for another vessel.
 - **retry_seconds** is how often an instruction is repeated until it's done.
 
 **Running an older plan again makes its orders again.** A finished order's id is forgotten as soon
 as a plan leaves it out.
+
+### When orders start
+**The aging, freezing and cleaning limits decide when an order starts.** Each earlier batch may keep
+a freezer for the whole of `freezing_seconds`, and a clean may then take `cleaning_seconds`. An
+order waits until, even so, a freezer would be free before its own `aging_seconds` limit ran out.
+So more orders overlap if the aging limit is longer, or if the other two are shorter.
+
+That can't promise that no batch runs out of time in its tank. It leaves no time for:
+- a later order that ages sooner, and takes the freezer first
+- transfers into and out of the tank, or aging that takes longer than the recipe says
+- a clean that the batch itself needs, if that takes longer than the aging limit
+- a freezer that fails, is late or is taken out of service, or a stop between runs
+
+Raising the freezing or the cleaning limit starts orders later, and so leaves more time for those.
 
 ### Correcting a recipe's allergens
 An allergen that a plan adds to a recipe is taken to have always been in it. So **a mix that really
@@ -241,7 +254,8 @@ The tests run the real program against a simulated plant, with a bad link, faili
 and power cuts. The plant checks each instruction against the recipe and what its vessels hold. A
 referee checks, to within a second, that each dump and each repeat comes on time, and until the
 first restart, that each dump has a reason. It makes neither check on a day when the disk may fail.
-The scheduler is also run in generated plants whose machines die for good. Generated runs that
+The scheduler is also run in generated plants whose machines die for good, and in others whose
+machines are slow but never late. Generated runs that
 change recipes, release lots and wash vessels, and generated days whose machines fail, are each
 compared with a model. For the former, that includes every hold.
 

@@ -233,13 +233,13 @@ test "when the only freezer is broken, orders wait for the next run" {
     // The batches that were already on the line have overstayed.
     status = run_command("status --state state").stdout
     expect status.contains("F1: empty, has held milk (out of service)")
-    expect status.count("F1 failed") == 2 and status.count("out of time in aging") == 3
-    expect status.count("not started") == 7
+    expect status.count("F1 failed") == 2 and status.count("out of time in aging") == 2
+    expect status.count("not started") == 8
 
     day.plant.defects.clear()
     day.stop(is_crash: each(true, false))
     day.restart()
-    expect day.finish(12) == 7
+    expect day.finish(12) == 8
     expect day.controller.stdout().lines().first_where(text => text.starts_with("F1"))
       == "F1 6 clean"
   })

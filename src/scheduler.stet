@@ -76,7 +76,10 @@ fn Round.start_orders(edit self, edit line: Line) {
     order = @plan.orders[id]
 
     // An order that may never start mustn't book vessels that the next could use.
-    if Stage.all.any(stage => count_working(line, stage, order) == 0) { continue }
+    has_vessels = Stage.all.all(
+      stage => line.vessels.any((_, vessel) => is_working(line, vessel, stage, order))
+    )
+    if not has_vessels { continue }
     tank = @book(edit line, :aging, order) else continue
     pasteurizer = @book(edit line, :pasteurizing, order) else continue
     if line.vessels[tank].can_take(order)
@@ -87,26 +90,53 @@ fn Round.start_orders(edit self, edit line: Line) {
   }
 }
 
-// Estimates whether the working freezers can get through the batches on the line before this order
-// would overstay in its tank. It allows for a clean after each of them.
+// Whether a freezer would be free before this order overstayed in its tank, if it got there now.
+// Each earlier batch may keep a freezer for its whole limit, and then a clean may take its own.
 fn Round.can_freeze_in_time(self, line: Line, order: Order) -> Bool {
-  var backlog = 0s
-  for _, vessel in line.vessels {
-    if is_stuck(line, vessel) { continue }
-    if vessel.batch() is some(batch) and batch.step is not :receiving(_) {
-      backlog += batch.order.recipe.time_in(:freezing) + @cleaning_limit()
-    }
+  ahead = bound_for_freezers(line)
+  var free_at = line.vessels.filter_map((_, vessel) => {
+    if is_working(line, vessel, :freezing, order) { @free_at(vessel, ahead) } else { none }
+  })
+
+  // At worst a batch takes a freezer just as this order has aged, unless it's due before then.
+  aged_at = @now + order.recipe.time_in(:aging)
+  for due in ahead.map(each => min(each.due else aged_at, aged_at)).sorted() {
+    edit soonest = free_at.min_by(time => time) else return false
+    soonest = max(soonest, due) + @plan.limits.stay(:freezing) + @cleaning_limit()
   }
 
-  freezers = count_working(line, :freezing, order)
-  freezers > 0 and order.recipe.time_in(:aging) + backlog / freezers < @plan.limits.stay(:aging)
+  free_at.any(time => time < @now + @plan.limits.stay(:aging))
 }
 
-// The vessels of this stage that could take the order, now or once they're free.
-fn count_working(line: Line, stage: Stage, order: Order) -> Int {
-  line.vessels.count((_, vessel) => {
-    vessel.stage == stage and vessel.fits(order) and not is_stuck(line, vessel)
+// A batch that still needs a freezer. `due` is its deadline in its tank, once it has one.
+data Bound { order: Order, due: Moment? }
+
+// One that's in transfer is counted in its receiver.
+fn bound_for_freezers(line: Line) -> List<Bound> {
+  line.vessels.filter_map((_, vessel) => {
+    batch = try vessel.batch()
+    if vessel.stage is :freezing or batch.step is :sending(_) or is_stuck(line, vessel) {
+      return none
+    }
+
+    Bound { order: batch.order, due: if vessel.stage is :aging { batch.deadline } else { none } }
   })
+}
+
+// The latest that a working freezer would be ready for any of these batches.
+fn Round.free_at(self, freezer: Vessel, ahead: [Bound]) -> Moment {
+  match freezer.state {
+    :holding(batch) => batch.deadline + @cleaning_limit()
+    :cleaning(deadline) => deadline
+    :empty if ahead.all(each => freezer.is_clean_for(each.order)) => @now
+    :empty => @now + @cleaning_limit()
+    :cleaning_overdue => panic("that freezer isn't working")
+  }
+}
+
+// Whether this vessel could take the order at this stage, now or once it's free.
+fn is_working(line: Line, vessel: Vessel, stage: Stage, order: Order) -> Bool {
+  vessel.stage == stage and vessel.fits(order) and not is_stuck(line, vessel)
 }
 
 // Whether a vessel is waiting on a machine that may never answer. For a receiver, that's its

@@ -65,7 +65,7 @@ test "an order waits while the freezers have too much ahead of it" {
 
 test "no order starts while the only freezer is stuck" {
   var day = day_of([order("A"), order("B")])
-  day.plan.limits.aging_seconds = 3601
+  (day.plan.limits.aging_seconds, day.plan.limits.cleaning_seconds) = (3601, 3600)
   _ = day.after_first_transfer()
   expect day.after(["T2 2 done", "T2 3 done", "F1 2 failed"]) == ["F1 3 dump A"]
   expect day.after(["F1 3 done"]) == ["P1 5 fill B mix 100"]
@@ -73,7 +73,7 @@ test "no order starts while the only freezer is stuck" {
 
 test "no order starts while the only freezer is waiting on a tank that's stuck" {
   var day = day_of([order("A"), order("B")])
-  day.plan.limits.aging_seconds = 3601
+  (day.plan.limits.aging_seconds, day.plan.limits.cleaning_seconds) = (3601, 3600)
   _ = day.after_first_transfer()
   expect day.after(["T2 2 done", "T2 3 failed"]) == ["T2 4 dump A"]
   expect day.after(["T2 4 done"]) == ["F1 2 dump A"]
@@ -247,18 +247,47 @@ test "nothing waits for a clean that's overdue" {
 
 type SecondFreezer = working | too_small | stuck_cleaning
 
-test "the freezers' backlog is shared among those that are working and large enough" {
+test "an order allows for the whole freezing limit and a clean, unless another freezer is free" {
   var plan =
     plan_of(named("P", 2, :pasteurizing) + named("T", 2, :aging) + named("F", 2, :freezing))
   second = each(SecondFreezer.all)
   if second is :too_small { plan.vessels["F2"].liters = 99 }
 
-  // A takes 600 s to freeze and 1,800 s to clean up after, though it's in two vessels for now.
+  // A may keep a freezer for 1,800 s, and its clean may take 900 s. It's in two vessels for now.
   spare = each(0, 1)
-  plan.limits.aging_seconds = 3600 + spare + if second is :working { 1200 } else { 2400 }
+  plan.limits.cleaning_seconds = 900
+  plan.limits.aging_seconds = 3600 + spare + if second is :working { 1 } else { 2700 }
   var day = day_with(plan, [order("A"), order("B")])
   if second is :stuck_cleaning { day.line.clean("F2", minute(0)) }
   day.line.start(order("A"), "P1", minute(60))
   hear(edit day.line, ["P1 2 done", "P1 3 done 0:80 25:80"])
-  expect day.after([]).has("P2 2 fill B mix 100") == (spare == 1)
+  expect day.after([]).has("P2 2 fill B mix 100") == (spare == 1 or second is :working)
+}
+
+test "an order starts as soon as an earlier batch's deadline in its tank leaves room for it" {
+  var day = day_of([order("A"), order("B")])
+  day.plan.limits.freezing_seconds = 60 * 40
+  day.plan.limits.aging_seconds = 60 * 80
+  _ = day.after_first_transfer()
+
+  // A has to be out of its tank by minute 80, and may then keep the freezer busy until 150.
+  day.now = minute(150 - 80)
+  expect not day.after([]).has("P1 5 fill B mix 100")
+  day.now += 1s
+  expect day.after([]).has("P1 5 fill B mix 100")
+}
+
+test "an order starts as soon as an earlier batch's deadline in the freezer leaves room for it" {
+  var day = day_of([order("A"), order("B")])
+  day.plan.limits.freezing_seconds = 60 * 70
+  day.plan.limits.aging_seconds = 60 * 80
+  _ = day.after_first_transfer()
+  day.now = minute(60)
+  expect day.after(["T2 2 done", "T2 3 done"]) == ["F1 2 freeze A 600"]
+
+  // A may stay until minute 130, and a clean may take until 160.
+  day.now = minute(160 - 80)
+  expect day.after([]) == ["F1 2 freeze A 600"]
+  day.now += 1s
+  expect day.after([]) == ["P1 5 fill B mix 100", "F1 2 freeze A 600"]
 }
