@@ -224,6 +224,18 @@ test "a weak heater costs two batches, when there's a good one beside it" {
   })
 }
 
+test "a stuck pump costs two batches, when there's a good one beside it" {
+  // The limit that runs out is first the tank's, and then the pasteurizer's.
+  limits = Limits { ..tight, aging: each(15, 24) }
+  with_day(List.filled(8, Wanted { flavor: :vanilla }), limits, (edit day) => {
+    day.plant.stuck_pumps.add("P1")
+    day.play(3000)
+    expect day.controller.exit_code() == 3 and day.finish(8) == 6
+    expect day.controller.stderr().count("out of service for the rest of this run") == 1
+    expect day.controller.stderr().contains("P1: out of service for the rest of this run")
+  })
+}
+
 test "when the only freezer is broken, orders wait for the next run" {
   with_day(a_dozen(), (edit day) => {
     day.plant.defects["F1"] = :breaks

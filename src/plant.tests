@@ -56,6 +56,8 @@ pub type Plant {
   pub luck: List<Luck> = [],
   // How these machines get on whenever they heat, age or freeze.
   pub defects: Map<Text, Luck> = Map(),
+  // These machines stay busy with a transfer until it's replaced.
+  pub stuck_pumps: Set<Text> = Set(),
   second: Int = 0,
   in_transit: List<Message> = [],
   filled: Set<Text> = Set(),
@@ -197,7 +199,7 @@ fn Plant.pour(edit self, batch: Str, name: Str) {
 fn Plant.finish_job(edit self, name: Str) {
   edit machine = @machines[name]
   job = copy machine.job else return
-  if job.ends_at > @second { return }
+  if job.ends_at > @second or (job.words[0] == "transfer" and @stuck_pumps.has(name)) { return }
 
   machine.job = none
   machine.answer = "done"
