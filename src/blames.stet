@@ -4,13 +4,13 @@ import ./discards
 import ./lines { Line }
 import ./vessels { Vessel }
 
-// A receiver is dumped for its sender's reason, and a wait or a transfer needs two vessels.
+// A vessel answers for any instruction of its own that spoils a batch, whichever limit ran out. A
+// receiver has no instruction, and nor has a vessel whose batch is waiting.
 spec fn is_at_fault(was: Vessel, now: Vessel) -> Bool {
   :holding(batch) = was.state else return false
   match (batch.step, discards.reason_in(now)) {
-    (:receiving(_) | :dumping(_, _), _) => false
-    (_, some(:machine_failed(_) | :underheated)) => true
-    (:filling | :working | :packing, some(:overstayed(_))) => true
+    (:receiving(_) | :ready | :dumping(_, _), _) => false
+    (_, some(:machine_failed(_) | :underheated | :overstayed(_))) => true
     else => false
   }
 }

@@ -65,8 +65,7 @@ fn Day.wait_for_deadline(edit self) {
   @line.expire(@now)
   for text in before {
     (name, _, words) = split_line(text)
-    if words[0] is "fill" | "heat" | "age" | "freeze" | "pack"
-        and not instructions(@line).has(text) {
+    if words[0] is not ("clean" | "dump") and not instructions(@line).has(text) {
       @spoiled.increment(name)
     }
   }
