@@ -46,8 +46,9 @@
   batch that has finished aging goes before one that hasn't.
 - A batch gets the smallest vessel that can take it now, or else one that's being cleaned, or else
   one is cleaned for it. An order is never split.
-- A batch is discarded if its machine reports a failure. A failed transfer is blamed on the sender.
-  Nobody is blamed for a transfer or a wait that runs out of time, or for a failed clean or dump.
+- A batch is discarded if its machine reports a failure. Nobody is blamed for a failed clean or
+  dump.
+- A transfer that runs out of time is blamed on its sender, however little time it had.
 - A limit that ran out between runs is blamed in the run that finds it.
 - A dip in temperature starts the hold again, so a batch passes if its readings show one whole,
   unbroken hold.

@@ -149,10 +149,11 @@ may be lost, delayed, repeated or reordered, as long as each machine keeps to th
 A line of more than 1,000,000 bytes before its newline is logged once, and skipped.
 
 A vessel is blamed when a batch is discarded because its machine reported a failure, its readings
-fell short, or time ran out during its fill, heat, age, freeze or pack. If it's blamed for two
-batches in one run, and hasn't passed on or packed one between them, it's out of service for the
-rest of that run. Orders and batches with no other vessel wait, under their usual limits. The next
-run whose plan lists it brings it back, and cleans it first.
+fell short, or time ran out during its fill, heat, age, freeze, transfer or pack. A transfer is
+blamed on its sender alone, whichever vessel's limit ran out, and nobody is blamed for a wait. If a
+vessel is blamed for two batches in one run, and hasn't passed on or packed one between them, it's
+out of service for the rest of that run. Orders and batches with no other vessel wait, under their
+usual limits. The next run whose plan lists it brings it back, and cleans it first.
 
 ## What's proved
 The proofs are about the controller's own picture of the line and its lots. Getting the right plans,

@@ -291,11 +291,11 @@ pub fn Vessel.expire(edit self, now: Moment, all: Map<Name, Vessel>) {
   } else if @batch()?.step is some(:sending(to))
       and all[to].batch() is some(received)
       and received.deadline <= deadline {
-    @discard(:overstayed(all[to].stage))
-  } else if @batch()?.step is some(:filling | :working | :packing) {
-    @discard_with_blame(:overstayed(@stage))
+    @discard_with_blame(:overstayed(all[to].stage))
+  } else if @batch()?.step is some(:ready) {
+    @discard(:overstayed(@stage))  // It was waiting for another vessel.
   } else {
-    @discard(:overstayed(@stage))  // The delay may have been another vessel's fault.
+    @discard_with_blame(:overstayed(@stage))
   }
 }
 
