@@ -5,6 +5,7 @@ import fcntl
 import json
 import os
 import re
+import shutil
 import signal
 import statistics
 import subprocess
@@ -158,6 +159,25 @@ def stalled_log_holds_up_no_deadline():
     assert controller.wait() == 0
 
 
+# The lines of a log, without their dates. Each has to be whole.
+def messages(log):
+    lines = [re.fullmatch(r"\d{4}-\d\d-\d\dT[\d:.]+Z (.+)", line) for line in log.splitlines()]
+    assert log.endswith("\n") and all(lines), "a line is torn"
+    return [line[1] for line in lines]
+
+
+def late_reader_gets_each_hold_once():
+    assert play(start("packed", 100), set()) == 0
+    repeat_history("packed", lots=100, days=20)
+    shutil.copytree("packed", "late")
+    controller = start("late", 0, stderr=subprocess.PIPE, added=["sesame"])
+    time.sleep(2)
+    logged = [text for text in messages(controller.stderr.read().decode()) if "may contain" in text]
+    assert controller.wait() == 0
+    held = ask("late", "holds").splitlines()
+    assert len(held) >= 2000 and logged == held, f"{len(logged)} lines for {len(held)} holds"
+
+
 def endless_reply_is_skipped():
     controller = start("endless", 1)
     replies = open(controller.stdin.fileno(), "wb", closefd=False)
@@ -178,4 +198,5 @@ large_day_with_a_restart()
 many_held_lots_slow_no_reply()
 full_pipe_holds_up_no_deadline_or_signal()
 stalled_log_holds_up_no_deadline()
+late_reader_gets_each_hold_once()
 endless_reply_is_skipped()
