@@ -1,15 +1,21 @@
 #!/usr/bin/env python3
 # Plays the machines to the built program, $PROGRAM, with real pipes, signals and time.
 # ORDERS sets the size of the large day.
+import errno
 import fcntl
+import itertools
 import json
 import os
+import pty
+import random
 import re
 import shutil
 import signal
+import socket
 import statistics
 import subprocess
 import time
+from concurrent.futures import ThreadPoolExecutor
 
 PROGRAM = os.environ["PROGRAM"]
 
@@ -26,7 +32,7 @@ def start(state, orders, limit=600, stdout=subprocess.PIPE, stderr=None, added=(
         for i, allergens in enumerate([[], ["milk"], ["milk", "peanut"]])
     }
     limits = {f"{stage}_seconds": limit for stage in ["pasteurizing", "aging", "freezing"]}
-    with open("plan.json", "w") as plan:
+    with open(f"{state}.json", "w") as plan:
         json.dump({
             "vessels": vessels,
             "recipes": recipes,
@@ -34,7 +40,7 @@ def start(state, orders, limit=600, stdout=subprocess.PIPE, stderr=None, added=(
             "limits": {**limits, "cleaning_seconds": 5, "retry_seconds": 1},
         }, plan)
     with open(f"{state}.log", "a") as log:
-        command = [PROGRAM, "run", "plan.json", "--state", state]
+        command = [PROGRAM, "run", f"{state}.json", "--state", state]
         return subprocess.Popen(command, stdin=subprocess.PIPE, stdout=stdout, stderr=stderr or log, bufsize=0)
 
 
@@ -178,6 +184,85 @@ def late_reader_gets_each_hold_once():
     assert len(held) >= 2000 and logged == held, f"{len(logged)} lines for {len(held)} holds"
 
 
+STREAMS = {
+    "pipe": os.pipe,
+    "socket": lambda: [end.detach() for end in socket.socketpair()],
+    "terminal": pty.openpty,
+}
+
+# The first line that's logged at the end of a run, and its exit code.
+ENDINGS = {
+    "finish": ("every order is finished", 0),
+    "signal": ("stopped by a signal", 0),
+    "lost_link": ("stopped: the machines' replies have ended", 1),
+}
+
+
+# Brings a run that has thousands of holds to log to its end, before any of its log is read.
+def end_unread(state, stream, ending, allergen="sesame"):
+    shutil.copytree("packed", state)
+    reader, writer = STREAMS[stream]()
+    controller = start(state, 0 if ending == "finish" else 101, stderr=writer, added=[allergen])
+    os.close(writer)
+    if ending == "finish":
+        wait_for_status(state, allergen)
+    else:
+        controller.stdout.readline()
+        if ending == "signal":
+            controller.terminate()
+        else:
+            controller.stdin.close()
+    return controller, reader
+
+
+def read_log(reader, size=65536, gap=0):
+    log = b""
+    try:
+        while piece := os.read(reader, size):
+            log += piece
+            time.sleep(gap)
+    except OSError as error:
+        assert error.errno == errno.EIO  # That's how a terminal ends.
+    return messages(log.decode())
+
+
+def log_is_complete(state, stream, ending, allergen, pause, size, gap):
+    controller, reader = end_unread(state, stream, ending, allergen)
+    time.sleep(pause)
+    logged = read_log(reader, size, gap)
+    last_words, exit_code = ENDINGS[ending]
+    assert controller.wait() == exit_code
+    assert [text for text in logged if "may contain" in text] == ask(state, "holds").splitlines()
+    assert len(set(logged)) == len(logged)
+    assert logged[logged.index(last_words) + 1:] == [f"  {text}" for text in status(state).splitlines()[1:]]
+
+
+def stalled_reader_only_loses_the_end(state, ending):
+    controller, reader = end_unread(state, "pipe", ending)
+    if ending == "finish":
+        time.sleep(1)
+        controller.terminate()
+    assert controller.wait(30) == 0
+    logged = [text for text in read_log(reader) if "may contain" in text]
+    assert logged and logged == ask(state, "holds").splitlines()[:len(logged)]
+
+
+def log_has_each_line_once_however_its_read():
+    rng = random.Random(1)
+    readers = [
+        (stream, ending, "x" * rng.randint(1, 40), rng.uniform(0, 2), rng.choice([100, 5000, 65536]), 0)
+        for stream, ending in itertools.product(STREAMS, ENDINGS)
+    ]
+    readers.append(("pipe", "signal", "sesame", 1, 4096, 0.1))  # It's still reading 5 s after the signal.
+    readers.append(("pipe", "lost_link", "sesame", 7, 4096, 0))  # With no signal, it's waited for.
+    cases = [(log_is_complete, *reader) for reader in readers]
+    cases += [(stalled_reader_only_loses_the_end, ending) for ending in ["finish", "signal"]]
+    with ThreadPoolExecutor(len(cases)) as pool:
+        runs = [pool.submit(check, f"log{i}", *rest) for i, (check, *rest) in enumerate(cases)]
+    failures = [f"{case[1:]}: {run.exception()!r}" for case, run in zip(cases, runs) if run.exception()]
+    assert not failures, "\n".join([f"{len(failures)} of {len(cases)} readers:", *failures])
+
+
 def endless_reply_is_skipped():
     controller = start("endless", 1)
     replies = open(controller.stdin.fileno(), "wb", closefd=False)
@@ -199,4 +284,5 @@ many_held_lots_slow_no_reply()
 full_pipe_holds_up_no_deadline_or_signal()
 stalled_log_holds_up_no_deadline()
 late_reader_gets_each_hold_once()
+log_has_each_line_once_however_its_read()
 endless_reply_is_skipped()
