@@ -29,6 +29,7 @@
     passed it.
 12. A wash changes no other vessel, and clears no hold.
 13. After a crash or a power cut, a wash counts for both the line and tracing, or for neither.
+14. No line of the log is written twice.
 
 ## Other rules
 - A vessel that's new to the record, or back in service, is cleaned before its first use. A clean
@@ -72,7 +73,8 @@
   history is cut short or has other lots on the line, or if only its history is left. `status`
   doesn't read the history.
 - The line carries on if its log isn't read. Up to 100,000 lines wait, and the log says how many
-  more were dropped. A crash loses those that are waiting.
+  more were dropped. A crash loses those that are waiting. A run keeps its state folder locked until
+  it has finished with the log.
 - A run stops if the link closes or the record can't be saved.
 - A run ends by itself once every order is finished. It waits forever for a dump, or for an order
   whose vessels are out of service. It waits for a clean that no order needs until that's overdue.

@@ -16,6 +16,10 @@ Build it with `stet build`, which writes tmp/main.
 logs to standard error. Connect the first two to the plant's gateway. Ctrl-C, SIGTERM or SIGHUP
 stops it. Use the same state folder every day, since it remembers what each vessel has held.
 
+At the end of a run, it waits for the log to be read. **After a signal, it gives up on a reader that
+takes nothing for 5 seconds, and the rest of the log is lost without a word.** The last line may
+then be cut short. No later run logs those lines, but `holds` and `status` show where things stand.
+
 **The computer mustn't sleep during a run,** since that time wouldn't count against any limit. If a
 run starts at a date more than 60 seconds before that of the last save, there's no telling how long
 the batches on the line have stood, and they're all discarded.
@@ -235,7 +239,7 @@ the line. Names, sizes and times are checked as a plan, a record or a reply is r
 
 ## What's only tested
 - Reading plans and replies, skipping the whole of a line that's too long, the words and numbers in
-  each instruction, and the log.
+  each instruction, and that the log has each line once, whole and in order.
 - Keeping time, within a run and between runs, comparing the right dates at startup, and waking for
   a deadline.
 - Starting each order with the plan's recipe and size, deciding when, and choosing its vessels.

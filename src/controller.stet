@@ -40,6 +40,8 @@ pub type Controller {
   started: MonotonicTime,
   // How far the date was ahead of the line's clock, at the last save.
   date_lead: Duration = 0s,
+  // Whether a signal ended `run`, even if its last save then failed.
+  pub readonly has_had_signal: Bool = false,
 }
   claim rules.pours_safely(@line)
 
@@ -95,6 +97,7 @@ pub fn Controller.run(edit self, signals: SignalQueue) -> Ending {
     )
   )
 
+  @has_had_signal = ending is :stopped and write_failure is none
   @save() catch e { return cannot_save(e) }
   if write_failure is some(e) { :failed("can't reach the machines: {e}") } else { ending }
 }

@@ -2,9 +2,12 @@
 // stalls can't hold up the batches.
 import exec
 import net
+import sockets { SignalQueue }
 import tasks
 
 const max_waiting_lines = 100_000
+const patience_after_signal = 5s
+const atomic_pipe_bytes = 4096
 const line_added = tasks.Notify.new()
 
 // `dropped` counts the lines that came after `waiting` was full.
@@ -28,34 +31,64 @@ shared port Backlog = Lines { add, take_all }
 
 default Backlog = Lines { capacity: max_waiting_lines }
 
-// Never waits. The line is written by `write_during`.
+// Never waits. The line is written by a Writer.
 pub fn log(message: LogLine) { Backlog.add(stamped(message)) }
 
-// Waits for the log's reader, so it's only for when no batch is being steered.
+// Waits for the log's reader, so it's only for a command that has no Writer.
 pub fn log_now(message: LogLine) { Log.line(stamped(message)) }
 
 fn stamped(message: LogLine) -> LogLine { "{Clock.now().round_down(1ms)} {message}" }
 
-// Writes the log while `work` runs, and then whatever is left of it.
-pub fn write_during<R: Owned>(work: fn() -> R) -> R {
-  (result, unfinished) = tasks.race(work, write_backlog)
-  for line in unfinished + (Backlog.take_all() else []) { Log.line(line) }
-  result
+// `unsent` has left the backlog, and the reader has yet to accept it. So a write that's interrupted
+// is taken up at the very byte where it stopped.
+pub type Writer { output: net.ConnId?, unsent: List<u8> = [] }
+
+pub fn Writer.open() -> Writer {
+  Writer { output: if Exec.standard_stream(:error) is :ok(output) { output } else { none } }
 }
 
-// Runs until it's canceled, and returns the lines that it hadn't then finished writing. As with
-// `Log.line`, any that can't be written are lost.
-fn write_backlog() -> List<LogLine> {
-  stream = Exec.standard_stream(:error)
-  while line_added.wait_for_item(() => Backlog.take_all()) is :ok(lines) {
-    :ok(output) = stream else {
-      for line in lines { Log.line(line) }
-      continue
+// Writes the log while `work` runs.
+pub fn Writer.write_during<R: Owned>(edit self, work: fn() -> R) -> R {
+  tasks.cancel_when_with(edit self, work, (edit writer) => {
+    while line_added.wait_for_item(() => Backlog.take_all()) is :ok(lines) {
+      writer.add(lines)
+      writer.flush(forever)
     }
+  })
+}
 
-    text = lines.map(line => "{line.unquoted()}\n").join("")
-    if Net.write(output, text) is :canceled { return lines }
+// Writes what's left of the log, and then `last_words`, which a full backlog would have dropped.
+// It only gives up on a reader that stalls once there has been a signal.
+pub fn Writer.finish(edit self, last_words: [LogLine], signals: SignalQueue, has_had_signal: Bool) {
+  @add((Backlog.take_all() else []) + last_words.map(message => stamped(message)))
+  if not has_had_signal { _ = tasks.race(() => @flush(forever), () => signals.next()) }
+  @flush(patience_after_signal)
+}
+
+fn Writer.add(edit self, lines: [LogLine]) {
+  for line in lines {
+    if @output is none { Log.line(line) } else { @unsent.extend("{line.unquoted()}\n") }
+  }
+}
+
+// Stops early if it's canceled, or if the reader accepts nothing for `patience`. As with
+// `Log.line`, what can't be written at all is lost.
+fn Writer.flush(edit self, patience: Duration) {
+  output = @output else return
+  var sent = 0
+  while sent < @unsent.size {
+    piece = first_lines(@unsent[sent..])
+    (ending, count) = net.write_counted(output, piece, patience)
+    sent += count
+    if ending is :closed { sent = @unsent.size }
+    if count < piece.size { break }
   }
 
-  []
+  @unsent.remove_range(0, sent)
+}
+
+// As many whole lines as a pipe takes all or none of, so that giving up doesn't tear one.
+fn first_lines(text: [u8]) -> [u8] {
+  most = text.first_items(atomic_pipe_bytes)
+  if most.find_last('\n') is some(end) { most[..=end] } else { most }
 }

@@ -69,8 +69,9 @@ fn run(plan: Plan, folder: Path) -> u8 {
   _lock = lock(folder)
   sockets.receive_signals([:int, :term, :hup], signals => {
     var running = Controller.open(plan, folder)
-    ending = logbook.write_during(() => running.run(signals))
-    log_ending(ending, running.line)
+    var writer = logbook.Writer.open()
+    ending = writer.write_during(() => running.run(signals))
+    writer.finish(last_words(ending, running.line), signals, running.has_had_signal)
     match ending {
       :failed(_) => exit_failed
       :finished if running.line.has_discards() => exit_some_discarded
@@ -79,14 +80,16 @@ fn run(plan: Plan, folder: Path) -> u8 {
   })
 }
 
-fn log_ending(ending: controller.Ending, line: lines.Line) {
-  log_now(match ending {
+fn last_words(ending: controller.Ending, line: lines.Line) -> List<LogLine> {
+  headline: LogLine = match ending {
     :finished => "every order is finished"
     :stopped => "stopped by a signal"
     :failed(why) => "stopped: {why}"
-  })
+  }
 
-  for entry in report.summary(line) { log_now("  {system.unquoted_line(entry)}") }
+  var words: List<LogLine> = [headline]
+  for entry in report.summary(line) { words.push("  {system.unquoted_line(entry)}") }
+  words
 }
 
 fn read_record(folder: Path) -> Record {
