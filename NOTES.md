@@ -1,12 +1,7 @@
 # Notes
 
 ## Open questions
-- **Should a wash be recorded for a vessel that the record shows a batch in?** We refuse it, even if
-  the batch is being dumped, since only the machine can confirm that a vessel is empty (rule 2). So
-  a vessel that was emptied by hand still waits for its machine to confirm the dump.
-- **Who stops a machine's own clean once a wash has replaced it?** We take it that the operator
-  does. No machine is told of a wash, and a tank or a freezer gets no new instruction until its next
-  batch has arrived. So one that's still trying that clean could run it as mix comes in.
+None.
 
 ## Rules that must always hold
 1. No mix enters a vessel that has held an allergen which the mix doesn't contain, counting
@@ -97,6 +92,10 @@
 - A record from when only corrections were traced shows its other holds at once, and its next run
   logs them.
 - A lot that's on the line can be held and released, even while it's being dumped.
+- A wash is refused for a vessel that the record shows a batch in, even one that's being dumped. A
+  vessel that was emptied by hand still waits for its machine to confirm the dump.
+- No machine is told of a wash, so it's for the operator to stop a machine's own clean. A tank or a
+  freezer gets no new instruction until its next batch has arrived.
 - A wash leaves the date that `status` shows, from which the next run counts the time between runs.
 - If the disk fails at the very last step of its save, a wash exits 1 though it may have been
   recorded. It's safe to record it again.
