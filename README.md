@@ -208,9 +208,9 @@ a confirmed clean or a recorded wash.
 
 ### Lots and holds
 These are written out in src/trails.stet and src/holds.stet. They take the history's word for which
-vessels a lot went through, which lots it followed there with no clean between, what plans have added
-and removed, and whether its pack or its dump was ordered. **That the history has those right, and
-that `holds` lists every lot that it should, is only tested.**
+vessels a lot went through, which lots it followed there with no clean between, what plans have
+added and removed, and whether its pack or its dump was ordered. **That the history has those right,
+and that `holds` lists every lot that it should, is only tested.**
 - A correction reaches every lot so far of its recipe that started without the allergen.
 - Each allergen that a lot started with, or gained by a correction, passes on to each lot that
   followed, and from there to that lot's later vessels, however long the chain and however late the
