@@ -5,6 +5,7 @@ import server/scenarios {
 }
 
 import sim
+import ./reruns { plan_json }
 import ./samples { example, example_plan, hear, minute }
 
 fn with_plan(plan: [u8], scene: fn()) {
@@ -17,6 +18,20 @@ test "check says whether a plan is valid" with scenarios {
       == CommandResult { stdout: "The plan is valid: 3 orders, 4 vessels.\n" }
     expect run_command("check x")
       == CommandResult { exit_code: 2, stderr: "freezer-line: \"x\": no such file or folder\n" }
+  })
+}
+
+test "check refuses an order that's a liter too large" with scenarios {
+  plan = plan_json(["milk", "peanut"], ["milk"], [("B1", "swirl"), ("B2", "vanilla")])
+  with_plan(plan, () => {
+    expect run_command("check plan.json")
+      == CommandResult { stdout: "The plan is valid: 2 orders, 3 vessels.\n" }
+
+    write_file("plan.json", plan.replace(`"vanilla","liters":500`, `"vanilla","liters":601`))
+    expect run_command("check plan.json") == CommandResult {
+      exit_code: 2,
+      stderr: "freezer-line: order B2: no pasteurizing vessel holds 601 L\n",
+    }
   })
 }
 
