@@ -2,63 +2,22 @@
 import ./heating { Reading }
 import ./journals { Journal }
 import ./lines { Line }
-import ./lots { Event, Found, Instruction, Remembered, Start, Verdict }
-import ./orders { Heating, Name, Stage }
+import ./lots { Event, Instruction, Start, Verdict }
+import ./orders { Heating, Name }
 import ./plans { Plan }
 import ./protocol { Reply }
-import ./trails { Mix, Trace }
-import ./vessels { Batch, Vessel }
-
-// Gives lots to the batches of a record that was saved before lots were kept.
-pub fn adopt(edit journal: Journal, line: Line) {
-  var corrections = Set<Trace>()
-  for stage in Stage.all {
-    for name, vessel in line.vessels {
-      if vessel.stage == stage {
-        adopt_past_recipes(edit journal, edit corrections, name, vessel)
-      }
-    }
-  }
-
-  for start in unnumbered(journal, line).sorted_by(each => each.order.id) {
-    vessel = line.vessels[start.vessel]
-    batch = vessel.batch() else panic("that's where the batch was found")
-    begin(edit journal, Start { ..start, found: Found { stage: vessel.stage, step: batch.step } })
-  }
-
-  note_instructions(edit journal, line, none)
-  for found in corrections { journal.add(:corrected(found)) }
-}
-
-// The record doesn't say which allergens were corrections. But one that a later mix in the vessel
-// lacks must have been, or the vessel would have been cleaned first.
-fn adopt_past_recipes(
-  edit journal: Journal,
-  edit corrections: Set<Trace>,
-  name: Name,
-  vessel: Vessel,
-) {
-  var mixes = vessel.past_recipes.map((recipe, allergens) => Mix { recipe, allergens })
-  if vessel.batch() is some(batch) { mixes.push(Mix.of_order(batch.order)) }
-
-  for at, known in mixes[..vessel.past_recipes.size] {
-    var mix = Mix { recipe: known.recipe, allergens: [] }
-    for allergen in known.allergens {
-      if mixes[at + 1..].all(later => later.allergens.has(allergen)) {
-        mix.allergens.push(allergen)
-      } else {
-        corrections.add(Trace { allergen, recipe: known.recipe })
-      }
-    }
-
-    journal.add(:remembered(Remembered { vessel: name, stage: vessel.stage, mix }))
-  }
-}
+import ./trails { Trace }
+import ./vessels { Batch }
 
 // Enters what the plan changes about the allergens of the mixes so far.
 pub fn note_corrections(edit journal: Journal, plan: Plan) {
   note_additions(edit journal, plan)
-  note_removals(edit journal, plan)
+
+  // The latest lot comes first, since its entry covers the earlier ones too.
+  for number in reverse 1..=journal.history.lots.size {
+    recipe = plan.recipes.get(journal.history.lot(number).start.order.recipe_name) else continue
+    note_removals(edit journal, number, recipe.allergens)
+  }
 }
 
 // Enters each allergen that the plan lists for a recipe, if it's news about some mix of that
@@ -78,24 +37,15 @@ fn note_additions(edit journal: Journal, plan: Plan) {
   for found in corrections { journal.add(:corrected(found)) }
 }
 
-// Enters each allergen that a lot started with, and that its recipe's next listing lacks. That's
-// the plan's, or a later lot's, which is all that an older history shows of a removal.
-fn note_removals(edit journal: Journal, plan: Plan) {
-  var next_listed = Map.of_pairs(plan.recipes.map((name, recipe) => (name, recipe.allergens)))
-  for at in reverse 0..journal.history.lots.size {
-    start = copy journal.history.lots[at].start
-    (recipe, allergens) = (start.order.recipe_name, start.order.recipe.allergens)
-    if next_listed.get(recipe) is some(listed) {
-      for allergen in allergens {
-        if not listed.has(allergen) and not journal.history.is_removed(at + 1, allergen) {
-          journal.add(:removed(Trace { allergen, recipe }, at + 1))
-        }
-      }
-    }
+// Enters each allergen that this lot started with, and that a later listing of its recipe lacks.
+pub fn note_removals(edit journal: Journal, number: Int, listed: [Name]) {
+  order = journal.history.lot(number).start.order
+  removed = order.recipe.allergens.filter_map(allergen => {
+    if listed.has(allergen) or journal.history.is_removed(number, allergen) { return none }
+    Trace { allergen, recipe: order.recipe_name }
+  })
 
-    // An older record's batches weren't numbered in the order that they started.
-    if start.found is none { next_listed[recipe] = allergens }
-  }
+  for found in removed { journal.add(:removed(found, number)) }
 }
 
 // Enters what has been ordered since the last call.
@@ -104,7 +54,7 @@ pub fn note_orders(edit journal: Journal, line: Line, plan: Plan, date: Moment) 
     plan.orders.position(start.order.id) else panic("only the plan's orders are started")
   })
 
-  for start in starts { begin(edit journal, start) }
+  for start in starts { note_start(edit journal, start) }
   note_instructions(edit journal, line, date)
 }
 
@@ -135,7 +85,8 @@ fn judge(required: Heating, readings: [Reading]) -> Verdict {
   }
 }
 
-fn note_instructions(edit journal: Journal, line: Line, ordered_at: Moment?) {
+// Enters each new instruction, and each vessel that a batch has been ordered into.
+pub fn note_instructions(edit journal: Journal, line: Line, ordered_at: Moment?) {
   for name, vessel in line.vessels {
     batch = vessel.batch() else continue
     lot = journal.history.lot(journal.history.on_line[batch.order.id])
@@ -154,7 +105,7 @@ fn note_instructions(edit journal: Journal, line: Line, ordered_at: Moment?) {
 }
 
 // The batches that have no lot yet. One that's in two vessels is found in its sender.
-fn unnumbered(journal: Journal, line: Line) -> List<Start> {
+pub fn unnumbered(journal: Journal, line: Line) -> List<Start> {
   line.vessels.filter_map((name, vessel) => {
     batch = try vessel.batch()
     if batch.step is :receiving(_) or journal.history.on_line.has(batch.order.id) { return none }
@@ -162,7 +113,7 @@ fn unnumbered(journal: Journal, line: Line) -> List<Start> {
   })
 }
 
-fn begin(edit journal: Journal, take start: Start) {
+pub fn note_start(edit journal: Journal, take start: Start) {
   journal.add(:started(journal.history.lots.size + 1, start))
 }
 

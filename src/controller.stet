@@ -19,6 +19,7 @@ import ./report
 import ./retries { Retries }
 import ./rules
 import ./scheduler
+import ./upgrades
 
 pub type Ending = finished | stopped | failed(LogLine)
 
@@ -54,12 +55,11 @@ pub fn Controller.open(take plan: Plan, take folder: Path) -> Controller {
   (date, started) = (Clock.now(), Clock.monotonic())
   record = records.load(folder) else {
     journals.check_has_none(folder)
-    Record { saved_at: date, line_time: date, line: Line.new() }
+    Record.new(date, date, Line.new())
   }
 
   var journal = journals.load(folder, record)
-  if not record.has_logged_listed_holds { journal.renew_listed_holds() }
-  if record.history_bytes is none { clerk.adopt(edit journal, record.line) }
+  upgrades.prepare_for_run(record, edit journal)
   if date < record.saved_at {
     log("the date has gone back, so the time since the last run isn't counted")
   }
@@ -242,13 +242,7 @@ fn Controller.save(edit self) {
   (saved_at, line_time) = (Clock.now(), @now())
   clerk.note_orders(edit @journal, @line, @plan, saved_at)
   history_bytes = @journal.write(@folder)
-  records.save(@folder, Record {
-    saved_at,
-    line_time,
-    line: @line,
-    history_bytes,
-    has_logged_listed_holds: true,
-  })
+  records.save(@folder, Record { ..Record.new(saved_at, line_time, @line), history_bytes })
 
   @date_lead = saved_at - line_time
   for change in report.changes(@saved, @line) { log(system.unquoted_line(change)) }

@@ -1,7 +1,7 @@
 // What the operator and an inspector read about lots.
 import printf
 import ./holds { Hold }
-import ./lots { Event, Found, History, Instruction, Lot, Verdict }
+import ./lots { Adopted, Event, History, Instruction, Lot, Verdict }
 import ./report
 
 pub fn headline(number: Int, lot: Lot) -> Text {
@@ -37,7 +37,7 @@ fn describe_recipe(lot: Lot) -> List<Text> {
   recipe = lot.start.order.recipe
   heating = recipe.heating
   listed = if recipe.allergens.is_empty() { "none" } else { recipe.allergens.join(", ") }
-  caveat = if lot.start.found is none { "" } else { "unknown, but the older record had " }
+  caveat = if lot.start.adopted is none { "" } else { "unknown, but the older record had " }
   [
     "allergens at its start: {caveat}{listed}",
     "heating required: {heating.celsius} C for {heating.hold_seconds} s, "
@@ -47,7 +47,7 @@ fn describe_recipe(lot: Lot) -> List<Text> {
 
 fn describe_instructions(lot: Lot, events: [Event]) -> List<Text> {
   var notes: List<Text> = ["instructions:"]
-  if lot.start.found is some(found) and found.step is not :filling {
+  if lot.start.adopted is some(adopted) and adopted.step is not :filling {
     notes.push("  earlier ones: unknown")
   }
 
@@ -69,7 +69,7 @@ fn describe_heating(lot: Lot, events: [Event]) -> List<Text> {
     if event is :judged(verdict) { return describe_verdict(verdict) }
   }
 
-  ["readings: {explain_no_readings(lot.start.found)}"]
+  ["readings: {explain_no_readings(lot.start.adopted)}"]
 }
 
 fn describe_verdict(verdict: Verdict) -> List<Text> {
@@ -83,8 +83,8 @@ fn describe_verdict(verdict: Verdict) -> List<Text> {
   ["readings (second:celsius): {readings}", "heating: {outcome}, {hold}"]
 }
 
-fn explain_no_readings(found: Found?) -> Str {
-  match (found?.stage, found?.step) {
+fn explain_no_readings(adopted: Adopted?) -> Str {
+  match (adopted?.stage, adopted?.step) {
     (none, _) | (some(:pasteurizing), some(:filling | :working)) => "none judged"
     (some(:pasteurizing), some(:dumping(_, none))) => "unknown"
     else => "unknown, but the older record had passed them"

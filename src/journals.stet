@@ -37,7 +37,7 @@ pub fn load(folder: Path, record: Record) -> Journal {
 
 // Like `load`, and shows each entry to `see`.
 pub fn replay(folder: Path, record: Record, see: fn(Entry)) -> Journal {
-  written_bytes = record.history_bytes else return Journal.new()
+  written_bytes = record.history_bytes else return Journal.new()  // It's from before lots.
   var history = History.new()
   if written_bytes > 0 {
     file = io.open(path_in(folder)) catch io.Error { reason: :missing, .. } {
@@ -81,14 +81,9 @@ fn Journal.watch(edit self, number: Int) {
   }
 }
 
-// Counts a hold as new unless it's one that was found when only corrections were traced.
-pub fn Journal.renew_listed_holds(edit self) {
-  for at, lot in @history.lots {
-    corrected = @history.trail.visits[lot.visit].corrected
-    known = holds.of_lot(@history, at + 1)
-      .filter(hold => if hold is :may_contain(found) { corrected.has(found) } else { true })
-    @held_before[at + 1] = Set.of(known)
-  }
+// Any other hold that this lot has will count as new.
+pub fn Journal.set_logged_holds(edit self, number: Int, logged: [Hold]) {
+  @held_before[number] = Set.of(logged)
 }
 
 // The holds that have arisen since the last call, with their lots' numbers.

@@ -6,16 +6,21 @@ import ./holds { Hold }
 import ./lines { Line, Outcome }
 import ./orders { Name, Order, Stage }
 import ./trails { Mix, Trace, Trail }
+import ./upgrades
 import ./vessels { Step, Traced }
 
-// `found` is where an older record had the batch, if it began before lots were kept.
-pub data Start { order: Order, vessel: Name, found: Found? = none }
-pub data Found { stage: Stage, step: Step }
+// `adopted` is none unless a record from before lots had the batch on the line.
+pub data Start { order: Order, vessel: Name, adopted: Adopted? = none }
 
-// A recipe that one of an older record's vessels had held. It's traced as a lot there would be.
+pub Start is Json { adopted as "found" }
+
+// How far a batch had got when it was given its lot.
+pub data Adopted { stage: Stage, step: Step }
+
+// A recipe that a vessel had held, in a record from before lots. It's traced as a lot would be.
 pub data Remembered { vessel: Name, stage: Stage, mix: Mix }
 
-// `ordered_at` is none if it was ordered before lots were kept.
+// `ordered_at` is none if the instruction was already standing when its lot was adopted.
 pub data Instruction { vessel: Name, number: Size, command: Text, step: Step, ordered_at: Moment? }
 
 // The readings are one text, since there may be thousands and every start has to read past them.
@@ -66,8 +71,8 @@ pub type History {
   pub readonly trail: Trail,
   // How many lots had started when a plan last removed each allergen from its recipe.
   pub readonly removals: Map<Trace, Size> = Map(),
-  // The stage and the visit of each recipe that an older record remembered.
-  remembered: List<(Stage, Size)> = [],
+  // The stage and the visit of each recipe that a record from before lots remembered.
+  pub readonly remembered: List<(Stage, Size)> = [],
 }
   claim every lot in @lots {
     lot.visit < @trail.visits.size
@@ -117,7 +122,11 @@ pub fn History.add(edit self, entry: Entry) {
 
   match entry {
     :started(number, start) => {
-      came_from = @possible_origins(start.order.recipe_name, start.found?.stage else :pasteurizing)
+      came_from: List<Size> = match start.adopted {
+        some(adopted) => upgrades.possible_origins(self, start.order.recipe_name, adopted.stage)
+        none => []
+      }
+
       visit = @trail.enter(start.vessel, Mix.of_order(start.order), came_from)
       @lots.push(Lot { start, vessel: start.vessel, visit })
       @on_line[start.order.id] = number
@@ -127,22 +136,10 @@ pub fn History.add(edit self, entry: Entry) {
     :corrected(found) => @trail.correct(found)
     :removed(found, lot_count) => @removals[found] = max(lot_count, @removals.get(found) else 0)
     :remembered(past) => {
-      came_from = @possible_origins(past.mix.recipe, past.stage)
+      came_from = upgrades.possible_origins(self, past.mix.recipe, past.stage)
       @remembered.push((past.stage, @trail.enter(past.vessel, past.mix, came_from)))
     }
   }
-}
-
-// An older record doesn't say how a mix reached a stage. It may have come through any vessel of an
-// earlier one that remembers its recipe.
-fn History.possible_origins(self, recipe: Name, stage: Stage) -> List<Size> {
-  claim every visit in result { visit < @trail.visits.size }
-
-  @remembered
-    .filter(
-      ((earlier, visit)) => Int(earlier) < Int(stage) and @trail.visits[visit].mix.recipe == recipe
-    )
-    .map(((_, visit)) => visit)
 }
 
 fn History.add_event(edit self, number: Int, event: Event) {

@@ -12,7 +12,6 @@ import json
 import sockets
 import system
 import unicode
-import ./clerk
 import ./controller { Controller }
 import ./holds
 import ./inspection
@@ -24,6 +23,7 @@ import ./orders { Name }
 import ./plans { BadPlan, Plan }
 import ./records { Record }
 import ./report
+import ./upgrades
 
 // Steers batches of ice cream mix through pasteurizing, aging and freezing.
 type Command =
@@ -177,13 +177,7 @@ fn record_wash(folder: Path, vessel: Text) -> u8 {
   var record = read_record(folder)
   var journal = journals.load(folder, record)
   name = washable_vessel(record.line, vessel)
-
-  // An older record's batches are traced by the recipes that the wash is about to forget.
-  if record.history_bytes is none {
-    clerk.adopt(edit journal, record.line)
-    record.has_logged_listed_holds = true  // Its holds are all new, and are logged below.
-  }
-
+  upgrades.prepare_for_wash(edit record, edit journal)
   record.line.wash(name)
   journal.add(:cleaned(name))
 

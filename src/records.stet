@@ -10,13 +10,18 @@ pub data Record {
   saved_at: Moment,
   line_time: Moment,
   line: Line,
-  // How much of the history's file goes with this line. An older record has no history.
+  // How much of the history's file goes with this line. A record from before lots has none.
   history_bytes: Size? = none,
-  // An older record's runs only traced corrections, and logged no hold for any other allergen.
+  // This is only false in a record from before listed holds. upgrades.stet describes each form.
   has_logged_listed_holds: Bool = false,
 }
 
 pub Record is Json { is_saved = true }
+
+// A record of the present form, which has yet to take in any history.
+pub fn Record.new(saved_at: Moment, line_time: Moment, take line: Line) -> Record {
+  Record { saved_at, line_time, line, history_bytes: 0, has_logged_listed_holds: true }
+}
 
 // The time since the save counts against every limit. If the date has been set back, there's no
 // telling how long that was.

@@ -14,7 +14,7 @@ pub fn Mix.of_order(order: Order) -> Mix {
 // One mix's stay in one vessel. Visits are known by their positions in the trail.
 pub data Visit {
   mix: Mix,
-  // The mix's own visit before this one. An older record may leave several that it could have been.
+  // The mix's own visit before this one. A record from before lots may leave several.
   came_from: List<Size>,
   // The vessel's visit before this one, unless it was cleaned in between.
   follows: Size?,

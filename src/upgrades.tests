@@ -1,6 +1,6 @@
 // Records that earlier versions saved, as the real main takes them up.
 import server/scenarios { CommandResult, write_file }
-import ./histories { ask }
+import ./histories { ask, saved }
 import ./main
 
 with scenarios
@@ -55,6 +55,7 @@ test "a wash gives a record its first lots, and a release or a refused wash does
     washed = ask("washed P1")
     expect washed.exit_code == 0 and washed.stdout == "Recorded a wash of P1.\n"
     expect washed.stderr.ends_with(" lot 1: B1 may contain peanut, from swirl\n")
+    expect saved("history.jsonl").contains(`"found":{"stage":"aging","step":"working"}`)
     expect ask("lot 1").stdout.lines() == [
       "lot 1: B1, 500 L of vanilla, on the line",
       "allergens at its start: unknown, but the older record had milk",

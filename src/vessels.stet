@@ -49,7 +49,7 @@ pub type Vessel {
   pub readonly brought_in: List<Name> = [],
   // The recipes of the batches that have left it since it was last cleaned, with their allergens.
   pub readonly past_recipes: Map<Name, List<Name>> = Map(),
-  // Whether that's all of them. An older record has none, so its vessels each need a clean.
+  // Whether that's all of them. A record from before past recipes has none.
   pub readonly is_past_known: Bool = false,
   pub readonly state: State,
   // The number of its latest instruction. A reply to any other is out of date.
