@@ -7,8 +7,8 @@ import system
 import tasks
 import ./clerk
 import ./discards
+import ./folders
 import ./inbox { Inbox }
-import ./inspection
 import ./journals { Journal }
 import ./lines { Line }
 import ./logbook { log }
@@ -234,22 +234,14 @@ fn Controller.save(edit self) {
 
   claim if succeeds { identical(@saved, @line) }
 
-  // The history is written before the record that takes it in.
-  claim before records.save(_, stored) {
-    last Journal.write returned size and stored.history_bytes == size
-  }
-
   (saved_at, line_time) = (Clock.now(), @now())
   clerk.note_orders(edit @journal, @line, @plan, saved_at)
-  history_bytes = @journal.write(@folder)
-  records.save(@folder, Record { ..Record.new(saved_at, line_time, @line), history_bytes })
+  var record = Record.new(saved_at, line_time, copy @line)
+  folders.save(@folder, edit record, edit @journal)
 
   @date_lead = saved_at - line_time
   for change in report.changes(@saved, @line) { log(system.unquoted_line(change)) }
-  for (number, hold) in @journal.take_new_holds() {
-    log(system.unquoted_line(inspection.describe_hold(@journal.history, number, hold)))
-  }
-
+  folders.log_new_holds(edit @journal, message => log(message))
   @saved = @line
 }
 

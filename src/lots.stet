@@ -86,6 +86,12 @@ pub fn History.new() -> History { History { trail: Trail.new() } }
 
 pub fn History.has(self, number: Int) -> Bool { 1 <= number <= @lots.size }
 
+pub data UnknownLot { number: Int }
+
+pub fn History.check_has(self, number: Int) {
+  if not @has(number) { fail UnknownLot { number } }
+}
+
 pub fn History.lot(self, number: Int) -> read Lot {
   require @has(number)
 

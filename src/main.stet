@@ -12,18 +12,18 @@ import json
 import sockets
 import system
 import unicode
+import ./amendments
 import ./controller { Controller }
+import ./folders { Refused, read_record }
 import ./holds
 import ./inspection
 import ./journals
 import ./lines
-import ./logbook { log_now }
-import ./lots { Event, History, Release }
-import ./orders { Name }
+import ./logbook
+import ./lots { Event, UnknownLot }
 import ./plans { BadPlan, Plan }
-import ./records { Record }
+import ./records
 import ./report
-import ./upgrades
 
 // Steers batches of ice cream mix through pasteurizing, aging and freezing.
 type Command =
@@ -45,28 +45,22 @@ data StateOption {
 Command is cli.Cli
 StateOption is cli.Cli { state as "--state FOLDER" }
 
-data Refused { reason: LogLine }
-
 const exit_failed: u8 = 1
 const exit_bad_plan: u8 = 2
 const exit_some_discarded: u8 = 3
 const exit_some_held: u8 = 3
+
+// Every command saves in the one way, which writes the history first.
+claim never uses records.save except [folders.save]
 
 fn read_plan(file: cli.File) -> Plan {
   source = io.read(file.path()) catch e { fail BadPlan { reason: "{e}" } }
   plans.parse(source)
 }
 
-// Only one command at a time may change the record.
-fn lock(folder: Path) -> io.Lock {
-  io.lock("{folder}/", 0s) catch io.Error { reason: :busy, .. } {
-    fail Refused { reason: "another controller is using {folder.display()}" }
-  }
-}
-
 fn run(plan: Plan, folder: Path) -> u8 {
   io.make_folders(folder)
-  _lock = lock(folder)
+  _lock = folders.lock(folder)
   sockets.receive_signals([:int, :term, :hup], signals => {
     var running = Controller.open(plan, folder)
     var writer = logbook.Writer.open()
@@ -92,10 +86,6 @@ fn last_words(ending: controller.Ending, line: lines.Line) -> List<LogLine> {
   words
 }
 
-fn read_record(folder: Path) -> Record {
-  records.load(folder) else fail Refused { reason: "there's no record in {folder.display()}" }
-}
-
 fn status(folder: Path) -> u8 {
   record = read_record(folder)
   Console.print("As of {record.saved_at.round_down(1ms)}")
@@ -115,17 +105,13 @@ fn print_history(folder: Path) -> u8 {
   0
 }
 
-fn check_has_lot(history: History, number: Int) {
-  if not history.has(number) { fail Refused { reason: "there's no lot {number}" } }
-}
-
 fn print_lot(folder: Path, number: Int) -> u8 {
   var events = List<Event>()
   journal = journals.replay(folder, read_record(folder), entry => {
     if entry is :lot(its_number, event) and its_number == number { events.push(event) }
   })
 
-  check_has_lot(journal.history, number)
+  journal.history.check_has(number)
   for text in inspection.details(journal.history, number, events) { Console.print(text) }
 
   0
@@ -147,68 +133,15 @@ fn print_holds(folder: Path) -> u8 {
 }
 
 fn release(folder: Path, number: Int, note: Note) -> u8 {
-  _ = read_record(folder)  // With no record, there may be no folder to lock.
-  _lock = lock(folder)
-  var record = read_record(folder)
-  var journal = journals.load(folder, record)
-  check_has_lot(journal.history, number)
-  present = holds.of_lot(journal.history, number)
-  if present.is_empty() { fail Refused { reason: "lot {number} isn't held" } }
-
-  // The record keeps its own date, from which the next run counts the time that batches have stood.
-  journal.add(:lot(number, :released(Release { date: Clock.now(), note, holds: present })))
-  record.history_bytes = journal.write(folder)
-  records.save(folder, record)
+  amendments.release(folder, number, note)
   Console.print("Released lot {number}.")
   0
 }
 
 fn record_wash(folder: Path, vessel: Text) -> u8 {
-  // One save takes in both the washed line and its history, which is written first.
-  claim records.save.calls.size <= 1
-  claim before records.save(_, stored) {
-    lines.Line.wash called
-      and last journals.Journal.write returned size
-      and stored.history_bytes == size
-  }
-
-  _ = read_record(folder)  // With no record, there may be no folder to lock.
-  _lock = lock(folder)
-  var record = read_record(folder)
-  var journal = journals.load(folder, record)
-  name = washable_vessel(record.line, vessel)
-  upgrades.prepare_for_wash(edit record, edit journal)
-  record.line.wash(name)
-  journal.add(:cleaned(name))
-
-  // As in a release, the record keeps its own date.
-  record.history_bytes = journal.write(folder)
-  records.save(folder, record)
-  for (number, hold) in journal.take_new_holds() {
-    log_now(system.unquoted_line(inspection.describe_hold(journal.history, number, hold)))
-  }
-
-  Console.print("Recorded a wash of {name}.")
+  amendments.wash(folder, vessel)
+  Console.print("Recorded a wash of {vessel}.")
   0
-}
-
-fn washable_vessel(line: lines.Line, wanted: Text) -> Name {
-  claim if succeeds {
-    line.vessels.has(result) and line.vessels[result].state is not :holding(_)
-  }
-
-  claim if succeeds { result == wanted }
-
-  unknown = Refused { reason: "there's no vessel {wanted}" }
-  name = Name.of(wanted) else fail unknown
-  vessel = line.vessels.get(name) else fail unknown
-  if vessel.batch() is some(batch) {
-    fail Refused {
-      reason: "vessel {name} holds {batch.order.id} until its machine confirms that it's empty",
-    }
-  }
-
-  name
 }
 
 fn perform(command: Command) -> u8 {
@@ -233,6 +166,7 @@ fn main() -> u8 {
       json.Error(e) => io.report(exit_failed, "freezer-line: the record is damaged: {e}")
       journals.Damaged(e) =>
         io.report(exit_failed, "freezer-line: the record is damaged: {e.reason}")
+      UnknownLot(e) => io.report(exit_failed, "freezer-line: there's no lot {e.number}")
       Refused(e) => io.report(exit_failed, "freezer-line: {e.reason}")
     }
   }
