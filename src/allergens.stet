@@ -5,7 +5,7 @@ import ./orders { Name, Recipe }
 import ./places
 import ./protocol { Reply }
 import ./rules
-import ./vessels { Traced, Vessel }
+import ./vessels { Carryover, Vessel }
 
 pub spec fn has_held(vessel: Vessel, recipe: Name) -> Bool {
   vessel.past_recipes.has(recipe)
@@ -95,23 +95,24 @@ pub spec fn follow_recipes(before: Line, after: Line, recipes: Map<Name, Recipe>
 
 // A vessel gains what earlier lots left in it, its batch gains what it carries, and nothing else
 // changes either.
-pub spec fn is_traced(was: Vessel, now: Vessel, traced: Traced?) -> Bool {
+pub spec fn gains_carryover(was: Vessel, now: Vessel, carryover: Carryover?) -> Bool {
   (now.residue is none) == (was.residue is none)
     and (every allergen: Name {
       if now.residue is some(known) and was.residue is some(held) {
         known.has(allergen)
-          == (held.has(allergen) or (traced is some(found) and found.left.has(allergen)))
+          == (held.has(allergen) or (carryover is some(gained) and gained.left.has(allergen)))
       }
     })
     and every allergen: Name {
       now.brought_in.has(allergen)
-        == (was.brought_in.has(allergen) or (traced is some(found) and found.carried.has(allergen)))
+        == (was.brought_in.has(allergen)
+          or (carryover is some(gained) and gained.carried.has(allergen)))
     }
 }
 
-pub spec fn follow_traces(before: Line, after: Line, traced: Map<Name, Traced>) -> Bool {
+pub spec fn follow_carryovers(before: Line, after: Line, carryovers: Map<Name, Carryover>) -> Bool {
   every name, was in before.vessels {
-    after.vessels.get(name) is some(now) and is_traced(was, now, traced.get(name))
+    after.vessels.get(name) is some(now) and gains_carryover(was, now, carryovers.get(name))
   }
 }
 

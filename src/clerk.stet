@@ -10,8 +10,8 @@ import ./trails { Trace }
 import ./vessels { Batch }
 
 // Enters what the plan changes about the allergens of the mixes so far.
-pub fn note_corrections(edit journal: Journal, plan: Plan) {
-  note_additions(edit journal, plan)
+pub fn note_recipe_changes(edit journal: Journal, plan: Plan) {
+  note_corrections(edit journal, plan)
 
   // The latest lot comes first, since its entry covers the earlier ones too.
   for number in reverse 1..=journal.history.lots.size {
@@ -22,19 +22,19 @@ pub fn note_corrections(edit journal: Journal, plan: Plan) {
 
 // Enters each allergen that the plan lists for a recipe, if it's news about some mix of that
 // recipe.
-fn note_additions(edit journal: Journal, plan: Plan) {
+fn note_corrections(edit journal: Journal, plan: Plan) {
   var corrections = Set<Trace>()
   for visit in journal.history.trail.visits {
     recipe = plan.recipes.get(visit.mix.recipe) else continue
     for allergen in recipe.allergens {
-      found = Trace { allergen, recipe: visit.mix.recipe }
-      if visit.mix.is_corrected_by(found) and not visit.corrected.has(found) {
-        corrections.add(found)
+      trace = Trace { allergen, recipe: visit.mix.recipe }
+      if visit.mix.is_corrected_by(trace) and not visit.corrected.has(trace) {
+        corrections.add(trace)
       }
     }
   }
 
-  for found in corrections { journal.add(:corrected(found)) }
+  for trace in corrections { journal.add(:corrected(trace)) }
 }
 
 // Enters each allergen that this lot started with, and that a later listing of its recipe lacks.
@@ -45,7 +45,7 @@ pub fn note_removals(edit journal: Journal, number: Int, listed: [Name]) {
     Trace { allergen, recipe: order.recipe_name }
   })
 
-  for found in removed { journal.add(:removed(found, number)) }
+  for trace in removed { journal.add(:removed(trace, number)) }
 }
 
 // Enters what has been ordered since the last call.

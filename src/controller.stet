@@ -66,8 +66,8 @@ pub fn Controller.open(take plan: Plan, take folder: Path) -> Controller {
 
   var line = record.line_at(date)
   line.follow(plan)
-  clerk.note_corrections(edit journal, plan)
-  line.follow_traces(journal.history.traced_to(line))
+  clerk.note_recipe_changes(edit journal, plan)
+  line.follow_carryovers(journal.history.carryovers_in(line))
   for note in report.corrections(record.line, line) { log(system.unquoted_line(note)) }
   var controller = Controller {
     plan,

@@ -208,8 +208,8 @@ fn play(runs: [Run], washes: [Washes] = []) {
     plan = run.plan(number)
     before = instructions(line)
     line.follow(plan)
-    clerk.note_corrections(edit journal, plan)
-    line.follow_traces(journal.history.traced_to(line))
+    clerk.note_recipe_changes(edit journal, plan)
+    line.follow_carryovers(journal.history.carryovers_in(line))
     model.correct(run)
 
     // Only a pour that has become unsafe is given up.

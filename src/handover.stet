@@ -1,5 +1,5 @@
-// What each step of `Line.follow` and `Line.follow_traces` does, and the proofs that together they
-// keep the line's rules.
+// What each step of `Line.follow` and `Line.follow_carryovers` does, and the proofs that together
+// they keep the line's rules.
 import ./allergens
 import ./blames
 import ./discards
@@ -7,7 +7,7 @@ import ./lines { Line }
 import ./orders { Liters, Name, Recipe }
 import ./plans { Plan }
 import ./rules
-import ./vessels { Traced, Vessel }
+import ./vessels { Carryover, Vessel }
 
 pub spec fn only_adds_vessels(before: Line, after: Line, plan: Plan) -> Bool {
   identical(after.waiting, before.waiting)
@@ -50,11 +50,11 @@ pub spec fn is_only_corrected(was: Vessel, now: Vessel, recipes: Map<Name, Recip
     and allergens.is_corrected(was, now, recipes)
 }
 
-pub spec fn is_only_traced(was: Vessel, now: Vessel, traced: Traced?) -> Bool {
+pub spec fn only_gains_carryover(was: Vessel, now: Vessel, carryover: Carryover?) -> Bool {
   has_same_past(was, now)
     and now.state == was.state
     and (now.capacity, now.number, now.blames) == (was.capacity, was.number, was.blames)
-    and allergens.is_traced(was, now, traced)
+    and allergens.gains_carryover(was, now, carryover)
 }
 
 // At most, its batch has been given a new instruction.
@@ -88,9 +88,9 @@ pub spec fn corrects_allergens(before: Line, after: Line, plan: Plan) -> Bool {
   }
 }
 
-pub spec fn adds_traced(before: Line, after: Line, traced: Map<Name, Traced>) -> Bool {
+pub spec fn adds_carryovers(before: Line, after: Line, carryovers: Map<Name, Carryover>) -> Bool {
   adds_no_vessel(before, after) and every name, was in before.vessels {
-    after.vessels.get(name) is some(now) and is_only_traced(was, now, traced.get(name))
+    after.vessels.get(name) is some(now) and only_gains_carryover(was, now, carryovers.get(name))
   }
 }
 
@@ -134,13 +134,13 @@ pub proof fn keeps_the_rules(
   claim discards.keep_deadlines(before, after)
 }
 
-pub proof fn tracing_keeps_the_rules(
+pub proof fn carryovers_keep_the_rules(
   before: Line,
   added: Line,
   after: Line,
-  traced: Map<Name, Traced>,
+  carryovers: Map<Name, Carryover>,
 ) {
-  require adds_traced(before, added, traced), stops_unsafe_pours(added, after)
+  require adds_carryovers(before, added, carryovers), stops_unsafe_pours(added, after)
 
   claim rules.changes_safely(before, after)
   claim rules.keeps_batches(before, after, none)
@@ -148,7 +148,7 @@ pub proof fn tracing_keeps_the_rules(
   claim rules.releases_only_heated(before, after, none)
   claim rules.keeps_steps_in_order(before, after, none)
   claim allergens.remember_recipes(before, after, none)
-  claim allergens.follow_traces(before, after, traced)
+  claim allergens.follow_carryovers(before, after, carryovers)
   claim allergens.are_carried_on(before, after)
   claim allergens.stay_the_same(before, after)
   claim blames.follow_discards(before, after)

@@ -15,28 +15,28 @@ pub fn of_lot(history: History, number: Int) -> List<Hold> {
 
   visit = history.trail.visits[lot.visit]
   var holds = visit.corrected
-    .filter(found => is_undeclared(history, number, found))
-    .union(visit.listed.filter(found => is_undeclared(history, number, found)))
+    .filter(trace => is_undeclared(history, number, trace))
+    .union(visit.listed.filter(trace => is_undeclared(history, number, trace)))
     .keys()
-    .sorted_by(found => (found.allergen[..], found.recipe[..]))
-    .map(found => Hold.may_contain(found))
+    .sorted_by(trace => (trace.allergen[..], trace.recipe[..]))
+    .map(trace => Hold.may_contain(trace))
   if lot.is_pack_ordered and lot.is_dump_ordered { holds.push(:discarded_after_pack) }
   holds.filter(hold => not lot.released.has(hold))
 }
 
 // A removal says that the lot's own recipe never had the allergen, so only another's counts.
-fn is_undeclared(history: History, number: Int, found: Trace) -> Bool {
+fn is_undeclared(history: History, number: Int, trace: Trace) -> Bool {
   require history.has(number)
 
   order = history.lot(number).start.order
-  not order.recipe.allergens.has(found.allergen)
-    or (found.recipe != order.recipe_name and history.is_removed(number, found.allergen))
+  not order.recipe.allergens.has(trace.allergen)
+    or (trace.recipe != order.recipe_name and history.is_removed(number, trace.allergen))
 }
 
 // In these rules, `at` is a lot's position, which is one less than its number.
-spec fn carries(history: History, at: Int, found: Trace) -> Bool {
+spec fn carries(history: History, at: Int, trace: Trace) -> Bool {
   visit = history.trail.visits[history.lots[at].visit]
-  visit.corrected.has(found) or visit.listed.has(found)
+  visit.corrected.has(trace) or visit.listed.has(trace)
 }
 
 spec fn was_removed(history: History, at: Int, allergen: Name) -> Bool {
@@ -47,10 +47,10 @@ spec fn was_removed(history: History, at: Int, allergen: Name) -> Bool {
 spec fn is_held(history: History, at: Int, hold: Hold) -> Bool {
   lot = history.lots[at]
   not lot.released.has(hold) and match hold {
-    :may_contain(found) => carries(history, at, found)
-      and (not lot.start.order.recipe.allergens.has(found.allergen)
-        or (found.recipe != lot.start.order.recipe_name
-          and was_removed(history, at, found.allergen)))
+    :may_contain(trace) => carries(history, at, trace)
+      and (not lot.start.order.recipe.allergens.has(trace.allergen)
+        or (trace.recipe != lot.start.order.recipe_name
+          and was_removed(history, at, trace.allergen)))
       and (lot.is_pack_ordered or lot.outcome is none or lot.outcome is some(:packed))
     :discarded_after_pack => lot.is_pack_ordered and lot.is_dump_ordered
   }
@@ -65,8 +65,8 @@ spec fn releases(entry: Entry, at: Int, hold: Hold) -> Bool {
 pub spec fn are_kept(before: History, after: History, entry: Entry) -> Bool {
   before.lots.size <= after.lots.size and every at in 0..before.lots.size {
     after.lots[at].start == before.lots[at].start
-      and (every found: Trace {
-        if carries(before, at, found) { carries(after, at, found) }
+      and (every trace: Trace {
+        if carries(before, at, trace) { carries(after, at, trace) }
       })
       and (every hold: Hold {
         after.lots[at].released.has(hold)
@@ -86,9 +86,9 @@ pub spec fn follow_removal(before: History, after: History, entry: Entry) -> Boo
     every allergen: Name {
       was_removed(after, at, allergen)
         == ((at < before.lots.size and was_removed(before, at, allergen))
-          or (entry is :removed(found, lot_count)
+          or (entry is :removed(trace, lot_count)
             and at < lot_count
-            and found == Trace { allergen, recipe: lot.start.order.recipe_name }))
+            and trace == Trace { allergen, recipe: lot.start.order.recipe_name }))
     }
   }
 }
@@ -99,10 +99,10 @@ pub spec fn stay_the_same(before: History, after: History) -> Bool {
   }
 }
 
-pub spec fn reaches_its_lots(history: History, found: Trace) -> Bool {
+pub spec fn reaches_its_lots(history: History, trace: Trace) -> Bool {
   every at, lot in history.lots {
-    if lot.start.order.recipe_name == found.recipe {
-      lot.start.order.recipe.allergens.has(found.allergen) or carries(history, at, found)
+    if lot.start.order.recipe_name == trace.recipe {
+      lot.start.order.recipe.allergens.has(trace.allergen) or carries(history, at, trace)
     }
   }
 }

@@ -17,7 +17,7 @@ pub fn describe_hold(history: History, number: Int, hold: Hold) -> Text {
 fn describe_reason(lot: Lot, hold: Hold) -> Text {
   id = lot.start.order.id
   match hold {
-    :may_contain(found) => "{id} may contain {found.allergen}, from {found.recipe}"
+    :may_contain(trace) => "{id} may contain {trace.allergen}, from {trace.recipe}"
     :discarded_after_pack => "{id} was discarded after its pack was ordered"
   }
 }

@@ -25,7 +25,7 @@ fn path_in(folder: Path) -> Path { "{folder}/history.jsonl" }
 
 // A new record would write over the lots of one that has been lost, and use their numbers again.
 pub fn check_has_none(folder: Path) {
-  if io.stat(path_in(folder)) is some(found) and found.size > 0 {
+  if io.stat(path_in(folder)) is some(file) and file.size > 0 {
     fail Damaged { reason: "it has a history, but no line.json" }
   }
 }

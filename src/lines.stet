@@ -9,7 +9,7 @@ import ./places
 import ./plans { BadPlan, Plan }
 import ./protocol { Reply }
 import ./rules
-import ./vessels { Batch, Reason, Traced, Vessel }
+import ./vessels { Batch, Reason, Carryover, Vessel }
 
 pub type Outcome = packed | discarded(Reason)
 pub data Finished { recipe_name: Name, liters: Liters, outcome: Outcome }
@@ -40,7 +40,7 @@ pub type Line {
     expire,
     discard_for_date,
     follow,
-    follow_traces,
+    follow_carryovers,
     stop_unsafe_pours,
   ] { discards.follow_replies(old self, self, none) }
   claim every method except [follow, correct_allergens] { allergens.stay_the_same(old self, self) }
@@ -48,7 +48,7 @@ pub type Line {
   claim every method { discards.keep_deadlines(old self, self) }
   claim every method except [follow, list_orders] { places.moves_forward(old self, self) }
   claim every method except [follow, set_capacities] { blames.follow_discards(old self, self) }
-  claim every method except [follow, set_capacities, correct_allergens, add_traced] {
+  claim every method except [follow, set_capacities, correct_allergens, add_carryovers] {
     if rules.pours_safely(old self) { rules.pours_safely(self) }
   }
 
@@ -126,20 +126,20 @@ fn Line.correct_allergens(edit self, plan: Plan) {
 }
 
 // Takes in what the lots' history has traced to each vessel.
-pub fn Line.follow_traces(edit self, traced: Map<Name, Traced>) {
-  claim allergens.follow_traces(old self, self, traced)
+pub fn Line.follow_carryovers(edit self, carryovers: Map<Name, Carryover>) {
+  claim allergens.follow_carryovers(old self, self, carryovers)
   claim rules.pours_safely(self) and discards.follow_equipment(old self, self)
 
-  @add_traced(traced)
+  @add_carryovers(carryovers)
   spec added = self
   @stop_unsafe_pours()
-  proof handover.tracing_keeps_the_rules(old self, added, self, traced)
+  proof handover.carryovers_keep_the_rules(old self, added, self, carryovers)
 }
 
-fn Line.add_traced(edit self, traced: Map<Name, Traced>) {
-  claim handover.adds_traced(old self, self, traced)
+fn Line.add_carryovers(edit self, carryovers: Map<Name, Carryover>) {
+  claim handover.adds_carryovers(old self, self, carryovers)
 
-  for name, edit vessel in @vessels { vessel.add_traced(traced.get(name)) }
+  for name, edit vessel in @vessels { vessel.add_carryover(carryovers.get(name)) }
 }
 
 // A fill or a transfer may not have begun, so it can't be repeated once its vessel has been out of

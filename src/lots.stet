@@ -7,7 +7,7 @@ import ./lines { Line, Outcome }
 import ./orders { Name, Order, Stage }
 import ./trails { Mix, Trace, Trail }
 import ./upgrades
-import ./vessels { Step, Traced }
+import ./vessels { Step, Carryover }
 
 // `adopted` is none unless a record from before lots had the batch on the line.
 pub data Start { order: Order, vessel: Name, adopted: Adopted? = none }
@@ -45,7 +45,7 @@ pub type Entry =
   | cleaned(vessel: Name)
   | corrected(Trace)
   // A plan listed the recipe without the allergen, after this many lots had started.
-  | removed(found: Trace, lot_count: Size)
+  | removed(trace: Trace, lot_count: Size)
   | remembered(Remembered)
 
 pub Entry is Json { is_saved = true }
@@ -102,8 +102,8 @@ pub fn History.lot(self, number: Int) -> read Lot {
 pub fn History.is_removed(self, number: Int, allergen: Name) -> Bool {
   require @has(number)
 
-  found = Trace { allergen, recipe: @lot(number).start.order.recipe_name }
-  @removals.get(found) is some(lot_count) and number <= lot_count
+  trace = Trace { allergen, recipe: @lot(number).start.order.recipe_name }
+  @removals.get(trace) is some(lot_count) and number <= lot_count
 }
 
 // Whether this entry could come next.
@@ -120,7 +120,7 @@ pub fn History.add(edit self, entry: Entry) {
   require @allows(entry)
   claim @lots.size == (old @lots).size + if entry is :started(_, _) { 1 } else { 0 }
   claim holds.are_kept(old self, self, entry)
-  claim if entry is :corrected(found) { holds.reaches_its_lots(self, found) }
+  claim if entry is :corrected(trace) { holds.reaches_its_lots(self, trace) }
   claim holds.follow_removal(old self, self, entry)
   claim if entry is :cleaned(vessel) {
     not @trail.latest.has(vessel) and holds.stay_the_same(old self, self)
@@ -139,8 +139,8 @@ pub fn History.add(edit self, entry: Entry) {
     }
     :lot(number, event) => @add_event(number, event)
     :cleaned(vessel) => @trail.clean(vessel)
-    :corrected(found) => @trail.correct(found)
-    :removed(found, lot_count) => @removals[found] = max(lot_count, @removals.get(found) else 0)
+    :corrected(trace) => @trail.correct(trace)
+    :removed(trace, lot_count) => @removals[trace] = max(lot_count, @removals.get(trace) else 0)
     :remembered(past) => {
       came_from = upgrades.possible_origins(self, past.mix.recipe, past.stage)
       @remembered.push((past.stage, @trail.enter(past.vessel, past.mix, came_from)))
@@ -179,20 +179,23 @@ pub fn History.agrees_with(self, line: Line) -> Bool {
 
 // The corrected allergens that the lots have carried into each vessel since its last confirmed
 // clean. The line keeps track of the others itself.
-pub fn History.traced_to(self, line: Line) -> Map<Name, Traced> {
-  var traced = Map<Name, Traced>()
+pub fn History.carryovers_in(self, line: Line) -> Map<Name, Carryover> {
+  var carryovers = Map<Name, Carryover>()
   for name, vessel in line.vessels {
     latest = @trail.latest.get(name) else continue
-    traced[name] = if vessel.batch() is none {
-      Traced { left: @allergens_at(latest), carried: [] }
+    carryovers[name] = if vessel.batch() is none {
+      Carryover { left: @allergens_at(latest), carried: [] }
     } else {
-      Traced { left: @allergens_at(@trail.visits[latest].follows), carried: @allergens_at(latest) }
+      Carryover {
+        left: @allergens_at(@trail.visits[latest].follows),
+        carried: @allergens_at(latest),
+      }
     }
   }
 
-  traced
+  carryovers
 }
 
 fn History.allergens_at(self, visit: Size?) -> List<Name> {
-  Set.of(@trail.corrected_at(visit).map(found => found.allergen)).keys()
+  Set.of(@trail.corrected_at(visit).map(trace => trace.allergen)).keys()
 }

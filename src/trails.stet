@@ -36,13 +36,13 @@ pub type Trail {
 
 // A mix is a source of each allergen that it started with, so whatever follows it picks that up.
 spec fn carries_its_own(visit: Visit) -> Bool {
-  every found: Trace {
-    if started_with(visit.mix, found) { visit.listed.has(found) }
+  every trace: Trace {
+    if started_with(visit.mix, trace) { visit.listed.has(trace) }
   }
 }
 
-spec fn started_with(mix: Mix, found: Trace) -> Bool {
-  mix.recipe == found.recipe and mix.allergens.has(found.allergen)
+spec fn started_with(mix: Mix, trace: Trace) -> Bool {
+  mix.recipe == trace.recipe and mix.allergens.has(trace.allergen)
 }
 
 spec fn draws_on(visit: Visit, earlier: Size) -> Bool {
@@ -54,33 +54,33 @@ spec fn has_picked_up_all(visits: [Visit], at: Int) -> Bool {
   every earlier: Size {
     if draws_on(visits[at], earlier) {
       earlier < at
-        and (every found in visits[earlier].corrected { visits[at].corrected.has(found) })
-        and every found in visits[earlier].listed.value { visits[at].listed.has(found) }
+        and (every trace in visits[earlier].corrected { visits[at].corrected.has(trace) })
+        and every trace in visits[earlier].listed.value { visits[at].listed.has(trace) }
     }
   }
 }
 
-spec fn is_exposed_to_corrected(visits: [Visit], visit: Visit, found: Trace) -> Bool {
+spec fn is_exposed_to_corrected(visits: [Visit], visit: Visit, trace: Trace) -> Bool {
   (visit.follows is some(earlier)
       and earlier < visits.size
-      and visits[earlier].corrected.has(found))
-    or any own in visit.came_from { own < visits.size and visits[own].corrected.has(found) }
+      and visits[earlier].corrected.has(trace))
+    or any own in visit.came_from { own < visits.size and visits[own].corrected.has(trace) }
 }
 
-spec fn is_exposed_to_listed(visits: [Visit], visit: Visit, found: Trace) -> Bool {
-  (visit.follows is some(earlier) and earlier < visits.size and visits[earlier].listed.has(found))
-    or any own in visit.came_from { own < visits.size and visits[own].listed.has(found) }
+spec fn is_exposed_to_listed(visits: [Visit], visit: Visit, trace: Trace) -> Bool {
+  (visit.follows is some(earlier) and earlier < visits.size and visits[earlier].listed.has(trace))
+    or any own in visit.came_from { own < visits.size and visits[own].listed.has(trace) }
 }
 
 // It gains the trace just if that's its own correction or it was exposed to it, and gains no other.
-spec fn is_corrected(visits: [Visit], was: Visit, now: Visit, found: Trace) -> Bool {
-  is_own = was.mix.recipe == found.recipe and not was.mix.allergens.has(found.allergen)
+spec fn is_corrected(visits: [Visit], was: Visit, now: Visit, trace: Trace) -> Bool {
+  is_own = was.mix.recipe == trace.recipe and not was.mix.allergens.has(trace.allergen)
   (now.mix, now.came_from, now.follows) == (was.mix, was.came_from, was.follows)
     and identical(now.listed, was.listed)
-    and now.corrected.has(found)
-      == (was.corrected.has(found) or is_own or is_exposed_to_corrected(visits, was, found))
+    and now.corrected.has(trace)
+      == (was.corrected.has(trace) or is_own or is_exposed_to_corrected(visits, was, trace))
     and every other: Trace {
-      other == found or now.corrected.has(other) == was.corrected.has(other)
+      other == trace or now.corrected.has(other) == was.corrected.has(other)
     }
 }
 
@@ -97,14 +97,14 @@ pub fn Trail.enter(edit self, vessel: Name, take mix: Mix, take came_from: List<
     other == vessel or @latest.get(other) == (old @latest).get(other)
   }
 
-  claim every found: Trace {
-    @visits[result].corrected.has(found)
-      == is_exposed_to_corrected(old @visits, @visits[result], found)
+  claim every trace: Trace {
+    @visits[result].corrected.has(trace)
+      == is_exposed_to_corrected(old @visits, @visits[result], trace)
   }
 
-  claim every found: Trace {
-    @visits[result].listed.has(found)
-      == (started_with(old mix, found) or is_exposed_to_listed(old @visits, @visits[result], found))
+  claim every trace: Trace {
+    @visits[result].listed.has(trace)
+      == (started_with(old mix, trace) or is_exposed_to_listed(old @visits, @visits[result], trace))
   }
 
   follows = copy @latest.get(vessel)
@@ -122,14 +122,14 @@ pub fn Trail.enter(edit self, vessel: Name, take mix: Mix, take came_from: List<
 }
 
 fn Mix.traces(self) -> Set<Trace> {
-  claim every found: Trace { result.has(found) == started_with(self, found) }
+  claim every trace: Trace { result.has(trace) == started_with(self, trace) }
 
   Set.of(@allergens.map(allergen => Trace { allergen, recipe: @recipe }))
 }
 
 // Their union, which is only a new set if neither has all of the other.
 fn merge(a: Frozen<Set<Trace>>, b: Frozen<Set<Trace>>) -> Frozen<Set<Trace>> {
-  claim every found: Trace { result.has(found) == (a.has(found) or b.has(found)) }
+  claim every trace: Trace { result.has(trace) == (a.has(trace) or b.has(trace)) }
 
   if a.has_all(b.value) { return a }
   if b.has_all(a.value) { return b }
@@ -147,25 +147,25 @@ pub fn Trail.clean(edit self, vessel: Name) {
 
 // Every mix so far of the trace's recipe has carried its allergen, if it started without it. One
 // pass is enough, since a visit only draws on earlier ones.
-pub fn Trail.correct(edit self, found: Trace) {
+pub fn Trail.correct(edit self, trace: Trace) {
   claim @visits.size == (old @visits).size and identical(@latest, old @latest)
-  claim every at in 0..@visits.size { is_corrected(@visits, (old @visits)[at], @visits[at], found) }
+  claim every at in 0..@visits.size { is_corrected(@visits, (old @visits)[at], @visits[at], trace) }
 
   for at in 0..@visits.size {
-    invariant every i in 0..at { is_corrected(@visits, (old @visits)[i], @visits[i], found) }
+    invariant every i in 0..at { is_corrected(@visits, (old @visits)[i], @visits[i], trace) }
     invariant every i in at..@visits.size { identical(@visits[i], (old @visits)[i]) }
 
     visit = @visits[at]
-    if visit.mix.is_corrected_by(found)
-        or (visit.follows is some(earlier) and @visits[earlier].corrected.has(found))
-        or visit.came_from.any(own => @visits[own].corrected.has(found)) {
-      @visits[at].corrected.add(found)
+    if visit.mix.is_corrected_by(trace)
+        or (visit.follows is some(earlier) and @visits[earlier].corrected.has(trace))
+        or visit.came_from.any(own => @visits[own].corrected.has(trace)) {
+      @visits[at].corrected.add(trace)
     }
   }
 }
 
-pub fn Mix.is_corrected_by(self, found: Trace) -> Bool {
-  @recipe == found.recipe and not @allergens.has(found.allergen)
+pub fn Mix.is_corrected_by(self, trace: Trace) -> Bool {
+  @recipe == trace.recipe and not @allergens.has(trace.allergen)
 }
 
 pub fn Trail.corrected_at(self, visit: Size?) -> Set<Trace> {

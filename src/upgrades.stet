@@ -56,7 +56,7 @@ fn adopt(edit journal: Journal, line: Line) {
   }
 
   clerk.note_instructions(edit journal, line, none)
-  for found in corrections { journal.add(:corrected(found)) }
+  for trace in corrections { journal.add(:corrected(trace)) }
 }
 
 // The record doesn't say which allergens were corrections. But one that a later mix in the vessel
@@ -101,7 +101,7 @@ fn renew_listed_holds(edit journal: Journal) {
   for number in 1..=journal.history.lots.size {
     corrected = journal.history.trail.visits[journal.history.lot(number).visit].corrected
     logged = holds.of_lot(journal.history, number)
-      .filter(hold => if hold is :may_contain(found) { corrected.has(found) } else { true })
+      .filter(hold => if hold is :may_contain(trace) { corrected.has(trace) } else { true })
     journal.set_logged_holds(number, logged)
   }
 }

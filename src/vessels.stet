@@ -33,7 +33,7 @@ pub type State = empty | cleaning(deadline: Moment) | cleaning_overdue | holding
 
 // The allergens that have been traced to a vessel: those that earlier batches left in it, and those
 // that its present batch carries.
-pub data Traced { left: List<Name>, carried: List<Name> }
+pub data Carryover { left: List<Name>, carried: List<Name> }
 
 // A vessel that's blamed for this many batches in a row is out of service until the next run.
 const max_blames = 2
@@ -136,12 +136,12 @@ pub fn Vessel.correct(edit self, recipes: Map<Name, Recipe>) {
   }
 }
 
-pub fn Vessel.add_traced(edit self, traced: Traced?) {
-  claim handover.is_only_traced(old self, self, traced)
+pub fn Vessel.add_carryover(edit self, carryover: Carryover?) {
+  claim handover.only_gains_carryover(old self, self, carryover)
 
-  found = traced else return
-  if edit @residue is some(held) { held = union(held, found.left) }
-  @brought_in = union(@brought_in, found.carried)
+  gained = carryover else return
+  if edit @residue is some(held) { held = union(held, gained.left) }
+  @brought_in = union(@brought_in, gained.carried)
 }
 
 // All that its batch would carry into another vessel.
