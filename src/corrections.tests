@@ -186,9 +186,14 @@ fn Model.holds(self, line: Line) -> List<Text> {
 }
 
 fn listed(history: History) -> List<Text> {
-  List.filled_by(history.lots.size, at => at + 1).flat_map(number => {
-    holds.of_lot(history, number).map(hold => inspection.describe_hold(history, number, hold))
-  })
+  var reasons = List<Text>()
+  for number in 1..=history.lots.size {
+    for hold in holds.of_lot(history, number) {
+      reasons.push(inspection.describe_hold(history, number, hold))
+    }
+  }
+
+  reasons
 }
 
 fn release_all(edit journal: Journal) {

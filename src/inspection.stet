@@ -4,7 +4,8 @@ import ./holds { Hold }
 import ./lots { Adopted, Event, History, Instruction, Lot, Verdict }
 import ./report
 
-pub fn headline(number: Int, lot: Lot) -> Text {
+pub fn headline(history: History, number: Int) -> Text {
+  lot = history.lot(number)
   order = lot.start.order
   state = lot.outcome.map(outcome => report.describe_outcome(outcome)) else "on the line"
   "lot {number}: {order.id}, {order.liters} L of {order.recipe_name}, {state}"
@@ -25,7 +26,7 @@ fn describe_reason(lot: Lot, hold: Hold) -> Text {
 // All that's known of a lot, whose events these are.
 pub fn details(history: History, number: Int, events: [Event]) -> List<Text> {
   lot = history.lot(number)
-  [headline(number, lot)]
+  [headline(history, number)]
     + describe_recipe(lot)
     + describe_instructions(lot, events)
     + describe_heating(lot, events)

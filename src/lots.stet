@@ -65,6 +65,7 @@ pub data Lot {
 }
 
 pub type History {
+  // A lot is known by its number, which counts from 1. Look one up with `History.lot`.
   pub readonly lots: List<Lot> = [],
   // The number of each lot that's on the line, by its order's id.
   pub readonly on_line: Map<Name, Int> = Map(),

@@ -101,7 +101,10 @@ fn check(plan: Plan) -> u8 {
 
 fn print_history(folder: Path) -> u8 {
   journal = journals.load(folder, read_record(folder))
-  for at, lot in journal.history.lots { Console.print(inspection.headline(at + 1, lot)) }
+  for number in 1..=journal.history.lots.size {
+    Console.print(inspection.headline(journal.history, number))
+  }
+
   0
 }
 
