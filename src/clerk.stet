@@ -28,7 +28,7 @@ fn note_corrections(edit journal: Journal, plan: Plan) {
     recipe = plan.recipes.get(visit.mix.recipe) else continue
     for allergen in recipe.allergens {
       trace = Trace { allergen, recipe: visit.mix.recipe }
-      if visit.mix.is_corrected_by(trace) and not visit.corrected.has(trace) {
+      if visit.mix.is_corrected_by(trace) and not visit.load.corrected.has(trace) {
         corrections.add(trace)
       }
     }

@@ -1,7 +1,7 @@
 // The reasons to hold a lot's product back.
 import ./lots { Entry, History, Lot }
 import ./orders { Name }
-import ./trails { Trace }
+import ./trails { Origin, Trace }
 
 pub type Hold = may_contain(Trace) | discarded_after_pack
 
@@ -13,10 +13,8 @@ pub fn of_lot(history: History, number: Int) -> List<Hold> {
   lot = history.lot(number)
   if lot.outcome is some(:discarded(_)) and not lot.is_pack_ordered { return [] }
 
-  visit = history.trail.visits[lot.visit]
-  var holds = visit.corrected
+  var holds = history.load_of(number)
     .filter(trace => is_undeclared(history, number, trace))
-    .union(visit.listed.filter(trace => is_undeclared(history, number, trace)))
     .keys()
     .sorted_by(trace => (trace.allergen[..], trace.recipe[..]))
     .map(trace => Hold.may_contain(trace))
@@ -38,7 +36,7 @@ spec fn numbered(history: History, number: Int) -> read Lot { history.lots[numbe
 
 spec fn carries(history: History, number: Int, trace: Trace) -> Bool {
   visit = history.trail.visits[numbered(history, number).visit]
-  visit.corrected.has(trace) or visit.listed.has(trace)
+  any origin: Origin { trails.includes(visit.load, origin, trace) }
 }
 
 spec fn was_removed(history: History, number: Int, allergen: Name) -> Bool {

@@ -5,7 +5,7 @@ import ./heating { Elapsed }
 import ./holds { Hold }
 import ./lines { Line, Outcome }
 import ./orders { Name, Order, Stage }
-import ./trails { Mix, Trace, Trail }
+import ./trails { Load, Mix, Trace, Trail }
 import ./upgrades
 import ./vessels { Step, Carryover }
 
@@ -99,6 +99,13 @@ pub fn History.lot(self, number: Int) -> read Lot {
   @lots[number - 1]
 }
 
+// What a lot has in its latest vessel.
+pub fn History.load_of(self, number: Int) -> read Load {
+  require @has(number)
+
+  @trail.visits[@lot(number).visit].load
+}
+
 // Whether a plan has listed this lot's recipe without the allergen, since the lot started.
 pub fn History.is_removed(self, number: Int, allergen: Name) -> Bool {
   require @has(number)
@@ -185,11 +192,11 @@ pub fn History.carryovers_in(self, line: Line) -> Map<Name, Carryover> {
   for name, vessel in line.vessels {
     latest = @trail.latest.get(name) else continue
     carryovers[name] = if vessel.batch() is none {
-      Carryover { left: @allergens_at(latest), carried: [] }
+      Carryover { left: @corrected_allergens(latest), carried: [] }
     } else {
       Carryover {
-        left: @allergens_at(@trail.visits[latest].follows),
-        carried: @allergens_at(latest),
+        left: @corrected_allergens(@trail.visits[latest].follows),
+        carried: @corrected_allergens(latest),
       }
     }
   }
@@ -197,6 +204,7 @@ pub fn History.carryovers_in(self, line: Line) -> Map<Name, Carryover> {
   carryovers
 }
 
-fn History.allergens_at(self, visit: Size?) -> List<Name> {
-  Set.of(@trail.corrected_at(visit).map(trace => trace.allergen)).keys()
+fn History.corrected_allergens(self, visit: Size?) -> List<Name> {
+  at = visit else return []
+  Set.of(@trail.visits[at].load.corrected.map(trace => trace.allergen)).keys()
 }

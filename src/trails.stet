@@ -11,6 +11,20 @@ pub fn Mix.of_order(order: Order) -> Mix {
   Mix { recipe: order.recipe_name, allergens: order.recipe.allergens }
 }
 
+// A trace is listed if its recipe's mix started with the allergen, and corrected if a later plan
+// added it.
+pub type Origin = listed | corrected
+
+// The traces that a mix has in one vessel. Both origins pass from mix to mix alike, and either can
+// hold a lot. They have to stay apart because the line is only told of the corrected ones. It keeps
+// track of the listed ones itself, and tracing those mustn't change its cleans or its discards.
+pub data Load {
+  // A correction adds to these at any later time, so each visit has a set of its own.
+  corrected: Set<Trace>,
+  // These never change. Most visits add none, and share an earlier one's set.
+  listed: Frozen<Set<Trace>>,
+}
+
 // One mix's stay in one vessel. Visits are known by their positions in the trail.
 pub data Visit {
   mix: Mix,
@@ -18,10 +32,8 @@ pub data Visit {
   came_from: List<Size>,
   // The vessel's visit before this one, unless it was cleaned in between.
   follows: Size?,
-  // What the mix carried in, and what it picked up here. These come from corrections.
-  corrected: Set<Trace>,
-  // These come from what a mix started with. Most visits add none, and share an earlier one's set.
-  listed: Frozen<Set<Trace>>,
+  // The mix's own traces, those that it carried in, and those that it picked up here.
+  load: Load,
 }
 
 // Every visit, in the order that they began.
@@ -34,10 +46,22 @@ pub type Trail {
   claim every at in 0..@visits.size { has_picked_up_all(@visits, at) }
   claim every visit in @visits { carries_its_own(visit) }
 
+pub spec fn includes(load: Load, origin: Origin, trace: Trace) -> Bool {
+  match origin {
+    :listed => load.listed.has(trace)
+    :corrected => load.corrected.has(trace)
+  }
+}
+
+spec fn includes_all(load: Load, other: Load) -> Bool {
+  (every trace in other.listed.value { load.listed.has(trace) })
+    and every trace in other.corrected { load.corrected.has(trace) }
+}
+
 // A mix is a source of each allergen that it started with, so whatever follows it picks that up.
 spec fn carries_its_own(visit: Visit) -> Bool {
   every trace: Trace {
-    if started_with(visit.mix, trace) { visit.listed.has(trace) }
+    if started_with(visit.mix, trace) { includes(visit.load, :listed, trace) }
   }
 }
 
@@ -53,34 +77,29 @@ spec fn draws_on(visit: Visit, earlier: Size) -> Bool {
 spec fn has_picked_up_all(visits: [Visit], at: Int) -> Bool {
   every earlier: Size {
     if draws_on(visits[at], earlier) {
-      earlier < at
-        and (every trace in visits[earlier].corrected { visits[at].corrected.has(trace) })
-        and every trace in visits[earlier].listed.value { visits[at].listed.has(trace) }
+      earlier < at and includes_all(visits[at].load, visits[earlier].load)
     }
   }
 }
 
-spec fn is_exposed_to_corrected(visits: [Visit], visit: Visit, trace: Trace) -> Bool {
+spec fn is_exposed(visits: [Visit], visit: Visit, origin: Origin, trace: Trace) -> Bool {
   (visit.follows is some(earlier)
       and earlier < visits.size
-      and visits[earlier].corrected.has(trace))
-    or any own in visit.came_from { own < visits.size and visits[own].corrected.has(trace) }
-}
-
-spec fn is_exposed_to_listed(visits: [Visit], visit: Visit, trace: Trace) -> Bool {
-  (visit.follows is some(earlier) and earlier < visits.size and visits[earlier].listed.has(trace))
-    or any own in visit.came_from { own < visits.size and visits[own].listed.has(trace) }
+      and includes(visits[earlier].load, origin, trace))
+    or any own in visit.came_from {
+      own < visits.size and includes(visits[own].load, origin, trace)
+    }
 }
 
 // It gains the trace just if that's its own correction or it was exposed to it, and gains no other.
 spec fn is_corrected(visits: [Visit], was: Visit, now: Visit, trace: Trace) -> Bool {
   is_own = was.mix.recipe == trace.recipe and not was.mix.allergens.has(trace.allergen)
   (now.mix, now.came_from, now.follows) == (was.mix, was.came_from, was.follows)
-    and identical(now.listed, was.listed)
-    and now.corrected.has(trace)
-      == (was.corrected.has(trace) or is_own or is_exposed_to_corrected(visits, was, trace))
+    and identical(now.load.listed, was.load.listed)
+    and now.load.corrected.has(trace)
+      == (was.load.corrected.has(trace) or is_own or is_exposed(visits, was, :corrected, trace))
     and every other: Trace {
-      other == trace or now.corrected.has(other) == was.corrected.has(other)
+      other == trace or now.load.corrected.has(other) == was.load.corrected.has(other)
     }
 }
 
@@ -97,26 +116,21 @@ pub fn Trail.enter(edit self, vessel: Name, take mix: Mix, take came_from: List<
     other == vessel or @latest.get(other) == (old @latest).get(other)
   }
 
-  claim every trace: Trace {
-    @visits[result].corrected.has(trace)
-      == is_exposed_to_corrected(old @visits, @visits[result], trace)
-  }
-
-  claim every trace: Trace {
-    @visits[result].listed.has(trace)
-      == (started_with(old mix, trace) or is_exposed_to_listed(old @visits, @visits[result], trace))
+  claim every origin: Origin {
+    every trace: Trace {
+      includes(@visits[result].load, origin, trace)
+        == ((origin is :listed and started_with(old mix, trace))
+          or is_exposed(old @visits, @visits[result], origin, trace))
+    }
   }
 
   follows = copy @latest.get(vessel)
-  var corrected = @corrected_at(follows), listed = Frozen.of(mix.traces())
-  if follows is some(earlier) { listed = merge(@visits[earlier].listed, listed) }
-  for earlier in came_from {
-    corrected.add_all(@visits[earlier].corrected)
-    listed = merge(@visits[earlier].listed, listed)
-  }
+  var load = Load { corrected: Set(), listed: Frozen.of(mix.traces()) }
+  if follows is some(earlier) { load.pick_up(@visits[earlier].load) }
+  for earlier in came_from { load.pick_up(@visits[earlier].load) }
 
   position = @visits.size
-  @visits.push(Visit { mix, came_from, follows, corrected, listed })
+  @visits.push(Visit { mix, came_from, follows, load })
   @latest[vessel] = position
   position
 }
@@ -125,6 +139,29 @@ fn Mix.traces(self) -> Set<Trace> {
   claim every trace: Trace { result.has(trace) == started_with(self, trace) }
 
   Set.of(@allergens.map(allergen => Trace { allergen, recipe: @recipe }))
+}
+
+fn Load.pick_up(edit self, other: Load) {
+  claim every origin: Origin {
+    every trace: Trace {
+      includes(self, origin, trace)
+        == (includes(old self, origin, trace) or includes(other, origin, trace))
+    }
+  }
+
+  // Copying a set is quicker than adding each of its traces.
+  if @corrected.is_empty() {
+    @corrected = other.corrected
+  } else {
+    @corrected.add_all(other.corrected)
+  }
+
+  @listed = merge(other.listed, @listed)
+}
+
+// Those of its traces that are wanted, whatever their origin.
+pub fn Load.filter(self, is_wanted: fn(Trace) -> Bool) -> Set<Trace> {
+  @corrected.filter(is_wanted).union(@listed.filter(is_wanted))
 }
 
 // Their union, which is only a new set if neither has all of the other.
@@ -157,17 +194,13 @@ pub fn Trail.correct(edit self, trace: Trace) {
 
     visit = @visits[at]
     if visit.mix.is_corrected_by(trace)
-        or (visit.follows is some(earlier) and @visits[earlier].corrected.has(trace))
-        or visit.came_from.any(own => @visits[own].corrected.has(trace)) {
-      @visits[at].corrected.add(trace)
+        or (visit.follows is some(earlier) and @visits[earlier].load.corrected.has(trace))
+        or visit.came_from.any(own => @visits[own].load.corrected.has(trace)) {
+      @visits[at].load.corrected.add(trace)
     }
   }
 }
 
 pub fn Mix.is_corrected_by(self, trace: Trace) -> Bool {
   @recipe == trace.recipe and not @allergens.has(trace.allergen)
-}
-
-pub fn Trail.corrected_at(self, visit: Size?) -> Set<Trace> {
-  if visit is some(at) { @visits[at].corrected } else { Set() }
 }

@@ -99,7 +99,7 @@ pub fn possible_origins(history: History, recipe: Name, stage: Stage) -> List<Si
 // A record from before listed holds has logged only the others, so its listed ones count as new.
 fn renew_listed_holds(edit journal: Journal) {
   for number in 1..=journal.history.lots.size {
-    corrected = journal.history.trail.visits[journal.history.lot(number).visit].corrected
+    corrected = journal.history.load_of(number).corrected
     logged = holds.of_lot(journal.history, number)
       .filter(hold => if hold is :may_contain(trace) { corrected.has(trace) } else { true })
     journal.set_logged_holds(number, logged)
