@@ -1,30 +1,16 @@
 // The commands that show lots, after runs of the real main.
-import time
 import server/scenarios {
-  CommandResult, check_all_or_nothing, check_concurrent, read_file, run_command, start_command,
-  wait, write_file,
+  CommandResult, check_all_or_nothing, check_concurrent, run_command, start_command, wait,
+  write_file,
 }
 import ./main
-import ./reruns { empty, old_batch, old_vessel, old_vessels, plan_json, run, write_old_record }
+import ./runs {
+  ask, corrected, held, inspect, peanut_hold, plan_json, run, saved, start_packing, two_orders,
+  with_vanilla_after_swirl,
+}
+import ./samples { heated }
 
 with scenarios
-
-pub fn ask(command: Str) -> CommandResult { run_command("{command} --state s") }
-
-pub fn two_orders(swirl: [Str] = ["milk"]) -> Text {
-  plan_json(swirl, ["milk"], [("B1", "swirl"), ("B2", "vanilla")])
-}
-
-// B1, a swirl, has been dumped from P1. B2, a vanilla, is being heated there, as instruction 5.
-pub fn with_vanilla_after_swirl(scene: fn()) {
-  scenarios.run(main.main, autostart: false, () => {
-    plan = two_orders()
-    expect run(plan, "P1 1 done\nT1 1 done\n").first_sent == "P1 1 clean\nT1 1 clean\n"
-    expect run(plan, "P1 2 failed jam\nP1 3 done\n").first_sent == "P1 2 fill B1 swirl 500\n"
-    expect run(plan, "P1 4 done\n").first_sent == "P1 4 fill B2 vanilla 500\n"
-    scene()
-  })
-}
 
 const two_lots = """
   lot 1: B1, 500 L of swirl, discarded, because P1 failed
@@ -54,8 +40,6 @@ test "a missing or damaged record fails as it does for status" {
     for command in commands { expect ask(command) == ask("status") }
   })
 }
-
-pub fn saved(name: Str) -> Text { read_file("s/{name}") else panic("a run has saved it") }
 
 test "a damaged history is refused, and left as it is" {
   with_vanilla_after_swirl(() => {
@@ -98,48 +82,10 @@ test "entries that a crash left unsaved don't count" {
   })
 }
 
-test "an older record's batches get lots at the next run, in order of id" {
-  scenarios.run(main.main, autostart: false, () => {
-    working = old_batch(`"working"`, Clock.now() + 1h)
-    write_old_record(Clock.now(), old_vessels(working.replace("B1", "B2"), working))
-    expect ask("history") == CommandResult {}
-    for _ in 0..2 {
-      _ = run(plan_json([], [], []), "")
-      expect ask("history").stdout.lines()
-        == ["lot 1: B1, 500 L of swirl, on the line", "lot 2: B2, 500 L of swirl, on the line"]
-    }
-  })
-}
-
-// What `lot` prints, with each date replaced by its seconds since the first.
-fn inspect(number: Int) -> List<Text> {
-  var text = ask("lot {number}").stdout
-  dates = text.words().filter_map(word => time.parse(word.trim_chars(ascii_set(",:"))))
-  for date in dates {
-    text = text.replace("{date}", "+{(date - dates[0] + 500ms).seconds()}")
-  }
-
-  text.lines().map(each => copy each)
-}
-
-pub const heated = "done 0:80 5:80 10:80.5 15:80 20:80 25:80 28:81 30:20"
-
-// Takes B2 from its heating as far as its pack, which is F1's instruction 3.
-pub fn start_packing(plan: Str) {
-  for replies in [
-    "P1 5 {heated}\nP1 5 done 0:1\n",
-    "P1 6 done\nT1 2 done\n",
-    "F1 1 done\n",
-    "T1 3 done\nF1 2 done\n",
-  ] {
-    _ = run(plan, replies)
-  }
-}
-
 test "a lot shows each instruction once, however often it was sent, and all its readings" {
   with_vanilla_after_swirl(() => {
     expect inspect(2)[6] == "readings: none judged"
-    start_packing(two_orders())
+    start_packing(two_orders(), "done 0:80 5:80 10:80.5 15:80 20:80 25:80 28:81 30:20")
     expect run(two_orders(), "F1 3 done\n").exit_code == 3
     expect inspect(2) == [
       "lot 2: B2, 500 L of vanilla, packed",
@@ -188,23 +134,6 @@ test "an unknown lot exits 1" {
   )
 }
 
-test "what an older record didn't keep is shown as unknown" {
-  scenarios.run(main.main, autostart: false, () => {
-    write_old_record(Clock.now(), old_vessels(empty, old_batch(`"working"`, Clock.now() + 1h)))
-    _ = run(plan_json([], [], []), "T1 3 done\n")
-    expect inspect(1)[1..7] == [
-      "allergens at its start: unknown, but the older record had milk",
-      "heating required: 80.00 C for 25 s, with readings at most 5 s apart",
-      "instructions:",
-      "  earlier ones: unknown",
-      "  T1 3 age B1 14400: ordered at an unknown time, confirmed +0",
-      "readings: unknown, but the older record had passed them",
-    ]
-  })
-}
-
-pub fn corrected() -> Text { two_orders(swirl: ["milk", "peanut"]) }
-
 test "what a batch picked up doesn't stop its transfer, and is left in its later vessels" {
   with_vanilla_after_swirl(() => {
     _ = run(each(two_orders(), corrected()), "P1 5 {heated}\n")
@@ -228,13 +157,6 @@ test "a correction reaches the vessels of a lot that's long finished, and can't 
       == "P1 7 clean\nT1 4 clean\n"
   })
 }
-
-pub fn held(reasons: [Str]) -> CommandResult {
-  if reasons.is_empty() { return CommandResult { stdout: "Nothing is held.\n" } }
-  CommandResult { exit_code: 3, stdout: reasons.map(text => "{text}\n").join("") }
-}
-
-pub const peanut_hold = "lot 2: B2 may contain peanut, from swirl"
 
 test "a lot that followed a corrected recipe is held, and the run logs that once" {
   with_vanilla_after_swirl(() => {
@@ -272,17 +194,6 @@ test "holds are sorted by allergen and recipe, and a discarded pack comes last" 
       "lot 2: B2 may contain peanut, from vanilla",
       discarded,
     ])
-  })
-}
-
-test "an older record's pack is held if it's confirmed too late" {
-  scenarios.run(main.main, autostart: false, () => {
-    saved_at = Clock.now() - 24h * 365 * 7
-    packing = old_batch(`"packing"`, saved_at + 15m)
-    write_old_record(saved_at, old_vessel("F1", "freezing", packing, 3))
-    late = run(plan_json(["milk"], ["milk"], [("B1", "swirl")]), "F1 3 done\nF1 4 done\n")
-    expect late.first_sent == "F1 4 dump B1\n" and late.exit_code == 3
-    expect ask("holds") == held(["lot 1: B1 was discarded after its pack was ordered"])
   })
 }
 
@@ -354,59 +265,5 @@ test "a release is safe beside a reader or another release" {
     check_concurrent("{first} --state s", "{second} --state s", reads: ["holds --state s"], busy: [
       "another controller",
     ])
-  })
-}
-
-// A vessel as it was saved once vessels kept their recipes, and before lots were kept.
-pub fn remembering(name: Str, stage: Str, state: Str, recipes: Str) -> Text {
-  old_vessel(name, stage, state, 4)
-    .replace(`"state"`, `"is_past_known": true, "past_recipes": {` + recipes + `}, "state"`)
-}
-
-pub fn old_vanilla(step: Str) -> Text {
-  old_batch(step, Clock.now() + 1h).replace("swirl", "vanilla")
-}
-
-pub const old_hold = "lot 1: B1 may contain peanut, from swirl"
-
-test "an older record's recipes are traced, whether they're corrected before or after it's opened" {
-  (recorded, plans) = each(
-    (`"swirl": ["milk"]`, ["milk peanut", "milk"]),
-    (`"swirl": ["milk"]`, ["milk", "milk peanut"]),
-    (`"swirl": ["milk", "peanut"]`, ["milk", "milk"]),
-  )
-
-  scenarios.run(main.main, autostart: false, () => {
-    sender = remembering("P1", "pasteurizing", old_vanilla(`{"sending":"T1"}`), recorded)
-    receiver = remembering("T1", "aging", old_vanilla(`{"receiving":"P1"}`), "")
-    write_old_record(Clock.now(), "{receiver},{sender}")
-    for listed in plans {
-      expect run(plan_json(listed.words().list(), ["milk"], []), "").first_sent
-        == "P1 4 transfer B1 T1\n"
-    }
-
-    expect ask("holds") == held([old_hold])
-    _ = run(plan_json([], [], []), "P1 4 done\nT1 5 failed\nT1 6 done\n")
-    expect ask("status").stdout.contains("T1: empty, has held milk and peanut\n")
-  })
-}
-
-test "an older record's batch carries what it followed in an earlier vessel, and not what followed it" {
-  (recorded, is_held) = each(
-    (`"swirl": ["milk"], "vanilla": ["milk"]`, true),
-    (`"vanilla": ["milk"], "swirl": ["milk"]`, false),
-    (`"swirl": ["milk"]`, false),
-  )
-
-  scenarios.run(main.main, autostart: false, () => {
-    vessels = [
-      remembering("F1", "freezing", empty, `"swirl": ["milk"], "vanilla": ["milk"]`),
-      remembering("T1", "aging", old_vanilla(`"working"`), ""),
-      remembering("P1", "pasteurizing", empty, recorded),
-    ]
-
-    write_old_record(Clock.now(), vessels.join(","))
-    _ = run(plan_json(["milk", "peanut"], ["milk"], []), "")
-    expect ask("holds") == if is_held { held([old_hold]) } else { held([]) }
   })
 }

@@ -1,4 +1,4 @@
-import ./samples { example_plan, hear, instructions, line_in_transfer, minute }
+import ./samples { example_plan, hear, heated, instructions, line_in_transfer, minute }
 
 test "a batch goes through each stage and is packed" {
   var line = line_in_transfer()
@@ -172,7 +172,7 @@ test "a wash replaces an unconfirmed clean, and a late reply to that clean chang
   expect instructions(line) == [] and line.next_deadline() is none
 
   line.start(example_plan().orders["B1"], "P1", minute(60))
-  hear(edit line, ["P1 1 done", "P1 2 done 0:80 5:80 10:80 15:80 20:80 25:80"])
+  hear(edit line, ["P1 1 done", "P1 2 {heated}"])
   if each(true, false) { line.transfer("P1", "T1", minute(600)) }
   before = copy line
   hear(edit line, [each("T1 1 done", "T1 1 failed")])

@@ -5,8 +5,8 @@ import server/scenarios {
 }
 
 import sim
-import ./reruns { plan_json }
-import ./samples { example, example_plan, hear, minute }
+import ./runs { nutty, two_orders }
+import ./samples { example, example_plan, hear, heated, minute }
 
 fn with_plan(plan: [u8], scene: fn()) {
   scenarios.run(main, autostart: false, files: [("plan.json", plan)], scene)
@@ -22,7 +22,7 @@ test "check says whether a plan is valid" with scenarios {
 }
 
 test "check refuses an order that's a liter too large" with scenarios {
-  plan = plan_json(["milk", "peanut"], ["milk"], [("B1", "swirl"), ("B2", "vanilla")])
+  plan = two_orders(swirl: nutty)
   with_plan(plan, () => {
     expect run_command("check plan.json")
       == CommandResult { stdout: "The plan is valid: 2 orders, 3 vessels.\n" }
@@ -63,7 +63,7 @@ fn start_heating() -> HostProcess {
   process
 }
 
-const heated = "P1 3 done 0:80 5:80 10:80 15:80 20:80 25:80"
+const b1_heated = "P1 3 {heated}"
 
 test "a timed-out batch keeps its vessel until the dump is confirmed, days later" with scenarios {
   with_plan(example, () => {
@@ -75,7 +75,7 @@ test "a timed-out batch keeps its vessel until the dump is confirmed, days later
     expect process.stdout().ends_with("P1 4 dump B1\n")
 
     seen = process.stdout().size
-    _ = reply(process, [heated, "P1 4 busy", "P1 4 failed drain blocked", "P1 4 dun"])
+    _ = reply(process, [b1_heated, "P1 4 busy", "P1 4 failed drain blocked", "P1 4 dun"])
     wait(72h)
     expect process.stdout()[seen..].lines().all(text => text == "P1 4 dump B1")
     expect process.stderr().contains(`P1: instruction 4 failed: "drain blocked"`)
@@ -92,7 +92,7 @@ test "a shutdown starts nothing, and the next run carries on from its record" wi
     first = start_heating()
     sent = first.stdout()
     first.signal(each(:term, :int, :hup))
-    first.type_text("{heated}\n")
+    first.type_text("{b1_heated}\n")
     expect first.wait_for_exit(1s) == 0 and first.stdout() == sent
     expect run_command("status --state state").stdout.lines()[2..] == [
       "T1: empty, free of allergens",
@@ -103,7 +103,7 @@ test "a shutdown starts nothing, and the next run carries on from its record" wi
     ]
 
     second = start_line()
-    _ = reply(second, [heated])
+    _ = reply(second, [b1_heated])
     expect second.stdout().ends_with("P1 4 transfer B1 T2\n")
   })
 }
@@ -169,7 +169,7 @@ test "an instruction that can't be saved isn't sent" with scenarios {
   with_plan(example, () => {
     process = start_heating()
     set_disk_fault(:full)
-    expect reply(process, [heated]) == ""
+    expect reply(process, [b1_heated]) == ""
     expect process.exit_code() == 1 and process.stderr().contains("can't save the record")
   })
 }
@@ -177,7 +177,7 @@ test "an instruction that can't be saved isn't sent" with scenarios {
 test "a lost link ends the run, and a reply that it cut off isn't used" with scenarios {
   with_plan(example, () => {
     process = start_heating()
-    process.type_text(heated)
+    process.type_text(b1_heated)
     if each(true, false) { process.close_input() } else { process.close_output() }
     expect process.wait_for_exit(1m) == 1
     expect run_command("status --state state").stdout.contains("P1: pasteurizing B1\n")
@@ -203,7 +203,7 @@ test "a signal during a slow save holds its instruction back for the next run" w
     first = start_heating()
     sent = first.stdout()
     set_disk_fault(:slow(2s))
-    _ = reply(first, [heated])
+    _ = reply(first, [b1_heated])
     first.signal(:term)
     expect first.wait_for_exit(1m) == 0 and first.stdout() == sent
 
@@ -234,7 +234,7 @@ test "a signal while the controller is starting up begins no order" with scenari
 test "mix isn't sent into a tank that's out of service, or back and not cleaned" with scenarios {
   with_plan(example, () => {
     first = start_heating()
-    expect reply(first, [heated]) == "P1 4 transfer B1 T2\n"  // The link loses this.
+    expect reply(first, [b1_heated]) == "P1 4 transfer B1 T2\n"  // The link loses this.
     first.signal(:kill)
 
     write_file("plan.json", example.replace(`"T2": { "stage": "aging", "liters": 300 },`, ""))
@@ -254,7 +254,7 @@ test "mix isn't sent into a tank that's out of service, or back and not cleaned"
 // confirm that, and the time that's left for it. T1's clean is still to be confirmed.
 fn start_emptying(is_packing: Bool) -> (HostProcess, Str, Duration) {
   process = start_line()
-  expect reply(process, ["P1 1 done", "T2 1 done", "P1 2 done", heated])
+  expect reply(process, ["P1 1 done", "T2 1 done", "P1 2 done", b1_heated])
     .ends_with("P1 4 transfer B1 T2\n")
   if not is_packing { return (process, "P1 4 done", 90m - 3s) }
 
@@ -313,14 +313,14 @@ test "an endless reply is logged once, and the line after it is read" with scena
     for _ in 0..3 { process.type_text("x".repeat(1_000_000)) }
     wait(1s)
     expect process.stderr().count(too_long) == 1
-    expect reply(process, [" P1 3 failed", heated]) == "P1 4 transfer B1 T2\n"
+    expect reply(process, [" P1 3 failed", b1_heated]) == "P1 4 transfer B1 T2\n"
     expect process.stderr().count("ignored") == 1
   })
 }
 
 test "a reply counts just if it has at most 1,000,000 bytes, however it's cut up" with scenarios {
   size = each(999_999, 1_000_000, 1_000_001, 2_100_000)
-  text = if each(true, false) { heated.pad_start(size) } else { heated.pad_end(size) }
+  text = if each(true, false) { b1_heated.pad_start(size) } else { b1_heated.pad_end(size) }
   input = "T1 9 busy\n{text}\nT2 9 busy\n"
   cut = each(1, 1_000_010, input.size - 11, input.size - 10)
   with_plan(example, () => {
@@ -340,7 +340,7 @@ test "a reply counts just if it has at most 1,000,000 bytes, however it's cut up
 test "a reply may end with CR LF" with scenarios {
   with_plan(example, () => {
     process = start_heating()
-    expect reply(process, ["oops\r", "\r", "{heated}\r"]) == "P1 4 transfer B1 T2\n"
+    expect reply(process, ["oops\r", "\r", "{b1_heated}\r"]) == "P1 4 transfer B1 T2\n"
     expect process.stderr().count("unreadable") == 1
     expect process.stderr().contains("ignored an unreadable reply: oops\n")
   })

@@ -23,6 +23,9 @@ pub fn hot_readings() -> List<Reading> {
   [Reading { second: 0, celsius: 80 }, Reading { second: 25, celsius: 80 }]
 }
 
+// A reply to `heat` that only just shows 80 C for 25 s, with readings 5 s apart.
+pub const heated = "done 0:80 5:80 10:80 15:80 20:80 25:80"
+
 pub fn hear(edit line: Line, replies: [Str]) {
   for text in replies {
     line.handle(protocol.parse_reply(text) else panic("that's a reply"))
@@ -40,7 +43,7 @@ pub fn line_in_transfer() -> Line {
   for name in line.vessels.keys() { line.clean(name, minute(10)) }
   hear(edit line, ["P1 1 done", "T1 1 done", "T2 1 done", "F1 1 done"])
   line.start(example_plan().orders["B1"], "P1", minute(60))
-  hear(edit line, ["P1 2 done", "P1 3 done 0:80 5:80 10:80 15:80 20:80 25:80"])
+  hear(edit line, ["P1 2 done", "P1 3 {heated}"])
   line.transfer("P1", "T1", minute(600))
   line
 }

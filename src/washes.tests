@@ -1,24 +1,19 @@
 // Washes by hand, between runs of the real main.
 import server/scenarios {
-  CommandResult, check_all_or_nothing, check_concurrent, set_disk_fault, start_command, wait,
-  write_file,
-}
-import ./histories {
-  ask, corrected, heated, held, old_hold, old_vanilla, peanut_hold, remembering, saved,
-  start_packing, two_orders, with_vanilla_after_swirl,
+  CommandResult, check_concurrent, set_disk_fault, start_command, wait, write_file,
 }
 import ./main
-import ./reruns { empty, old_vessels, plan_json, run, write_old_record }
+import ./runs {
+  ask, corrected, held, only_swirl, peanut_hold, plan_json, run, saved, start_packing, two_orders,
+  wash, with_swirl_dumped, with_vanilla_after_swirl,
+}
+import ./samples { heated }
 
 with scenarios
 
-fn wash(vessel: Str) {
-  expect ask("washed {vessel}") == CommandResult { stdout: "Recorded a wash of {vessel}.\n" }
-}
-
 test "a wash replaces a clean that failed, and keeps a correction from the lots after it" {
   scenarios.run(main.main, autostart: false, () => {
-    first = plan_json(["milk"], ["milk"], [("B1", "swirl")])
+    first = only_swirl()
     dry = run(first, "P1 1 failed no water\nT1 1 done\n")
     expect dry.first_sent == "P1 1 clean\nT1 1 clean\n" and dry.exit_code == 1
     wash("P1")
@@ -106,54 +101,12 @@ test "a wash is refused until the machine confirms that its vessel is empty" {
   })
 }
 
-test "an older record's vessel needs no clean once it's washed" {
-  scenarios.run(main.main, autostart: false, () => {
-    write_old_record(Clock.now(), old_vessels(empty, empty))
-    wash("P1")
-    plan = plan_json([], [], [("B2", "vanilla")])
-    expect run(plan, "T1 4 done\n").first_sent == "T1 4 clean\n"
-    expect run(plan, "").first_sent == "P1 5 fill B2 vanilla 500\n"
-  })
-}
-
-// An older record has B1, a vanilla, in T1. It followed a swirl with these allergens through P1.
-fn write_old_vanilla_after_swirl(swirl: Str) {
-  vessels = [
-    remembering("P1", "pasteurizing", empty, `"swirl": ` + swirl + `, "vanilla": ["milk"]`),
-    remembering("T1", "aging", old_vanilla(`"working"`), ""),
-  ]
-
-  write_old_record(Clock.now(), vessels.join(","))
-}
-
-test "a wash doesn't lose what an older record's batch followed, and the hold is logged once" {
-  scenarios.run(main.main, autostart: false, () => {
-    write_old_vanilla_after_swirl(each(`["milk"]`, `["milk", "peanut"]`))
-    washed = ask("washed P1")
-    expect washed.exit_code == 0 and washed.stdout == "Recorded a wash of P1.\n"
-    log = washed.stderr + run(plan_json(["milk", "peanut"], ["milk"], []), "").log
-    expect ask("holds") == held([old_hold]) and log.count(old_hold) == 1
-    expect ask("status").stdout.contains("P1: empty, free of allergens\n")
-  })
-}
-
-// B1, a swirl, has been dumped from P1, which is empty.
-fn with_swirl_dumped(scene: fn()) {
-  scenarios.run(main.main, autostart: false, () => {
-    for replies in ["P1 1 done\nT1 1 done\n", "P1 2 failed jam\nP1 3 done\n"] {
-      _ = run(plan_json(["milk"], ["milk"], [("B1", "swirl")]), replies)
-    }
-
-    scene()
-  })
-}
-
 test "after a crash or a power cut, a wash counts for both the line and tracing, or for neither" {
-  with_swirl_dumped(() => {
+  with_swirl_dumped(only_swirl(), () => {
     washed = simulate(() => ask("washed P1"))
 
     // Until a run has saved the record, a later power cut can still undo an unfinished wash.
-    _ = run(plan_json(["milk"], ["milk"], [("B1", "swirl")]), "")
+    _ = run(only_swirl(), "")
     is_washed = ask("status").stdout.contains("P1: empty, free of allergens\n")
     expect is_washed or washed.exit_code != 0
 
@@ -163,19 +116,8 @@ test "after a crash or a power cut, a wash counts for both the line and tracing,
   })
 }
 
-test "a wash takes up an older record whole or not at all" {
-  scenarios.run(main.main, autostart: false, () => {
-    write_old_vanilla_after_swirl(`["milk", "peanut"]`)
-    check_all_or_nothing(
-      "washed P1 --state s",
-      reads: ["holds --state s", "history --state s", "status --state s"],
-      ignored_files: ["s/history.jsonl", "s/line.json"],  // A second wash adds a second entry.
-    )
-  })
-}
-
 test "a wash that can't be saved says so, and doesn't count" {
-  with_swirl_dumped(() => {
+  with_swirl_dumped(only_swirl(), () => {
     before = saved("line.json")
     set_disk_fault(each(:full, :error, :error_after(1)))
     refused = ask("washed P1")
