@@ -1,10 +1,9 @@
 // Generated days in which any job may fail or run out of time. A model reads the instructions, and
 // counts the batches that each vessel has spoiled in a row.
 import ./lines { Line }
-import ./orders { Name, Stage }
-import ./plans { Equipment, Plan }
+import ./plans { Plan }
 import ./plant { split_line }
-import ./samples { example_plan, hear, instructions, minute, order }
+import ./samples { hear, instructions, minute, new_line, order, plan_of }
 import ./scheduler
 
 table Answer | words: Str {
@@ -23,17 +22,8 @@ type Day { plan: Plan, line: Line, now: Moment, spoiled: Map<Text, Int> = Map() 
 
 // There are two vessels of each stage, and more orders than can be made.
 fn Day.new() -> Day {
-  var plan = Plan { ..example_plan(), vessels: Map(), orders: Map() }
-  for stage in Stage.all {
-    for i in 0..2 {
-      plan.vessels["{stage.name}{i}"] = Equipment { stage, liters: 100 }
-    }
-  }
-
-  for i in 0..60 { plan.orders["B{i}"] = order("B{i}") }
-  var line = Line.new()
-  line.follow(plan)
-  Day { plan, line, now: minute(0) }
+  plan = plan_of([2, 2, 2], List.filled_by(60, i => order("B{i}")))
+  Day { plan, line: new_line(plan), now: minute(0) }
 }
 
 fn Day.is_out(self, name: Str) -> Bool { (@spoiled.get(name) else 0) >= 2 }

@@ -1,9 +1,10 @@
 // Whole days of scheduling in generated plants, some of whose machines die for good.
+import arrays
 import ./lines { Line }
 import ./orders { Liters, Name, Order, Stage }
-import ./plans { Equipment, Plan }
+import ./plans { Plan }
 import ./protocol
-import ./samples { example_plan, hear, instructions, minute, order }
+import ./samples { hear, instructions, minute, new_line, order, plan_of, vessel_name }
 import ./scheduler
 
 type Lifespan = Int where 0 <= it <= 8
@@ -15,6 +16,11 @@ data Machine { is_large: Bool, lifespan: Lifespan? }
 data Bank { large: Lifespan?, other: Machine? }
 data Wanted { is_large: Bool, has_egg: Bool }
 
+fn Bank.machines(self) -> List<Machine> {
+  large = Machine { is_large: true, lifespan: @large }
+  if @other is some(other) { [large, other] } else { [large] }
+}
+
 fn liters(is_large: Bool) -> Liters {
   if is_large { 200 } else { 100 }
 }
@@ -22,25 +28,21 @@ fn liters(is_large: Bool) -> Liters {
 type Day { plan: Plan, line: Line, lifespans: Map<Name, Lifespan>, now: Moment }
 
 fn Day.new(banks: [Bank; 3], wanted: [Wanted]) -> Day {
-  var plan = Plan { ..example_plan(), vessels: Map(), orders: Map() }
+  orders = List.filled_by(wanted.size, i => {
+    order("B{i}", if wanted[i].has_egg { ["egg"] } else { [] }, liters(wanted[i].is_large))
+  })
+
+  var plan = plan_of(arrays.map(banks, bank => bank.machines().size), orders)
   var lifespans = Map<Name, Lifespan>()
-  for i, stage in Stage.all {
-    var machines: List<Machine> = [Machine { is_large: true, lifespan: banks[i].large }]
-    if banks[i].other is some(other) { machines.push(other) }
-    for number, machine in machines {
-      name: Name = "{stage.name}{number}"
-      plan.vessels[name] = Equipment { stage, liters: liters(machine.is_large) }
+  for stage in Stage.all {
+    for i, machine in banks[Int(stage)].machines() {
+      name = vessel_name(stage, i + 1)
+      plan.vessels[name].liters = liters(machine.is_large)
       if machine.lifespan is some(lifespan) { lifespans[name] = lifespan }
     }
   }
 
-  for i, Wanted { is_large, has_egg } in wanted {
-    plan.orders["B{i}"] = order("B{i}", if has_egg { ["egg"] } else { [] }, liters(is_large))
-  }
-
-  var line = Line.new()
-  line.follow(plan)
-  Day { plan, line, lifespans, now: minute(0) }
+  Day { plan, line: new_line(plan), lifespans, now: minute(0) }
 }
 
 // Schedules, and then has the living machines answer, or else waits for the next deadline. Returns

@@ -1,4 +1,4 @@
-import ./samples { example_plan, hear, heated, instructions, line_in_transfer, minute }
+import ./samples { example_plan, hear, heated, instructions, line_in_transfer, minute, new_line }
 
 test "a batch goes through each stage and is packed" {
   var line = line_in_transfer()
@@ -49,8 +49,7 @@ test "a new plan keeps the batches on the line, and doesn't start them again" {
 }
 
 test "a fill is stopped if its pasteurizer is taken out of service" {
-  var line = Line.new(), plan = example_plan()
-  line.follow(plan)
+  var plan = example_plan(), line = new_line(plan)
   line.clean("P1", minute(10))
   hear(edit line, ["P1 1 done"])
   line.start(plan.orders["B1"], "P1", minute(60))
@@ -72,8 +71,7 @@ test "a plan that contradicts the record is refused" {
 
 test "the day waits for a clean until it's overdue, and for a dump forever" {
   no_orders = Plan { ..example_plan(), orders: Map() }
-  var cleaning = Line.new()
-  cleaning.follow(no_orders)
+  var cleaning = new_line(no_orders)
   cleaning.clean("T1", minute(10))
   expect not cleaning.is_done()
   cleaning.expire(minute(10))
@@ -86,9 +84,8 @@ test "the day waits for a clean until it's overdue, and for a dump forever" {
 }
 
 test "a clean from before a vessel was out of service doesn't count once it's back" {
-  var line = Line.new(), without_tank = example_plan()
+  var line = new_line(example_plan()), without_tank = example_plan()
   without_tank.vessels.swap_remove("T2")
-  line.follow(example_plan())
   line.clean("T2", minute(10))
   line.follow(without_tank)
   line.expire(minute(each(0, 10)))
@@ -114,8 +111,7 @@ test "a plan is refused if it makes a vessel too small for the batch that's on i
 }
 
 test "a plan is refused if it makes a pasteurizer too small for its fill" {
-  var line = Line.new(), plan = example_plan()
-  line.follow(plan)
+  var plan = example_plan(), line = new_line(plan)
   line.clean("P1", minute(10))
   hear(edit line, ["P1 1 done"])
   line.start(plan.orders["B1"], "P1", minute(60))
@@ -125,8 +121,7 @@ test "a plan is refused if it makes a pasteurizer too small for its fill" {
 
 // B1 has left its peanut mix in P1, and B2, a vanilla, is being filled after it with no clean.
 fn line_filling_after_peanut(plan: Plan) -> Line {
-  var line = Line.new()
-  line.follow(plan)
+  var line = new_line(plan)
   line.clean("P1", minute(10))
   hear(edit line, ["P1 1 done"])
   line.start(plan.orders["B1"], "P1", minute(60))
@@ -164,8 +159,7 @@ test "a batch in transfer gains its recipe's new allergen, and never loses one" 
 }
 
 test "a wash replaces an unconfirmed clean, and a late reply to that clean changes nothing" {
-  var line = Line.new()
-  line.follow(example_plan())
+  var line = new_line(example_plan())
   line.clean("T1", minute(10))
   line.expire(minute(each(0, 10)))
   for name in ["P1", "T1"] { line.wash(name) }
@@ -180,9 +174,8 @@ test "a wash replaces an unconfirmed clean, and a late reply to that clean chang
 }
 
 test "a vessel that's washed while it's out of service stays so, and isn't clean once it's back" {
-  var line = Line.new(), without_tank = example_plan()
+  var line = new_line(example_plan()), without_tank = example_plan()
   without_tank.vessels.swap_remove("T2")
-  line.follow(example_plan())
   line.clean("T2", minute(10))
   line.follow(without_tank)
   line.wash("T2")

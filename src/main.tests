@@ -6,7 +6,7 @@ import server/scenarios {
 
 import sim
 import ./runs { nutty, two_orders }
-import ./samples { example, example_plan, hear, heated, minute }
+import ./samples { clean_line, example, example_plan, heated, minute }
 
 fn with_plan(plan: [u8], scene: fn()) {
   scenarios.run(main, autostart: false, files: [("plan.json", plan)], scene)
@@ -213,10 +213,7 @@ test "a signal during a slow save holds its instruction back for the next run" w
 }
 
 test "a signal while the controller is starting up begins no order" with scenarios {
-  var line = lines.Line.new()
-  line.follow(example_plan())
-  for name in line.vessels.keys() { line.clean(name, minute(10)) }
-  hear(edit line, ["P1 1 done", "T1 1 done", "T2 1 done", "F1 1 done"])
+  line = clean_line(example_plan())
   with_plan(example, () => {
     record = records.Record { saved_at: minute(0), line_time: minute(0), line }
     write_file("state/line.json", json.encode(record))

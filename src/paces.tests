@@ -1,9 +1,8 @@
 // Whole days of scheduling, in plants whose machines take their time but are never late.
-import ./lines { Line }
-import ./orders { Name, Order, Stage }
+import ./orders { Order }
 import ./plans { Equipment, Limits, Plan }
 import ./plant { split_line }
-import ./samples { example_plan, hear, instructions, minute, order }
+import ./samples { hear, instructions, minute, new_line, order, plan_of }
 import ./scheduler
 
 // The seconds that these jobs take. Aging and freezing take the recipe's, and the rest take none.
@@ -23,8 +22,7 @@ fn Pace.of(self, words: [Text]) -> Int {
 }
 
 fn play(plan: Plan, pace: Pace) -> Tally {
-  var line = Line.new(), second = 0, most_at_once = 0, ends = Map<Text, Int>()
-  line.follow(plan)
+  var line = new_line(plan), second = 0, most_at_once = 0, ends = Map<Text, Int>()
   while not line.is_done() {
     now = minute(0) + 1s * second
     line.expire(now)
@@ -45,18 +43,6 @@ fn play(plan: Plan, pace: Pace) -> Tally {
   Tally { packed: line.finished.count((_, made) => made.outcome is :packed), most_at_once }
 }
 
-// `counts` has the number of vessels for each stage.
-fn plan_of(counts: [Int; 3], limits: Limits, orders: [Order]) -> Plan {
-  var vessels = Map<Name, Equipment>()
-  for stage in Stage.all {
-    for i in 0..counts[Int(stage)] {
-      vessels["{stage.name}{i}"] = Equipment { stage, liters: 600 }
-    }
-  }
-
-  Plan { ..example_plan(), vessels, limits, orders: Map.of(orders, each => (each.id, each)) }
-}
-
 fn timed_order(number: Int, aging: Int, freezing: Int) -> Order {
   var made = order("B{number}", liters: 500)
   (made.recipe.aging_seconds, made.recipe.freezing_seconds) = (aging, freezing)
@@ -75,7 +61,8 @@ fn limits_of(aging: Int, freezing: Int, cleaning: Int) -> Limits {
 
 test "slow packing loses no batch, however many tanks there are, and orders still overlap" {
   orders = List.filled_by(8, i => timed_order(i + 1, aging: 10, freezing: 2))
-  plan = plan_of([1, each(1, 4), 1], limits_of(aging: 20, freezing: 12, cleaning: 1), orders)
+  var plan = plan_of([1, each(1, 4), 1], orders, liters: 600)
+  plan.limits = limits_of(aging: 20, freezing: 12, cleaning: 1)
   tally = play(plan, Pace { heat: 1, pack: 6, clean: 0 })
   expect tally.packed == 8 and tally.most_at_once > 1
 }
@@ -108,7 +95,7 @@ test "machines that keep within their limits lose no batch" (
   longest = wanted.map(each => each.freezing).max() else panic("there are eight")
   cleaning = clean + room.cleaning
   limits = limits_of(max(aging, cleaning) + room.aging, longest + pack + room.freezing, cleaning)
-  var plan = plan_of([counts[0], counts[1] * 3, counts[2]], limits, orders)
+  var plan = Plan { ..plan_of([counts[0], counts[1] * 3, counts[2]], orders, liters: 600), limits }
   if has_small_freezer {
     plan.vessels["small"] = Equipment { stage: :freezing, liters: 100 }
   }

@@ -1,12 +1,11 @@
 import system { FakeDisk }
-import ./samples { example_plan, hear, instructions, line_in_transfer, minute }
+import ./samples { example_plan, hear, instructions, line_in_transfer, minute, new_line }
 import ./scheduler
 
 with Fs, Disk, FileInfo, FileControl = FakeDisk.new()
 
 test "a record is read as it was saved" {
-  var line = Line.new()
-  line.follow(example_plan())
+  var line = new_line(example_plan())
   scheduler.schedule(edit line, example_plan(), minute(0))
   record = Record { saved_at: minute(5), line_time: minute(0), line }
   save(".", record)

@@ -1,9 +1,8 @@
-import ./samples { example_plan, hear, minute }
+import ./samples { example_plan, hear, minute, new_line }
 import ./scheduler
 
 test "the log has what changed, and a summary has everything" {
-  var line = Line.new()
-  line.follow(example_plan())
+  var line = new_line(example_plan())
   scheduler.schedule(edit line, example_plan(), minute(0))
   hear(edit line, ["P1 1 done", "T2 1 done"])
   scheduler.schedule(edit line, example_plan(), minute(1))

@@ -1,8 +1,7 @@
-import ./samples { example_plan, hear, minute }
+import ./samples { example_plan, hear, minute, new_line }
 
 fn line_cleaning() -> Line {
-  var line = Line.new()
-  line.follow(example_plan())
+  var line = new_line(example_plan())
   line.clean("P1", minute(30))
   line
 }

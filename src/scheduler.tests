@@ -1,22 +1,15 @@
 import ./plans { Equipment }
-import ./samples { example_plan, hear, instructions, minute, order }
+import ./samples {
+  clean_line, example_plan, hear, instructions, minute, new_line, order, plan_of, with_orders,
+}
 
 type Day { plan: Plan, line: Line, now: Moment }
 
-// The example's vessels, all clean: P1, T1 and F1 hold 600 L, and T2 holds 300 L.
-fn day_of(orders: [Order]) -> Day { day_with(example_plan(), orders) }
+// Its vessels are all clean.
+fn Day.new(plan: Plan) -> Day { Day { plan, line: clean_line(plan), now: minute(0) } }
 
-fn day_with(equipment: Plan, orders: [Order]) -> Day {
-  plan = Plan { ..equipment, orders: Map.of(orders, each => (each.id, each)) }
-  var line = Line.new()
-  line.follow(plan)
-  for name in plan.vessels.keys() {
-    line.clean(name, minute(0))
-    hear(edit line, ["{name} 1 done"])
-  }
-
-  Day { plan, line, now: minute(0) }
-}
+// The example's vessels: P1, T1 and F1 hold 600 L, and T2 holds 300 L.
+fn day_of(orders: [Order]) -> Day { Day.new(with_orders(example_plan(), orders)) }
 
 // The instructions that stand after these replies.
 fn Day.after(edit self, replies: [Str]) -> List<Text> {
@@ -52,7 +45,8 @@ test "an order whose only pasteurizer is stuck doesn't keep the tank from the ne
   var plan = example_plan()
   plan.vessels.swap_remove("T2")
   plan.vessels["P2"] = Equipment { stage: :pasteurizing, liters: 100 }
-  var day = day_with(plan, [order("A", liters: 500), order("B", liters: 500), order("C")])
+  var day =
+    Day.new(with_orders(plan, [order("A", liters: 500), order("B", liters: 500), order("C")]))
   expect day.after(["P1 2 failed"]) == ["P1 3 dump A", "P2 2 fill C mix 100"]
 }
 
@@ -118,24 +112,14 @@ fn each_three_rivals() -> List<Rival> {
 }
 
 // Each rival is being heated in a pasteurizer of its own, and one more order is waiting.
-fn day_heating(rivals: [Rival], vessels: [(Name, Stage)]) -> Day {
-  var day =
-    day_with(plan_of(vessels), [order("new")] + rivals.map(rival => order("B{rival.number}")))
+fn day_heating(rivals: [Rival], counts: [Int; 3]) -> Day {
+  var day = Day.new(plan_of(counts, [order("new")] + rivals.map(rival => order("B{rival.number}"))))
   for Rival { number, due, .. } in rivals {
     day.line.start(day.plan.orders["B{number}"], "P{number}", minute(due))
     hear(edit day.line, ["P{number} 2 done"])
   }
 
   day
-}
-
-fn plan_of(vessels: [(Name, Stage)]) -> Plan {
-  equipment = Map.of(vessels, ((name, stage)) => (name, Equipment { stage, liters: 100 }))
-  Plan { ..example_plan(), vessels: equipment }
-}
-
-fn named(letter: Str, count: Int, stage: Stage) -> List<(Name, Stage)> {
-  List.filled_by(count, i => ("{letter}{i + 1}", stage))
 }
 
 // Of those that tie, this is the first in the plan.
@@ -149,8 +133,7 @@ fn moves(instructions: [Text]) -> List<Text> {
 
 test "a tank goes to the earliest deadline, heated or not, and to no new order" {
   rivals = each_three_rivals()
-  vessels = named("P", 4, :pasteurizing) + named("T", 1, :aging) + named("F", 1, :freezing)
-  var day = day_heating(rivals, vessels)
+  var day = day_heating(rivals, [4, 1, 1])
   for rival in rivals {
     if rival.is_ready { hear(edit day.line, ["P{rival.number} 3 done 0:80 25:80"]) }
   }
@@ -161,8 +144,7 @@ test "a tank goes to the earliest deadline, heated or not, and to no new order" 
 
 test "a freezer goes to the earliest deadline of those that have finished aging" {
   rivals = each_three_rivals()
-  vessels = named("P", 3, :pasteurizing) + named("T", 3, :aging) + named("F", 1, :freezing)
-  var day = day_heating(rivals, vessels)
+  var day = day_heating(rivals, [3, 3, 1])
   for Rival { number, due, is_ready } in rivals {
     hear(edit day.line, ["P{number} 3 done 0:80 25:80"])
     day.line.transfer("P{number}", "T{number}", minute(due))
@@ -180,10 +162,9 @@ test "a freezer goes to the earliest deadline of those that have finished aging"
 type Readiness = clean | being_cleaned | dirty
 
 test "a batch gets a clean vessel, or else one being cleaned, and of those the smallest" {
-  var plan = example_plan(), line = Line.new()
+  var plan = with_orders(example_plan(), [order("A")])
   plan.vessels["T2"].liters = each(99, 100, 700)
-  plan.orders = Map.of_pairs([("A", order("A"))])
-  line.follow(plan)
+  var line = new_line(plan)
   line.clean("P1", minute(10))
   hear(edit line, ["P1 1 done"])
   line.start(order("A"), "P1", minute(60))
@@ -221,14 +202,13 @@ test "an order doesn't start until its tank is clean" {
 }
 
 test "a batch that's still filling keeps the tank that it was started for" {
-  vessels = named("P", 2, :pasteurizing) + named("T", 1, :aging) + named("F", 1, :freezing)
-  var day = day_with(plan_of(vessels), [order("A"), order("B")])
+  var day = Day.new(plan_of([2, 1, 1], [order("A"), order("B")]))
   expect day.after(["P1 2 busy"]) == ["P1 2 fill A mix 100"]
 }
 
 test "of two batches that tie, one from an earlier plan goes first" {
   rivals = [1, 2].map(number => Rival { number, due: 100, is_ready: true })
-  var day = day_heating(rivals, named("P", 2, :pasteurizing) + named("T", 1, :aging))
+  var day = day_heating(rivals, [2, 1, 0])
   hear(edit day.line, ["P1 3 done 0:80 25:80", "P2 3 done 0:80 25:80"])
   day.plan.orders.swap_remove("B2")
   expect moves(day.after([])) == ["P2 4 transfer B2 T1"]
@@ -248,8 +228,7 @@ test "nothing waits for a clean that's overdue" {
 type SecondFreezer = working | too_small | stuck_cleaning
 
 test "an order allows for the whole freezing limit and a clean, unless another freezer is free" {
-  var plan =
-    plan_of(named("P", 2, :pasteurizing) + named("T", 2, :aging) + named("F", 2, :freezing))
+  var plan = plan_of([2, 2, 2], [order("A"), order("B")])
   second = each(SecondFreezer.all)
   if second is :too_small { plan.vessels["F2"].liters = 99 }
 
@@ -257,7 +236,7 @@ test "an order allows for the whole freezing limit and a clean, unless another f
   spare = each(0, 1)
   plan.limits.cleaning_seconds = 900
   plan.limits.aging_seconds = 3600 + spare + if second is :working { 1 } else { 2700 }
-  var day = day_with(plan, [order("A"), order("B")])
+  var day = Day.new(plan)
   if second is :stuck_cleaning { day.line.clean("F2", minute(0)) }
   day.line.start(order("A"), "P1", minute(60))
   hear(edit day.line, ["P1 2 done", "P1 3 done 0:80 25:80"])
