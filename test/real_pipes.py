@@ -172,18 +172,6 @@ def messages(log):
     return [line[1] for line in lines]
 
 
-def late_reader_gets_each_hold_once():
-    assert play(start("packed", 100), set()) == 0
-    repeat_history("packed", lots=100, days=20)
-    shutil.copytree("packed", "late")
-    controller = start("late", 0, stderr=subprocess.PIPE, added=["sesame"])
-    time.sleep(2)
-    logged = [text for text in messages(controller.stderr.read().decode()) if "may contain" in text]
-    assert controller.wait() == 0
-    held = ask("late", "holds").splitlines()
-    assert len(held) >= 2000 and logged == held, f"{len(logged)} lines for {len(held)} holds"
-
-
 STREAMS = {
     "pipe": os.pipe,
     "socket": lambda: [end.detach() for end in socket.socketpair()],
@@ -198,9 +186,9 @@ ENDINGS = {
 }
 
 
-# Brings a run that has thousands of holds to log to its end, before any of its log is read.
+# Corrects the recipes of all the lots in `state`, and brings that run to its end before any of its
+# log is read.
 def end_unread(state, stream, ending, allergen="sesame"):
-    shutil.copytree("packed", state)
     reader, writer = STREAMS[stream]()
     controller = start(state, 0 if ending == "finish" else 101, stderr=writer, added=[allergen])
     os.close(writer)
@@ -232,7 +220,8 @@ def log_is_complete(state, stream, ending, allergen, pause, size, gap):
     logged = read_log(reader, size, gap)
     last_words, exit_code = ENDINGS[ending]
     assert controller.wait() == exit_code
-    assert [text for text in logged if "may contain" in text] == ask(state, "holds").splitlines()
+    held = ask(state, "holds").splitlines()
+    assert len(held) >= 2000 and [text for text in logged if "may contain" in text] == held
     assert len(set(logged)) == len(logged)
     assert logged[logged.index(last_words) + 1:] == [f"  {text}" for text in status(state).splitlines()[1:]]
 
@@ -253,12 +242,18 @@ def log_has_each_line_once_however_its_read():
         (stream, ending, "x" * rng.randint(1, 40), rng.uniform(0, 2), rng.choice([100, 5000, 65536]), 0)
         for stream, ending in itertools.product(STREAMS, ENDINGS)
     ]
+    readers.append(("pipe", "finish", "sesame", 2, 65536, 0))  # It comes late, to a run that has finished.
     readers.append(("pipe", "signal", "sesame", 1, 4096, 0.1))  # It's still reading 5 s after the signal.
     readers.append(("pipe", "lost_link", "sesame", 7, 4096, 0))  # With no signal, it's waited for.
     cases = [(log_is_complete, *reader) for reader in readers]
     cases += [(stalled_reader_only_loses_the_end, ending) for ending in ["finish", "signal"]]
+
+    # Each case gets its own copy of a folder with 2,000 packed lots.
+    assert play(start("packed", 100), set()) == 0
+    repeat_history("packed", lots=100, days=20)
+    states = [shutil.copytree("packed", f"log{i}") for i in range(len(cases))]
     with ThreadPoolExecutor(len(cases)) as pool:
-        runs = [pool.submit(check, f"log{i}", *rest) for i, (check, *rest) in enumerate(cases)]
+        runs = [pool.submit(check, state, *rest) for state, (check, *rest) in zip(states, cases)]
     failures = [f"{case[1:]}: {run.exception()!r}" for case, run in zip(cases, runs) if run.exception()]
     assert not failures, "\n".join([f"{len(failures)} of {len(cases)} readers:", *failures])
 
@@ -283,6 +278,5 @@ large_day_with_a_restart()
 many_held_lots_slow_no_reply()
 full_pipe_holds_up_no_deadline_or_signal()
 stalled_log_holds_up_no_deadline()
-late_reader_gets_each_hold_once()
 log_has_each_line_once_however_its_read()
 endless_reply_is_skipped()
