@@ -31,7 +31,7 @@ spec fn has_same_past(was: Vessel, now: Vessel) -> Bool {
     and every recipe, _ in now.past_recipes { was.past_recipes.has(recipe) }
 }
 
-pub spec fn is_resized(was: Vessel, now: Vessel, capacity: Liters?) -> Bool {
+pub spec fn has_begun_run(was: Vessel, now: Vessel, capacity: Liters?) -> Bool {
   is_cleaned_again = was.capacity is none and capacity is not none and rules.is_cleaning(was)
   has_same_past(was, now)
     and now.state == was.state
@@ -76,9 +76,9 @@ spec fn adds_no_vessel(before: Line, after: Line) -> Bool {
   every name, _ in after.vessels { before.vessels.has(name) }
 }
 
-pub spec fn sets_capacities(before: Line, after: Line, plan: Plan) -> Bool {
+pub spec fn begins_run(before: Line, after: Line, plan: Plan) -> Bool {
   adds_no_vessel(before, after) and every name, was in before.vessels {
-    after.vessels.get(name) is some(now) and is_resized(was, now, plan.vessels.get(name)?.liters)
+    after.vessels.get(name) is some(now) and has_begun_run(was, now, plan.vessels.get(name)?.liters)
   }
 }
 
@@ -105,13 +105,13 @@ pub spec fn stops_unsafe_pours(before: Line, after: Line) -> Bool {
 pub proof fn keeps_the_rules(
   before: Line,
   added: Line,
-  sized: Line,
+  begun: Line,
   corrected: Line,
   after: Line,
   plan: Plan,
 ) {
-  require only_adds_vessels(before, added, plan), sets_capacities(added, sized, plan)
-  require corrects_allergens(sized, corrected, plan), stops_unsafe_pours(corrected, after)
+  require only_adds_vessels(before, added, plan), begins_run(added, begun, plan)
+  require corrects_allergens(begun, corrected, plan), stops_unsafe_pours(corrected, after)
   require every name, equipment in plan.vessels {
     added.vessels.get(name) is some(known)
       and known.stage == equipment.stage

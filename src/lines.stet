@@ -47,8 +47,8 @@ pub type Line {
   claim every method { allergens.are_carried_on(old self, self) }
   claim every method { discards.keep_deadlines(old self, self) }
   claim every method except [follow, list_orders] { places.moves_forward(old self, self) }
-  claim every method except [follow, set_capacities] { blames.follow_discards(old self, self) }
-  claim every method except [follow, set_capacities, correct_allergens, add_carryovers] {
+  claim every method except [follow, begin_run] { blames.follow_discards(old self, self) }
+  claim every method except [follow, begin_run, correct_allergens, add_carryovers] {
     if rules.pours_safely(old self) { rules.pours_safely(self) }
   }
 
@@ -83,13 +83,13 @@ pub fn Line.follow(edit self, plan: Plan) {
   @check_agrees_with(plan)
   @add_new_vessels(plan)
   spec added = self
-  @set_capacities(plan)
-  spec sized = self
+  @begin_run(plan)
+  spec begun = self
   @correct_allergens(plan)
   spec corrected = self
   @stop_unsafe_pours()
   @list_orders(plan)
-  proof handover.keeps_the_rules(old self, added, sized, corrected, self, plan)
+  proof handover.keeps_the_rules(old self, added, begun, corrected, self, plan)
 }
 
 fn Line.list_orders(edit self, plan: Plan) {
@@ -113,8 +113,9 @@ fn Line.add_new_vessels(edit self, plan: Plan) {
   }
 }
 
-fn Line.set_capacities(edit self, plan: Plan) {
-  claim handover.sets_capacities(old self, self, plan)
+// Gives each vessel the plan's size, clears its blames, and distrusts it if it's back in service.
+fn Line.begin_run(edit self, plan: Plan) {
+  claim handover.begins_run(old self, self, plan)
 
   for name, edit vessel in @vessels { vessel.begin_run(plan.vessels.get(name)?.liters) }
 }

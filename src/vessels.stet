@@ -85,7 +85,7 @@ pub fn Vessel.can_take(self, order: Order) -> Bool {
 // Nobody knows what a vessel was used for while it was out of service. So a clean that's still
 // unconfirmed gets a new number, or the machine could answer for one that it did before then.
 pub fn Vessel.begin_run(edit self, capacity: Liters?) {
-  claim handover.is_resized(old self, self, capacity)
+  claim handover.has_begun_run(old self, self, capacity)
 
   if @capacity is none {
     @residue = none
@@ -217,7 +217,6 @@ pub fn Vessel.send(edit self, to: Name, receiver_deadline: Moment) {
 }
 
 pub fn Vessel.start_work(edit self) {
-  require @batch()?.step is some(:filling | :receiving(_))
   proved require @batch()?.step is some(:filling | :receiving(_))
 
   @instruct(:working)
