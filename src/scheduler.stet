@@ -91,21 +91,31 @@ fn Round.start_orders(edit self, edit line: Line) {
 }
 
 // Whether a freezer would be free before this order overstayed in its tank, if it got there now.
-// Each earlier batch may keep a freezer for its whole limit, and then a clean may take its own.
 fn Round.can_freeze_in_time(self, line: Line, order: Order) -> Bool {
+  overstays_at = @now + @plan.limits.stay(:aging)
+  @first_free_turn(line, order) is some(turn) and turn < overstays_at
+}
+
+// When a freezer would be free for this order, at worst, once each earlier batch has had its turn.
+// It's none if no working freezer fits the order.
+fn Round.first_free_turn(self, line: Line, order: Order) -> Moment? {
   ahead = bound_for_freezers(line)
-  var free_at = line.vessels.filter_map((_, vessel) => {
+  var free_times = line.vessels.filter_map((_, vessel) => {
     if is_working(line, vessel, :freezing, order) { @free_at(vessel, ahead) } else { none }
   })
 
-  // At worst a batch takes a freezer just as this order has aged, unless it's due before then.
+  // At worst a batch wants a freezer just as this order has aged, unless it's due before then.
   aged_at = @now + order.recipe.time_in(:aging)
-  for due in ahead.map(each => min(each.due else aged_at, aged_at)).sorted() {
-    edit soonest = free_at.min_by(time => time) else return false
-    soonest = max(soonest, due) + @plan.limits.stay(:freezing) + @cleaning_limit()
+  arrivals = ahead.map(batch => min(batch.due else aged_at, aged_at)).sorted()
+
+  // Each takes the freezer that's free soonest and keeps it for the whole limit. A clean may then
+  // take its own.
+  for arrival in arrivals {
+    edit soonest = free_times.min_by(time => time) else return none
+    soonest = max(soonest, arrival) + @plan.limits.stay(:freezing) + @cleaning_limit()
   }
 
-  free_at.any(time => time < @now + @plan.limits.stay(:aging))
+  free_times.min()
 }
 
 // A batch that still needs a freezer. `due` is its deadline in its tank, once it has one.
