@@ -78,10 +78,11 @@ pub fn note_reply(edit journal: Journal, line: Line, reply: Reply, date: Moment)
 }
 
 fn judge(required: Heating, readings: [Reading]) -> Verdict {
+  longest_hold = heating.longest_hold(required, readings)
   Verdict {
     readings: readings.map(reading => "{reading.second}:{reading.celsius}").join(" "),
-    has_passed: heating.is_met(required, readings),
-    longest_hold: heating.longest_hold(required, readings),
+    has_passed: heating.is_long_enough(required, longest_hold),
+    longest_hold,
   }
 }
 

@@ -32,39 +32,51 @@ pub spec fn shows_full_hold(heating: Heating, readings: [Reading]) -> Bool {
   }
 }
 
+// No unbroken hold lasts longer than `seconds`, and one does last that long, unless that's 0.
+spec fn is_longest(heating: Heating, readings: [Reading], seconds: Int) -> Bool {
+  (every last in 0..readings.size {
+    every first in 0..=last {
+      if is_unbroken(heating, readings, first, last) {
+        readings[last].second - readings[first].second <= seconds
+      }
+    }
+  })
+    and (seconds == 0 or any last in 0..readings.size {
+      any first in 0..=last {
+        is_unbroken(heating, readings, first, last)
+          and readings[last].second - readings[first].second == seconds
+      }
+    })
+}
+
 pub fn is_met(heating: Heating, readings: [Reading]) -> Bool {
   claim result == shows_full_hold(heating, readings)
 
+  is_long_enough(heating, longest_hold(heating, readings))
+}
+
+pub fn is_long_enough(heating: Heating, hold: Elapsed?) -> Bool {
+  hold is some(seconds) and seconds >= heating.hold_seconds
+}
+
+// The seconds of the longest unbroken hold, or none if the readings are out of order.
+pub fn longest_hold(heating: Heating, readings: [Reading]) -> Elapsed? {
+  claim (result is not none) == is_in_order(readings)
+  claim if result is some(seconds) { is_longest(heating, readings, seconds) }
+
   for i in 1..readings.size {
-    if readings[i].second < readings[i - 1].second { return false }
+    if readings[i].second < readings[i - 1].second { return none }
   }
 
+  var longest: Elapsed = 0
   var start = 0  // This is where the current hold began.
   for at, reading in readings {
     invariant every first in 0..at {
       is_unbroken(heating, readings, first, at - 1) == (first >= start)
     }
 
-    if reading.celsius < heating.celsius {
-      start = at + 1
-    } else if start < at and reading.second - readings[at - 1].second > heating.max_gap_seconds {
-      start = at
-    } else if reading.second - readings[start].second >= heating.hold_seconds {
-      return true
-    }
-  }
+    invariant is_longest(heating, readings[..at], longest)
 
-  false
-}
-
-// The seconds of the longest unbroken hold, or none if the readings are out of order.
-pub fn longest_hold(heating: Heating, readings: [Reading]) -> Elapsed? {
-  for i in 1..readings.size {
-    if readings[i].second < readings[i - 1].second { return none }
-  }
-
-  var longest: Elapsed = 0, start = 0
-  for at, reading in readings {
     if reading.celsius < heating.celsius {
       start = at + 1
     } else if start < at and reading.second - readings[at - 1].second > heating.max_gap_seconds {
