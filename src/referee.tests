@@ -1,6 +1,6 @@
-// Watches the controller's end of the link with a stopwatch. It's written from NOTES.md, and shares
-// no code with the controller. A test fails if a batch is dumped late or for no reason, or if an
-// instruction isn't repeated.
+// Watches the controller's end of the link with a stopwatch. It's written from README.md and
+// NOTES.md, and shares no code with the controller. A test fails if a batch is dumped late or for
+// no reason, or if an instruction isn't repeated.
 //
 // It only looks once a second, so it allows a second either way. main.tests has the exact times.
 import ./plant { split_line }
