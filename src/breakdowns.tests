@@ -1,5 +1,4 @@
 // Whole days of scheduling in generated plants, some of whose machines die for good.
-import arrays
 import ./lines { Line }
 import ./orders { Liters, Name, Order, Stage }
 import ./plans { Plan }
@@ -32,10 +31,11 @@ fn Day.new(banks: [Bank; 3], wanted: [Wanted]) -> Day {
     order("B{i}", if wanted[i].has_egg { ["egg"] } else { [] }, liters(wanted[i].is_large))
   })
 
-  var plan = plan_of(arrays.map(banks, bank => bank.machines().size), orders)
+  machines = banks.map(bank => bank.machines())
+  var plan = plan_of([machines[0].size, machines[1].size, machines[2].size], orders)
   var lifespans = Map<Name, Lifespan>()
   for stage in Stage.all {
-    for i, machine in banks[Int(stage)].machines() {
+    for i, machine in machines[Int(stage)] {
       name = vessel_name(stage, i + 1)
       plan.vessels[name].liters = liters(machine.is_large)
       if machine.lifespan is some(lifespan) { lifespans[name] = lifespan }
