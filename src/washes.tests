@@ -4,8 +4,8 @@ import server/scenarios {
 }
 import ./main
 import ./runs {
-  ask, corrected, held, only_swirl, peanut_hold, plan_json, run, saved, start_packing, two_orders,
-  wash, with_swirl_dumped, with_vanilla_after_swirl,
+  ask, corrected, held, nutty, only_swirl, peanut_hold, plain, plan_json, run, saved, start_packing,
+  two_orders, wash, with_swirl_dumped, with_vanilla_after_swirl,
 }
 import ./samples { heated }
 
@@ -139,5 +139,24 @@ test "a wash is safe beside a reader, a release or another wash" {
       reads: ["holds --state s", "status --state s"],
       busy: ["another controller"],
     )
+  })
+}
+
+test "a plan of 200 orders carries on through restarts and a wash" {
+  ids = List.filled_by(200, i => "B{i + 1}")
+  plan = plan_json(nutty, plain, ids.map(id => (id[..], "vanilla")))
+  scenarios.run(main.main, autostart: false, () => {
+    for (replies, first_sent) in [
+      ("P1 1 done\nT1 1 done\n", "P1 1 clean\nT1 1 clean\n"),
+      ("P1 2 done\n", "P1 2 fill B1 vanilla 500\n"),
+      ("P1 3 {heated}\n", "P1 3 heat B1 80.00 25\n"),
+      ("P1 4 busy\n", "P1 4 transfer B1 T1\n"),
+    ] {
+      ran = run(plan, replies)
+      expect ran.first_sent == first_sent and ran.exit_code == 1
+    }
+
+    wash("F1")
+    expect ask("history") == CommandResult { stdout: "lot 1: B1, 500 L of vanilla, on the line\n" }
   })
 }
