@@ -328,6 +328,8 @@ These things are tested, and aren't proved:
   `lot`, `holds` and `release` print.
 - That `washed` refuses just what it should, and that after a crash or a power cut a wash counts for
   both the line and tracing, or for neither.
+- That a run copies its picture of the line just once for each save, and that a reply which changes
+  nothing costs no save. The tests count the bytes that are allocated, and not the time.
 - That 20,000 lots don't slow a reply, and that this page's example runs as shown.
 
 The tests run the real program against a simulated plant, with a bad link, failing machines, crashes

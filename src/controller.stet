@@ -242,7 +242,7 @@ fn Controller.save(edit self) {
   @date_lead = saved_at - line_time
   for change in report.changes(@saved, @line) { log(system.unquoted_line(change)) }
   folders.log_new_holds(edit @journal, message => log(message))
-  @saved = @line
+  @saved = take record.line  // A second copy would slow a day with many orders.
 }
 
 fn Controller.has_date_been_set(self) -> Bool {
